@@ -1,3 +1,66 @@
 // Routes key and switch events among tasks, and holds what's typed ahead through focus changes.
+//
+// The dispatcher never waits or reads a clock. Its host, such as a kernel, passes in the time since
+// boot as `now`, and makes one call at a time.
 
 pub module
+
+part events, task_table, routing
+
+import ./pool { Pool, Queue }
+
+pub data Settings {
+  // How many events can be stored. A press needs two free slots, as one is kept for its release.
+  pool_size: PoolSize = 4096,
+  max_tasks: TaskCount = 64,
+}
+
+pub type PoolSize = Int where 2 <= it <= 0xffff_ffff
+pub type TaskCount = Int where 1 <= it <= 1 << 16
+
+// Why a call was refused.
+pub type Refusal = pool_full | already_down | not_down | too_many_tasks | no_such_task
+
+Refusal is Shown {
+  fn text(self) -> Text {
+    match self {
+      :pool_full => "there's no room for more input (see pool_size)"
+      :already_down => "that key or switch is already down"
+      :not_down => "that key or switch isn't down"
+      :too_many_tasks => "there's no room for another task (see max_tasks)"
+      :no_such_task => "there's no such task"
+    }
+  }
+}
+
+pub unique type Dispatcher {
+  pub readonly settings: Settings,
+  pool: Pool<Event>,
+  tasks: List<TaskRecord>,
+  controls: List<ControlState>,
+  focused: TaskSlot = 0,
+
+  // The pool always has this many slots free, one for each release that's still to come.
+  controls_down: Size = 0,
+  accepted: Size = 0,
+  delivered: Size = 0,
+}
+
+// Takes all the memory that the dispatcher will ever use.
+pub fn Dispatcher.new(settings: Settings = Settings {}) -> Dispatcher {
+  blank = Event { number: 0, time: 0s, control: :key(0), action: :press }
+  Dispatcher {
+    settings,
+    pool: Pool.new(settings.pool_size, blank),
+    tasks: List.filled(settings.max_tasks, TaskRecord {}),
+    controls: List.filled(control_count, ControlState {}),
+  }
+}
+
+// Where the accepted events are. The others add up to `accepted`.
+pub data Counts { accepted: Size, delivered: Size, waiting: Size }
+
+pub fn Dispatcher.counts(self) -> Counts {
+  waiting = @tasks.sum(record => Int(record.mailbox.size))
+  Counts { accepted: @accepted, delivered: @delivered, waiting }
+}

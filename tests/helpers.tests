@@ -1,0 +1,27 @@
+import typeahead { Control, Dispatcher, Event, Task }
+
+pub fn key(letter: u8) -> Control { :key(letter) }
+
+// Presses and releases the key for each letter.
+pub fn type_text(edit input: Dispatcher, text: Str, now: Duration = 0s) {
+  for letter in text.bytes {
+    _ = input.press(key(letter), now)
+    _ = input.release(key(letter), now)
+  }
+}
+
+// Writes a press as "+a" and a release as "-a". A switch is written as its number.
+pub fn spell(event: Event) -> Text {
+  sign = if event.action is :press { "+" } else { "-" }
+  match event.control {
+    :key(code) => "{sign}{Char(u8(code))}"
+    :switch(number) => "{sign}{number}"
+  }
+}
+
+// Reads all that's ready for a task.
+pub fn read_all(edit input: Dispatcher, task: Task) -> Text {
+  var text = ""
+  while input.read(task) is some(event) { text.add(spell(event)) }
+  text
+}

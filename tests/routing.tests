@@ -1,0 +1,56 @@
+import typeahead { Counts, Dispatcher, Event, Settings }
+import ./helpers { key, read_all, type_text }
+
+test "the focused task reads each event once, in order" {
+  var input = Dispatcher.new()
+  editor = input.add_task()
+  other = input.add_task()
+  type_text(edit input, "hi")
+  expect input.focus() == editor
+  expect read_all(edit input, other) == ""
+  expect read_all(edit input, editor) == "+h-h+i-i"
+  expect input.counts() == Counts { accepted: 4, delivered: 4, waiting: 0 }
+}
+
+test "an event keeps its time, and an earlier time doesn't jump the queue" {
+  var input = Dispatcher.new()
+  editor = input.add_task()
+  expect input.press(:switch(255), 9s) == 0
+  expect input.press(:key(1023), 8s) == 1
+  expect input.read(editor) == Event { number: 0, time: 9s, control: :switch(255), action: :press }
+  expect input.read(editor) == Event { number: 1, time: 8s, control: :key(1023), action: :press }
+}
+
+test "a key and a switch with the same number are different controls" {
+  var input = Dispatcher.new()
+  _ = input.add_task()
+  _ = input.press(:key(1), 0s)
+  expect input.release(:switch(1), 0s) fails :not_down
+  expect input.press(:key(1), 0s) fails :already_down
+  expect input.press(:switch(1), 0s) == 1
+}
+
+test "a full pool refuses a press, and still takes every release" {
+  var input = Dispatcher.new(Settings { pool_size: 5 })
+  editor = input.add_task()
+  _ = input.press(key('a'), 0s)
+  _ = input.press(key('b'), 0s)
+  expect input.press(key('c'), 0s) fails :pool_full
+  expect input.release(key('c'), 0s) fails :not_down
+  _ = input.release(key('b'), 0s)
+  _ = input.release(key('a'), 0s)
+  expect read_all(edit input, editor) == "+a+b-b-a"
+  expect input.press(key('c'), 0s) == 4
+}
+
+test "input is refused until there's a task to take it" {
+  var input = Dispatcher.new()
+  expect input.focus() is none
+  expect input.press(key('a'), 0s) fails :no_such_task
+}
+
+test "the task table has a fixed size" {
+  var input = Dispatcher.new(Settings { max_tasks: 1 })
+  _ = input.add_task()
+  expect input.add_task() fails :too_many_tasks
+}
