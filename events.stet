@@ -15,6 +15,18 @@ pub type Action = press | release
 // Accepted events are numbered from 0. Their order goes by that number, and never by their time.
 pub data Event { number: Size, time: Duration, control: Control, action: Action }
 
+// What a press may do to the focus. The host says which, since it knows the key map and the chords.
+//
+// - `typing` goes to the focused task, and leaves the focus alone.
+// - `may_move_focus`, such as Enter, goes to the focused task. Later events wait for its answer.
+// - `shortcut`, such as Alt+Tab, gives the focus to a task, and then acts like `may_move_focus`.
+//
+// We call the last two *focus events*.
+pub type Intent = typing | may_move_focus | shortcut(Task)
+
+// If `must_answer` is true, later input is waiting until the task calls `answer`.
+pub data Delivery { event: Event, must_answer: Bool }
+
 // A control's place in the dispatcher's table.
 fn Control.index(self) -> Size {
   match self {

@@ -2,37 +2,51 @@
 
 part of typeahead
 
+type Entry { event: Event, intent: Intent }
+
 // `receiver` is the task that the control's latest press was routed to.
 type ControlState { is_down: Bool = false, receiver: TaskSlot = 0 }
 
 // Accepts a press, and returns the event's number. Nothing is ever dropped to make room for it.
-pub fn Dispatcher.press(edit self, control: Control, now: Duration) -> Size fails Refusal {
+pub fn Dispatcher.press(
+  edit self,
+  control: Control,
+  now: Duration,
+  intent: Intent = :typing,
+) -> Size fails Refusal {
+  if intent is :shortcut(task) { _ = @slot_of(task) }
   if @press_refusal(control) is some(reason) { fail reason }
   @controls[control.index()].is_down = true
   @controls_down += 1
-  @accept(control, :press, now)
+  @accept(control, :press, now, intent)
 }
 
 // Accepts the release of a control that's down, however full the pool is, and returns the event's
-// number.
-pub fn Dispatcher.release(edit self, control: Control, now: Duration) -> Size fails Refusal {
+// number. For a control that acts when it's let go, pass `may_move_focus`. That only has an effect
+// if the task that got the press still has the focus.
+pub fn Dispatcher.release(
+  edit self,
+  control: Control,
+  now: Duration,
+  may_move_focus: Bool = false,
+) -> Size fails Refusal {
   claim fails == not (old self).is_down(control)
 
   if not @is_down(control) { fail :not_down }
   @controls[control.index()].is_down = false
   @controls_down -= 1
-  @accept(control, :release, now)
+  @accept(control, :release, now, if may_move_focus { :may_move_focus } else { :typing })
 }
 
 // Whether a press of this control has been accepted, and its release hasn't.
 pub fn Dispatcher.is_down(self, control: Control) -> Bool { @controls[control.index()].is_down }
 
 // Delivers the oldest event that's ready for this task, if there is one.
-pub fn Dispatcher.read(edit self, task: Task) -> Event? fails Refusal {
+pub fn Dispatcher.read(edit self, task: Task) -> Delivery? fails Refusal {
   slot = @slot_of(task)
-  event = try @pool.pop(edit @tasks[slot].mailbox)
+  entry = try @pool.pop(edit @tasks[slot].mailbox)
   @delivered += 1
-  event
+  Delivery { event: entry.event, must_answer: @owes_answer(slot) }
 }
 
 fn Dispatcher.press_refusal(self, control: Control) -> Refusal? {
@@ -41,17 +55,40 @@ fn Dispatcher.press_refusal(self, control: Control) -> Refusal? {
   if Int(@pool.free) - @controls_down < 2 { :pool_full } else { none }
 }
 
-fn Dispatcher.accept(edit self, control: Control, action: Action, now: Duration) -> Size {
-  event = Event { number: @accepted, time: now, control, action }
+fn Dispatcher.accept(
+  edit self,
+  control: Control,
+  action: Action,
+  now: Duration,
+  intent: Intent,
+) -> Size {
+  entry = Entry { event: Event { number: @accepted, time: now, control, action }, intent }
   @accepted += 1
-  slot = @route(event)
-  @pool.push(edit @tasks[slot].mailbox, event)
-  event.number
+  if @is_asking {
+    @pool.push(edit @ahead, entry)
+  } else {
+    slot = @route(entry)
+    @pool.push(edit @tasks[slot].mailbox, entry)
+  }
+
+  entry.event.number
 }
 
-// Chooses the task that gets an event.
-fn Dispatcher.route(edit self, event: Event) -> TaskSlot {
-  edit control = @controls[event.control.index()]
-  if event.action is :press { control.receiver = @focused }
-  control.receiver
+// Routes what was typed ahead, up to the next question.
+fn Dispatcher.route_ahead(edit self) {
+  while not @is_asking and @pool.first(@ahead) is some(entry) {
+    slot = @route(entry)
+    @pool.move_first(edit @ahead, edit @tasks[slot].mailbox)
+  }
+}
+
+// Chooses the task that gets an event, and applies the event's effect on the focus. Events have to
+// come here in their original order, and never while a question is open.
+fn Dispatcher.route(edit self, entry: Entry) -> TaskSlot {
+  if entry.intent is :shortcut(task) { @focused = task.slot }
+  index = entry.event.control.index()
+  if entry.event.action is :press { @controls[index].receiver = @focused }
+  slot = @controls[index].receiver
+  if entry.intent is not :typing and slot == @focused { @is_asking = true }
+  slot
 }

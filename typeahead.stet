@@ -5,7 +5,7 @@
 
 pub module
 
-part events, task_table, routing
+part events, task_table, routing, focus
 
 import ./pool { Pool, Queue }
 
@@ -19,7 +19,7 @@ pub type PoolSize = Int where 2 <= it <= 0xffff_ffff
 pub type TaskCount = Int where 1 <= it <= 1 << 16
 
 // Why a call was refused.
-pub type Refusal = pool_full | already_down | not_down | too_many_tasks | no_such_task
+pub type Refusal = pool_full | already_down | not_down | too_many_tasks | no_such_task | not_asked
 
 Refusal is Shown {
   fn text(self) -> Text {
@@ -29,16 +29,22 @@ Refusal is Shown {
       :not_down => "that key or switch isn't down"
       :too_many_tasks => "there's no room for another task (see max_tasks)"
       :no_such_task => "there's no such task"
+      :not_asked => "that task doesn't owe an answer"
     }
   }
 }
 
 pub unique type Dispatcher {
   pub readonly settings: Settings,
-  pool: Pool<Event>,
+  pool: Pool<Entry>,
   tasks: List<TaskRecord>,
   controls: List<ControlState>,
   focused: TaskSlot = 0,
+
+  // A question is open from when a focus event is routed to the focused task until that task
+  // answers. Meanwhile later events wait in `ahead`, so the focus event is last in its mailbox.
+  is_asking: Bool = false,
+  ahead: Queue = Queue.empty(),
 
   // The pool always has this many slots free, one for each release that's still to come.
   controls_down: Size = 0,
@@ -51,7 +57,7 @@ pub fn Dispatcher.new(settings: Settings = Settings {}) -> Dispatcher {
   blank = Event { number: 0, time: 0s, control: :key(0), action: :press }
   Dispatcher {
     settings,
-    pool: Pool.new(settings.pool_size, blank),
+    pool: Pool.new(settings.pool_size, Entry { event: blank, intent: :typing }),
     tasks: List.filled(settings.max_tasks, TaskRecord {}),
     controls: List.filled(control_count, ControlState {}),
   }
@@ -61,6 +67,6 @@ pub fn Dispatcher.new(settings: Settings = Settings {}) -> Dispatcher {
 pub data Counts { accepted: Size, delivered: Size, waiting: Size }
 
 pub fn Dispatcher.counts(self) -> Counts {
-  waiting = @tasks.sum(record => Int(record.mailbox.size))
+  waiting = Int(@ahead.size) + @tasks.sum(record => Int(record.mailbox.size))
   Counts { accepted: @accepted, delivered: @delivered, waiting }
 }

@@ -1,13 +1,15 @@
-import typeahead { Control, Dispatcher, Event, Task }
+import typeahead { Control, Dispatcher, Event, Intent, Task }
 
 pub fn key(letter: u8) -> Control { :key(letter) }
 
+pub fn tap(edit input: Dispatcher, letter: u8, intent: Intent, now: Duration = 0s) {
+  _ = input.press(key(letter), now, intent)
+  _ = input.release(key(letter), now)
+}
+
 // Presses and releases the key for each letter.
 pub fn type_text(edit input: Dispatcher, text: Str, now: Duration = 0s) {
-  for letter in text.bytes {
-    _ = input.press(key(letter), now)
-    _ = input.release(key(letter), now)
-  }
+  for letter in text.bytes { tap(edit input, letter, :typing, now) }
 }
 
 // Writes a press as "+a" and a release as "-a". A switch is written as its number.
@@ -22,6 +24,6 @@ pub fn spell(event: Event) -> Text {
 // Reads all that's ready for a task.
 pub fn read_all(edit input: Dispatcher, task: Task) -> Text {
   var text = ""
-  while input.read(task) is some(event) { text.add(spell(event)) }
+  while input.read(task) is some(delivery) { text.add(spell(delivery.event)) }
   text
 }

@@ -17,8 +17,10 @@ test "an event keeps its time, and an earlier time doesn't jump the queue" {
   editor = input.add_task()
   expect input.press(:switch(255), 9s) == 0
   expect input.press(:key(1023), 8s) == 1
-  expect input.read(editor) == Event { number: 0, time: 9s, control: :switch(255), action: :press }
-  expect input.read(editor) == Event { number: 1, time: 8s, control: :key(1023), action: :press }
+  expect input.read(editor)?.event
+    == Event { number: 0, time: 9s, control: :switch(255), action: :press }
+  expect input.read(editor)?.event
+    == Event { number: 1, time: 8s, control: :key(1023), action: :press }
 }
 
 test "a key and a switch with the same number are different controls" {

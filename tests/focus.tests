@@ -1,0 +1,95 @@
+import typeahead { Counts, Dispatcher }
+import ./helpers { key, read_all, tap, type_text }
+
+test "what's typed ahead waits for the answer, and follows the focus" {
+  var input = Dispatcher.new()
+  launcher = input.add_task()
+  tap(edit input, 'E', :may_move_focus)
+  type_text(edit input, "hi")
+  expect input.read(launcher)?.must_answer == true
+  expect input.read(launcher) is none
+  expect input.counts() == Counts { accepted: 6, delivered: 1, waiting: 5 }
+
+  editor = input.add_task()  // It didn't even exist when the user typed.
+  input.answer(launcher, editor)
+  expect input.focus() == editor
+  expect read_all(edit input, editor) == "+h-h+i-i"
+  expect read_all(edit input, launcher) == "-E"
+}
+
+test "a task may keep the focus" {
+  var input = Dispatcher.new()
+  editor = input.add_task()
+  tap(edit input, 'E', :may_move_focus)
+  type_text(edit input, "a")
+  expect read_all(edit input, editor) == "+E"
+  input.answer(editor, editor)
+  expect read_all(edit input, editor) == "-E+a-a"
+}
+
+test "each of several focus events waits its turn" {
+  var input = Dispatcher.new()
+  (editor, dialog) = (input.add_task(), input.add_task())
+  tap(edit input, 'S', :may_move_focus)
+  type_text(edit input, "n")
+  tap(edit input, 'E', :may_move_focus)
+  type_text(edit input, "x")
+  expect read_all(edit input, editor) == "+S"
+  input.answer(editor, dialog)
+  expect read_all(edit input, editor) == "-S"
+  expect read_all(edit input, dialog) == "+n-n+E"
+  input.answer(dialog, editor)
+  expect read_all(edit input, editor) == "+x-x"
+  expect read_all(edit input, dialog) == "-E"
+}
+
+test "only the task that has read the focus event can answer, and only once" {
+  var input = Dispatcher.new()
+  (editor, other) = (input.add_task(), input.add_task())
+  _ = input.press(key('a'), 0s)
+  _ = input.press(key('E'), 0s, :may_move_focus)
+  expect input.read(editor)?.must_answer == false
+  expect input.answer(editor, other) fails :not_asked
+  expect input.read(editor)?.must_answer == true
+  expect input.answer(other, other) fails :not_asked
+  input.answer(editor, editor)
+  expect input.answer(editor, other) fails :not_asked
+}
+
+test "a shortcut moves the focus at its place in the input" {
+  var input = Dispatcher.new()
+  (editor, switcher, chat) = (input.add_task(), input.add_task(), input.add_task())
+  _ = input.press(key('A'), 0s)
+  tap(edit input, 'T', :shortcut(switcher))
+  _ = input.release(key('A'), 0s)
+  type_text(edit input, "x")
+  expect read_all(edit input, switcher) == "+T"
+  input.answer(switcher, chat)
+  expect read_all(edit input, editor) == "+A-A"
+  expect read_all(edit input, switcher) == "-T"
+  expect read_all(edit input, chat) == "+x-x"
+}
+
+test "a switch that acts when it's let go holds later input" {
+  var input = Dispatcher.new()
+  (menu, editor) = (input.add_task(), input.add_task())
+  _ = input.press(:switch(1), 0s)
+  _ = input.release(:switch(1), 0s, may_move_focus: true)
+  type_text(edit input, "a")
+  expect read_all(edit input, menu) == "+1-1"
+  input.answer(menu, editor)
+  expect read_all(edit input, editor) == "+a-a"
+}
+
+test "a release doesn't let a background task decide the focus" {
+  var input = Dispatcher.new()
+  (menu, editor) = (input.add_task(), input.add_task())
+  _ = input.press(:switch(1), 0s, :may_move_focus)
+  expect read_all(edit input, menu) == "+1"
+  input.answer(menu, editor)
+  _ = input.release(:switch(1), 0s, may_move_focus: true)
+  type_text(edit input, "a")
+  expect input.read(menu)?.must_answer == false
+  expect input.answer(menu, menu) fails :not_asked
+  expect read_all(edit input, editor) == "+a-a"
+}
