@@ -12,21 +12,38 @@ Task is Equal
 
 type TaskRecord {
   is_in_use: Bool = false,
+  base_priority: u8 = 0,
 
   // The events that have been routed to this task, and that it hasn't read.
   mailbox: Queue = Queue.empty(),
 }
 
-// Adds a task. The first one starts with the focus.
-pub fn Dispatcher.add_task(edit self) -> Task fails Refusal {
+// Adds a task. A higher priority is more urgent. The first task starts with the focus.
+pub fn Dispatcher.add_task(edit self, priority: u8 = 0) -> Task fails Refusal {
   slot = @tasks.find_where(record => not record.is_in_use) else fail :too_many_tasks
-  @tasks[slot].is_in_use = true
+  @tasks[slot] = TaskRecord { is_in_use: true, base_priority: priority }
   @task_in(u16(slot))
 }
 
 // The task that has the focus. It's none until a task has been added.
 pub fn Dispatcher.focus(self) -> Task? {
   if @tasks[@focused].is_in_use { @task_in(@focused) } else { none }
+}
+
+// The task that the user is waiting for: the focused one, while it has input to read or an answer
+// to give. So the boost passes on with the focus, and lasts until what was typed ahead is read.
+pub fn Dispatcher.boosted(self) -> Task? {
+  if @has_work(@focused) { @task_in(@focused) } else { none }
+}
+
+// The priority that the host's scheduler should run a task at now.
+pub fn Dispatcher.priority(self, task: Task) -> Int fails Refusal {
+  base = Int(@tasks[@slot_of(task)].base_priority)
+  if @boosted() == task { base + @settings.boost } else { base }
+}
+
+fn Dispatcher.has_work(self, slot: TaskSlot) -> Bool {
+  not @tasks[slot].mailbox.is_empty() or (@is_asking and slot == @focused)
 }
 
 fn Dispatcher.task_in(self, slot: TaskSlot) -> Task { Task { slot } }

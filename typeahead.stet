@@ -13,6 +13,9 @@ pub data Settings {
   // How many events can be stored. A press needs two free slots, as one is kept for its release.
   pool_size: PoolSize = 4096,
   max_tasks: TaskCount = 64,
+
+  // What a boost adds to a task's priority. The default lifts it above every other task.
+  boost: u16 = 256,
 }
 
 pub type PoolSize = Int where 2 <= it <= 0xffff_ffff
