@@ -15,6 +15,36 @@ pub fn Dispatcher.answer(edit self, task: Task, next: Task) fails Refusal {
   @route_ahead()
 }
 
+// Gives the focus to a task that asks for it by itself, such as a pop-up. A request that's refused
+// isn't remembered, so the task has to ask again.
+pub fn Dispatcher.request_focus(edit self, task: Task, now: Duration) fails Refusal {
+  claim if (old self).is_input_pending() or fails { @focus() == (old self).focus() }
+  claim if succeeds { @focus() == task }
+
+  // The harm: the focus is taken from a task that hasn't read its input, or that the user is
+  // holding a key down in, or from under what was typed ahead.
+  claim if @focused != old @focused {
+    old @controls_down == 0
+      and old @ahead.size == 0
+      and every at, record in old @tasks { at != old @focused or record.mailbox.size == 0 }
+  }
+
+  slot = @slot_of(task)
+  @set_clock(now)
+  if slot == @focused { return }
+  if @is_input_pending() { fail :input_pending }
+  if @clock < @quiet_at { fail :user_is_typing }
+  @focused = slot
+}
+
+// Whether any event is waiting, any key or switch is down, or a focus event has no answer yet.
+pub fn Dispatcher.is_input_pending(self) -> Bool {
+  @is_asking
+    or not @ahead.is_empty()
+    or @controls_down > 0
+    or @tasks.any(record => not record.mailbox.is_empty())
+}
+
 // Whether a task has read the focus event that later input is waiting on.
 fn Dispatcher.owes_answer(self, slot: TaskSlot) -> Bool {
   @is_asking and slot == @focused and @tasks[slot].mailbox.is_empty()

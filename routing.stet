@@ -64,6 +64,8 @@ fn Dispatcher.accept(
 ) -> Size {
   entry = Entry { event: Event { number: @accepted, time: now, control, action }, intent }
   @accepted += 1
+  @set_clock(now)
+  @quiet_at = @clock + @settings.quiet_time
   if @is_asking {
     @pool.push(edit @ahead, entry)
   } else {

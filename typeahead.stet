@@ -16,13 +16,26 @@ pub data Settings {
 
   // What a boost adds to a task's priority. The default lifts it above every other task.
   boost: u16 = 256,
+
+  // How long after the latest event a task still can't take the focus. A slow typist has nothing
+  // pending between one letter and the next, but is still in the middle of a sentence.
+  quiet_time: Span = 10s,
 }
 
+pub type Span = Duration where it >= 0s
 pub type PoolSize = Int where 2 <= it <= 0xffff_ffff
 pub type TaskCount = Int where 1 <= it <= 1 << 16
 
 // Why a call was refused.
-pub type Refusal = pool_full | already_down | not_down | too_many_tasks | no_such_task | not_asked
+pub type Refusal =
+  | pool_full
+  | already_down
+  | not_down
+  | too_many_tasks
+  | no_such_task
+  | not_asked
+  | input_pending
+  | user_is_typing
 
 Refusal is Shown {
   fn text(self) -> Text {
@@ -33,6 +46,8 @@ Refusal is Shown {
       :too_many_tasks => "there's no room for another task (see max_tasks)"
       :no_such_task => "there's no such task"
       :not_asked => "that task doesn't owe an answer"
+      :input_pending => "the focus can't move while input is pending"
+      :user_is_typing => "the focus can't move so soon after input (see quiet_time)"
     }
   }
 }
@@ -51,6 +66,10 @@ pub unique type Dispatcher {
 
   // The pool always has this many slots free, one for each release that's still to come.
   controls_down: Size = 0,
+
+  // The latest time that the host has passed in. It never goes back.
+  clock: Duration = 0s,
+  quiet_at: Duration = 0s,
   accepted: Size = 0,
   delivered: Size = 0,
 }
@@ -73,3 +92,5 @@ pub fn Dispatcher.counts(self) -> Counts {
   waiting = Int(@ahead.size) + @tasks.sum(record => Int(record.mailbox.size))
   Counts { accepted: @accepted, delivered: @delivered, waiting }
 }
+
+fn Dispatcher.set_clock(edit self, now: Duration) { @clock = max(@clock, now) }

@@ -1,4 +1,4 @@
-import typeahead { Counts, Dispatcher }
+import typeahead { Counts, Dispatcher, Settings }
 import ./helpers { key, read_all, tap, type_text }
 
 test "what's typed ahead waits for the answer, and follows the focus" {
@@ -92,4 +92,33 @@ test "a release doesn't let a background task decide the focus" {
   expect input.read(menu)?.must_answer == false
   expect input.answer(menu, menu) fails :not_asked
   expect read_all(edit input, editor) == "+a-a"
+}
+
+test "a background task can't take the focus at any stage of pending input" {
+  var input = Dispatcher.new()
+  (editor, pop_up) = (input.add_task(), input.add_task(255))
+  _ = input.press(key('a'), 0s)
+  expect input.request_focus(pop_up, 1h) fails :input_pending  // It's unread.
+  expect read_all(edit input, editor) == "+a"
+  expect input.request_focus(pop_up, 2h) fails :input_pending  // It's down.
+  _ = input.release(key('a'), 2h, may_move_focus: true)
+  expect read_all(edit input, editor) == "-a"
+  expect input.request_focus(pop_up, 3h) fails :input_pending  // It has no answer.
+  input.request_focus(editor, 3h)
+  input.answer(editor, editor)
+  expect input.focus() == editor
+
+  input.request_focus(pop_up, 3h)
+  type_text(edit input, "b", 3h)
+  expect read_all(edit input, pop_up) == "+b-b"
+}
+
+test "a background task can't take the focus between two slow letters" {
+  var input = Dispatcher.new(Settings { quiet_time: 30s })
+  (editor, pop_up) = (input.add_task(), input.add_task())
+  type_text(edit input, "a", 100s)
+  expect read_all(edit input, editor) == "+a-a"
+  expect input.request_focus(pop_up, 130s - 1us) fails :user_is_typing
+  input.request_focus(pop_up, 130s)
+  expect input.focus() == pop_up
 }
