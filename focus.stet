@@ -4,12 +4,14 @@ part of typeahead
 
 // Reports the outcome of the focus event that `task` has just read. `next` is the task that has the
 // focus now, which may be `task` itself. What was typed ahead is then routed from there.
-pub fn Dispatcher.answer(edit self, task: Task, next: Task) fails Refusal {
+pub fn Dispatcher.answer(edit self, task: Task, next: Task, now: Duration) fails Refusal {
   claim if fails { identical(self, old self) }
 
   slot = @slot_of(task)
   next_slot = @slot_of(next)
   if not @owes_answer(slot) { fail :not_asked }
+  @set_clock(now)
+  @note_progress(slot)
   @is_asking = false
   @focused = next_slot
   @route_ahead()
@@ -38,11 +40,13 @@ pub fn Dispatcher.request_focus(edit self, task: Task, now: Duration) fails Refu
 }
 
 // Whether any event is waiting, any key or switch is down, or a focus event has no answer yet.
+// Input that's held for recovery only counts while its task has the focus.
 pub fn Dispatcher.is_input_pending(self) -> Bool {
   @is_asking
     or not @ahead.is_empty()
     or @controls_down > 0
-    or @tasks.any(record => not record.mailbox.is_empty())
+    or not @tasks[@focused].mailbox.is_empty()
+    or @tasks.any(record => record.state is :responsive and not record.mailbox.is_empty())
 }
 
 // Whether a task has read the focus event that later input is waiting on.

@@ -41,9 +41,15 @@ pub fn Dispatcher.release(
 // Whether a press of this control has been accepted, and its release hasn't.
 pub fn Dispatcher.is_down(self, control: Control) -> Bool { @controls[control.index()].is_down }
 
-// Delivers the oldest event that's ready for this task, if there is one.
-pub fn Dispatcher.read(edit self, task: Task) -> Delivery? fails Refusal {
+// Delivers the oldest event that's ready for this task, if there is one. A hung task that reads is
+// responsive again, and starts with the input that was held for it.
+pub fn Dispatcher.read(edit self, task: Task, now: Duration) -> Delivery? fails Refusal {
   slot = @slot_of(task)
+  @set_clock(now)
+
+  // Polling isn't progress while an answer is due, or a task could hold up the input for ever.
+  if @owes_answer(slot) { return none }
+  @note_progress(slot)
   entry = try @pool.pop(edit @tasks[slot].mailbox)
   @delivered += 1
   Delivery { event: entry.event, must_answer: @owes_answer(slot) }
@@ -68,6 +74,10 @@ fn Dispatcher.accept(
   @quiet_at = @clock + @settings.quiet_time
   if @is_asking {
     @pool.push(edit @ahead, entry)
+    if intent is :shortcut(_) {
+      @shortcuts_ahead += 1
+      @route_ahead()
+    }
   } else {
     slot = @route(entry)
     @pool.push(edit @tasks[slot].mailbox, entry)
@@ -76,9 +86,16 @@ fn Dispatcher.accept(
   entry.event.number
 }
 
-// Routes what was typed ahead, up to the next question.
+// Routes what was typed ahead, up to the next question that's worth waiting for.
 fn Dispatcher.route_ahead(edit self) {
-  while not @is_asking and @pool.first(@ahead) is some(entry) {
+  loop {
+    if @is_asking {
+      if not @should_give_up() { return }
+      @is_asking = false
+    }
+
+    entry = @pool.first(@ahead) else return
+    if entry.intent is :shortcut(_) { @shortcuts_ahead -= 1 }
     slot = @route(entry)
     @pool.move_first(edit @ahead, edit @tasks[slot].mailbox)
   }
@@ -91,6 +108,7 @@ fn Dispatcher.route(edit self, entry: Entry) -> TaskSlot {
   index = entry.event.control.index()
   if entry.event.action is :press { @controls[index].receiver = @focused }
   slot = @controls[index].receiver
+  if not @has_work(slot) { @tasks[slot].since = @clock }
   if entry.intent is not :typing and slot == @focused { @is_asking = true }
   slot
 }

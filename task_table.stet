@@ -10,12 +10,19 @@ pub type Task { pub readonly slot: u16 }
 
 Task is Equal
 
+// A hung task's input is held for recovery.
+pub type TaskState = responsive | hung
+
 type TaskRecord {
   is_in_use: Bool = false,
+  state: TaskState = :responsive,
   base_priority: u8 = 0,
 
   // The events that have been routed to this task, and that it hasn't read.
   mailbox: Queue = Queue.empty(),
+
+  // When it last made progress, or was given work after having none.
+  since: Duration = 0s,
 }
 
 // Adds a task. A higher priority is more urgent. The first task starts with the focus.
@@ -30,10 +37,19 @@ pub fn Dispatcher.focus(self) -> Task? {
   if @tasks[@focused].is_in_use { @task_in(@focused) } else { none }
 }
 
+pub fn Dispatcher.state(self, task: Task) -> TaskState fails Refusal {
+  @tasks[@slot_of(task)].state
+}
+
 // The task that the user is waiting for: the focused one, while it has input to read or an answer
 // to give. So the boost passes on with the focus, and lasts until what was typed ahead is read.
+// A hung task has no boost, since one that's spinning would starve all the others.
 pub fn Dispatcher.boosted(self) -> Task? {
-  if @has_work(@focused) { @task_in(@focused) } else { none }
+  if @tasks[@focused].state is :responsive and @has_work(@focused) {
+    @task_in(@focused)
+  } else {
+    none
+  }
 }
 
 // The priority that the host's scheduler should run a task at now.
@@ -44,6 +60,11 @@ pub fn Dispatcher.priority(self, task: Task) -> Int fails Refusal {
 
 fn Dispatcher.has_work(self, slot: TaskSlot) -> Bool {
   not @tasks[slot].mailbox.is_empty() or (@is_asking and slot == @focused)
+}
+
+// How many events can't be delivered until this task reads or answers.
+fn Dispatcher.backlog(self, slot: TaskSlot) -> Size {
+  Int(@tasks[slot].mailbox.size) + if slot == @focused { Int(@ahead.size) } else { 0 }
 }
 
 fn Dispatcher.task_in(self, slot: TaskSlot) -> Task { Task { slot } }

@@ -5,7 +5,7 @@
 
 pub module
 
-part events, task_table, routing, focus
+part events, task_table, routing, focus, recovery
 
 import ./pool { Pool, Queue }
 
@@ -17,12 +17,16 @@ pub data Settings {
   // What a boost adds to a task's priority. The default lifts it above every other task.
   boost: u16 = 256,
 
+  // How long a task may go without reading or answering, while it has input, before it's hung.
+  patience: Patience = 5s,
+
   // How long after the latest event a task still can't take the focus. A slow typist has nothing
   // pending between one letter and the next, but is still in the middle of a sentence.
-  quiet_time: Span = 10s,
+  quiet_time: QuietTime = 10s,
 }
 
-pub type Span = Duration where it >= 0s
+pub type Patience = Duration where it > 0s
+pub type QuietTime = Duration where it >= 0s
 pub type PoolSize = Int where 2 <= it <= 0xffff_ffff
 pub type TaskCount = Int where 1 <= it <= 1 << 16
 
@@ -63,6 +67,7 @@ pub unique type Dispatcher {
   // answers. Meanwhile later events wait in `ahead`, so the focus event is last in its mailbox.
   is_asking: Bool = false,
   ahead: Queue = Queue.empty(),
+  shortcuts_ahead: Size = 0,
 
   // The pool always has this many slots free, one for each release that's still to come.
   controls_down: Size = 0,
@@ -70,6 +75,10 @@ pub unique type Dispatcher {
   // The latest time that the host has passed in. It never goes back.
   clock: Duration = 0s,
   quiet_at: Duration = 0s,
+
+  // No task can become hung before this.
+  next_check: Duration = 0s,
+
   accepted: Size = 0,
   delivered: Size = 0,
 }
@@ -86,11 +95,19 @@ pub fn Dispatcher.new(settings: Settings = Settings {}) -> Dispatcher {
 }
 
 // Where the accepted events are. The others add up to `accepted`.
-pub data Counts { accepted: Size, delivered: Size, waiting: Size }
+pub data Counts { accepted: Size, delivered: Size, waiting: Size, held: Size }
 
 pub fn Dispatcher.counts(self) -> Counts {
-  waiting = Int(@ahead.size) + @tasks.sum(record => Int(record.mailbox.size))
-  Counts { accepted: @accepted, delivered: @delivered, waiting }
+  var waiting = 0, held = 0
+  for slot, record in @tasks {
+    if record.state is :responsive {
+      waiting += @backlog(u16(slot))
+    } else {
+      held += @backlog(u16(slot))
+    }
+  }
+
+  Counts { accepted: @accepted, delivered: @delivered, waiting, held }
 }
 
 fn Dispatcher.set_clock(edit self, now: Duration) { @clock = max(@clock, now) }

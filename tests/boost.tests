@@ -12,7 +12,7 @@ test "the boost lasts until the answer, and then passes to the task that reads t
   expect read_all(edit input, launcher) == "+E"
   expect input.boosted() == launcher
 
-  input.answer(launcher, editor)
+  input.answer(launcher, editor, 0s)
   expect input.priority(launcher) == 0 and input.priority(editor) == 259
   expect read_all(edit input, editor) == "+h-h+i-i"
   expect input.boosted() is none and input.priority(editor) == 3

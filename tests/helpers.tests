@@ -22,8 +22,14 @@ pub fn spell(event: Event) -> Text {
 }
 
 // Reads all that's ready for a task.
-pub fn read_all(edit input: Dispatcher, task: Task) -> Text {
+pub fn read_all(edit input: Dispatcher, task: Task, now: Duration = 0s) -> Text {
   var text = ""
-  while input.read(task) is some(delivery) { text.add(spell(delivery.event)) }
+  while input.read(task, now) is some(delivery) { text.add(spell(delivery.event)) }
+  text
+}
+
+pub fn held_for(input: Dispatcher, task: Task) -> Text {
+  var text = ""
+  input.each_held(task, event => text.add(spell(event)))
   text
 }

@@ -9,7 +9,7 @@ test "the focused task reads each event once, in order" {
   expect input.focus() == editor
   expect read_all(edit input, other) == ""
   expect read_all(edit input, editor) == "+h-h+i-i"
-  expect input.counts() == Counts { accepted: 4, delivered: 4, waiting: 0 }
+  expect input.counts() == Counts { accepted: 4, delivered: 4, waiting: 0, held: 0 }
 }
 
 test "an event keeps its time, and an earlier time doesn't jump the queue" {
@@ -17,9 +17,9 @@ test "an event keeps its time, and an earlier time doesn't jump the queue" {
   editor = input.add_task()
   expect input.press(:switch(255), 9s) == 0
   expect input.press(:key(1023), 8s) == 1
-  expect input.read(editor)?.event
+  expect input.read(editor, 0s)?.event
     == Event { number: 0, time: 9s, control: :switch(255), action: :press }
-  expect input.read(editor)?.event
+  expect input.read(editor, 0s)?.event
     == Event { number: 1, time: 8s, control: :key(1023), action: :press }
 }
 

@@ -1,0 +1,63 @@
+// Tasks that hang, and the input that's held for them.
+//
+// Held input stays in its task's mailbox, so setting it aside and giving it back move nothing, and
+// can't change its order. A hung task also keeps the focus until the user leaves it. Someone who is
+// looking at the keyboard will finish their sentence, and all of it should end up in one place.
+
+part of typeahead
+
+// Marks the tasks that have run out of time as hung, and returns the time by which it should be
+// called again. Before that time it does no work, so it can also be called on every timer tick.
+pub fn Dispatcher.tick(edit self, now: Duration) -> Duration {
+  @set_clock(now)
+  if @clock < @next_check { return @next_check }
+
+  // The clock never goes back, so work that's handed out from now on isn't due before this.
+  @next_check = @clock + @settings.patience
+  for slot in 0..@tasks.size {
+    if @tasks[slot].state is not :responsive or not @has_work(u16(slot)) { continue }
+    deadline = @tasks[slot].since + @settings.patience
+    if deadline <= @clock {
+      @tasks[slot].state = :hung
+    } else {
+      @next_check = min(@next_check, deadline)
+    }
+  }
+
+  @route_ahead()
+  @next_check
+}
+
+// Reports that the host has started a task's program again. It's still the same task, and the new
+// run reads all the input that the old one hadn't. If the old run owed an answer, which the new one
+// can't know, the task keeps the focus.
+pub fn Dispatcher.restart(edit self, task: Task, now: Duration) fails Refusal {
+  slot = @slot_of(task)
+  @set_clock(now)
+  @note_progress(slot)
+  if @owes_answer(slot) {
+    @is_asking = false
+    @route_ahead()
+  }
+}
+
+// Visits the input that's held for a task, oldest first, and leaves it there. A host can use this
+// to show the user that their sentence is safe.
+pub fn Dispatcher.each_held(self, task: Task, visit: fn(Event)) fails Refusal {
+  slot = @slot_of(task)
+  if @tasks[slot].state is :responsive { return }
+  @pool.each(@tasks[slot].mailbox, entry => visit(entry.event))
+  if slot == @focused { @pool.each(@ahead, entry => visit(entry.event)) }
+}
+
+fn Dispatcher.note_progress(edit self, slot: TaskSlot) {
+  @tasks[slot].state = :responsive
+  @tasks[slot].since = @clock
+}
+
+// Whether to stop waiting for the answer to the open question. A hang isn't reason enough, as the
+// task may only be slow, and then what was typed ahead should still go where its answer says. But
+// the user mustn't be kept from leaving.
+fn Dispatcher.should_give_up(self) -> Bool {
+  @tasks[@focused].state is :hung and @shortcuts_ahead > 0
+}

@@ -1,0 +1,106 @@
+import typeahead { Counts, Dispatcher }
+import ./helpers { held_for, read_all, tap, type_text }
+
+test "a task hangs when its input has gone unread for too long, and gets it all back" {
+  var input = Dispatcher.new()
+  editor = input.add_task()
+  expect input.tick(99s) == 104s  // A task with nothing to read isn't hung.
+  type_text(edit input, "a", 100s)
+  type_text(edit input, "b", 103s)  // More input doesn't buy it more time.
+  expect input.tick(105s - 1us) == 105s
+  expect input.state(editor) == :responsive and held_for(input, editor) == ""
+
+  _ = input.tick(105s)
+  expect input.state(editor) == :hung and input.boosted() is none
+  type_text(edit input, "c", 106s)
+  expect held_for(input, editor) == "+a-a+b-b+c-c"
+  expect input.counts() == Counts { accepted: 6, delivered: 0, waiting: 0, held: 6 }
+
+  expect read_all(edit input, editor, 200s) == "+a-a+b-b+c-c"
+  expect input.state(editor) == :responsive
+}
+
+test "a slow task that keeps reading isn't hung" {
+  var input = Dispatcher.new()
+  editor = input.add_task()
+  type_text(edit input, "abc")
+  for n in 1..=6 {
+    _ = input.tick(n * 4s)
+    expect input.state(editor) == :responsive
+    _ = input.read(editor, n * 4s)
+  }
+}
+
+test "a late answer still decides where the sentence goes" {
+  var input = Dispatcher.new()
+  (launcher, editor) = (input.add_task(), input.add_task())
+  tap(edit input, 'E', :may_move_focus)
+  expect read_all(edit input, launcher) == "+E"
+  expect input.read(launcher, 4s) is none  // Polling doesn't put off the hang.
+  _ = input.tick(5s)
+  type_text(edit input, "hi", 60s)
+  expect held_for(input, launcher) == "-E+h-h+i-i"
+
+  input.answer(launcher, editor, 90s)
+  expect input.state(launcher) == :responsive
+  expect read_all(edit input, editor, 90s) == "+h-h+i-i"
+}
+
+test "a shortcut gets the user away from a task that hangs before it answers" {
+  var input = Dispatcher.new()
+  (editor, chat) = (input.add_task(), input.add_task())
+  tap(edit input, 'E', :may_move_focus)
+  expect read_all(edit input, editor) == "+E"
+  type_text(edit input, "a")
+  tap(edit input, 'E', :may_move_focus)
+
+  // The shortcut comes either before the hang is noticed or after.
+  is_early = each(true, false)
+  if not is_early { _ = input.tick(5s) }
+  tap(edit input, 'T', :shortcut(chat))
+  if is_early { _ = input.tick(5s) }
+  expect input.focus() == chat and held_for(input, editor) == "-E+a-a+E-E"
+  expect read_all(edit input, chat, 5s) == "+T"
+
+  // The editor has lost its say.
+  expect input.answer(editor, editor, 6s) fails :not_asked
+  while input.read(editor, 6s) is some(delivery) { expect not delivery.must_answer }
+  expect input.focus() == chat
+}
+
+test "a restarted task reads what its old run didn't" {
+  var input = Dispatcher.new()
+  editor = input.add_task()
+  tap(edit input, 'E', :may_move_focus)
+  type_text(edit input, "a")
+  expect read_all(edit input, editor) == "+E"
+  _ = input.tick(5s)
+  input.restart(editor, 20s)
+  _ = input.tick(24s)
+  expect input.boosted() == editor
+  expect read_all(edit input, editor, 24s) == "-E+a-a"
+}
+
+test "held input guards the focus until the user leaves the hung task" {
+  var input = Dispatcher.new()
+  (editor, chat, pop_up) = (input.add_task(), input.add_task(), input.add_task())
+  type_text(edit input, "a")
+  _ = input.tick(5s)
+  expect input.request_focus(pop_up, 1h) fails :input_pending
+
+  tap(edit input, 'T', :shortcut(chat), 1h)
+  expect read_all(edit input, chat, 1h) == "+T"
+  input.answer(chat, chat, 1h)
+  expect read_all(edit input, chat, 1h) == "-T"
+  input.request_focus(pop_up, 2h)
+  expect held_for(input, editor) == "+a-a"
+}
+
+test "a time from the past doesn't bring a deadline forward" {
+  var input = Dispatcher.new()
+  editor = input.add_task()
+  _ = input.tick(100s)
+  type_text(edit input, "a", 1s)
+  _ = input.tick(104s)
+  expect input.state(editor) == :responsive
+}
