@@ -14,8 +14,8 @@ pub fn Dispatcher.press(
   now: Duration,
   intent: Intent = :typing,
 ) -> Size fails Refusal {
-  if intent is :shortcut(task) { _ = @slot_of(task) }
-  if @press_refusal(control) is some(reason) { fail reason }
+  target = if intent is :shortcut(task) { @slot_of(task) } else { @focused }
+  if @press_refusal(control, target) is some(reason) { fail reason }
   @controls[control.index()].is_down = true
   @controls_down += 1
   @accept(control, :press, now, intent)
@@ -55,10 +55,14 @@ pub fn Dispatcher.read(edit self, task: Task, now: Duration) -> Delivery? fails 
   Delivery { event: entry.event, must_answer: @owes_answer(slot) }
 }
 
-fn Dispatcher.press_refusal(self, control: Control) -> Refusal? {
+fn Dispatcher.press_refusal(self, control: Control, target: TaskSlot) -> Refusal? {
   if @is_down(control) { return :already_down }
   if @focus() is none { return :no_such_task }
-  if Int(@pool.free) - @controls_down < 2 { :pool_full } else { none }
+
+  // The press, its release, and the releases that have already been promised a slot.
+  needed = 2 + @controls_down
+  if needed > @pool.free { return :pool_full }
+  if @backlog(target) + needed > @max_backlog { :backlog_full } else { none }
 }
 
 fn Dispatcher.accept(

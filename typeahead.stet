@@ -12,6 +12,10 @@ import ./pool { Pool, Queue }
 pub data Settings {
   // How many events can be stored. A press needs two free slots, as one is kept for its release.
   pool_size: PoolSize = 4096,
+
+  // The share of the pool that presses for any one task can't fill. It leaves the user room to
+  // switch away from a hung task and work in another.
+  reserve_percent: ReservePercent = 5,
   max_tasks: TaskCount = 64,
 
   // What a boost adds to a task's priority. The default lifts it above every other task.
@@ -28,11 +32,15 @@ pub data Settings {
 pub type Patience = Duration where it > 0s
 pub type QuietTime = Duration where it >= 0s
 pub type PoolSize = Int where 2 <= it <= 0xffff_ffff
+
+// Under half, so that even the smallest pool has room for one press and its release.
+pub type ReservePercent = Int where 0 <= it < 50
 pub type TaskCount = Int where 1 <= it <= 1 << 16
 
 // Why a call was refused.
 pub type Refusal =
   | pool_full
+  | backlog_full
   | already_down
   | not_down
   | too_many_tasks
@@ -45,6 +53,7 @@ Refusal is Shown {
   fn text(self) -> Text {
     match self {
       :pool_full => "there's no room for more input (see pool_size)"
+      :backlog_full => "that task has too much unread input (see reserve_percent)"
       :already_down => "that key or switch is already down"
       :not_down => "that key or switch isn't down"
       :too_many_tasks => "there's no room for another task (see max_tasks)"
@@ -59,6 +68,7 @@ Refusal is Shown {
 pub unique type Dispatcher {
   pub readonly settings: Settings,
   pool: Pool<Entry>,
+  max_backlog: Size,
   tasks: List<TaskRecord>,
   controls: List<ControlState>,
   focused: TaskSlot = 0,
@@ -89,6 +99,7 @@ pub fn Dispatcher.new(settings: Settings = Settings {}) -> Dispatcher {
   Dispatcher {
     settings,
     pool: Pool.new(settings.pool_size, Entry { event: blank, intent: :typing }),
+    max_backlog: settings.pool_size - settings.pool_size * settings.reserve_percent / 100,
     tasks: List.filled(settings.max_tasks, TaskRecord {}),
     controls: List.filled(control_count, ControlState {}),
   }

@@ -1,5 +1,5 @@
-import typeahead { Counts, Dispatcher }
-import ./helpers { held_for, read_all, tap, type_text }
+import typeahead { Counts, Dispatcher, Intent, Settings }
+import ./helpers { held_for, key, read_all, tap, type_text }
 
 test "a task hangs when its input has gone unread for too long, and gets it all back" {
   var input = Dispatcher.new()
@@ -103,4 +103,21 @@ test "a time from the past doesn't bring a deadline forward" {
   type_text(edit input, "a", 1s)
   _ = input.tick(104s)
   expect input.state(editor) == :responsive
+}
+
+test "typing at a hung task leaves room to switch away and work" {
+  var input = Dispatcher.new(Settings { pool_size: 10, reserve_percent: 40 })
+  (editor, chat) = (input.add_task(), input.add_task())
+  tap(edit input, 'a', each(Intent.typing, Intent.may_move_focus))
+  type_text(edit input, "bc")
+  _ = input.tick(5s)
+  expect input.press(key('d'), 5s) fails :backlog_full
+  expect input.press(key('d'), 5s, :shortcut(editor)) fails :backlog_full
+
+  tap(edit input, 'T', :shortcut(chat), 5s)
+  type_text(edit input, "x", 5s)
+  expect read_all(edit input, chat, 5s) == "+T"
+  input.answer(chat, chat, 5s)
+  expect read_all(edit input, chat, 5s) == "-T+x-x"
+  expect held_for(input, editor) == "+a-a+b-b+c-c"
 }
