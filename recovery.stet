@@ -1,4 +1,4 @@
-// Tasks that hang, and the input that's held for them.
+// Tasks that hang or end, and the input that's held for them.
 //
 // Held input stays in its task's mailbox, so setting it aside and giving it back move nothing, and
 // can't change its order. A hung task also keeps the focus until the user leaves it. Someone who is
@@ -41,13 +41,37 @@ pub fn Dispatcher.restart(edit self, task: Task, now: Duration) fails Refusal {
   }
 }
 
+// Reports that a task is gone for good. Its unread input, and any more that's meant for it, is held
+// until it's salvaged. It keeps the focus if it has it, so that the rest of a sentence isn't typed
+// into some other program. A task that closes normally should pass the focus on by `answer` first.
+pub fn Dispatcher.end_task(edit self, task: Task, now: Duration) fails Refusal {
+  slot = @slot_of(task)
+  @set_clock(now)
+  @tasks[slot].state = :ended
+  @route_ahead()
+}
+
+// Hands the input of tasks that have ended to `keep`, each task's in order, and frees its room in
+// the pool. If `keep` fails, as it might on a full disk, that event and the rest stay held.
+pub fn Dispatcher.salvage<E>(edit self, now: Duration, keep: fn(Task, Event) fails E) fails E {
+  @set_clock(now)
+  for slot in 0..@tasks.size {
+    if @tasks[slot].state is not :ended { continue }
+    task = @task_in(u16(slot))
+    while @pool.first(@tasks[slot].mailbox) is some(entry) {
+      keep(task, entry.event)
+      _ = @pool.pop(edit @tasks[slot].mailbox)
+      @salvaged += 1
+    }
+  }
+}
+
 // Visits the input that's held for a task, oldest first, and leaves it there. A host can use this
 // to show the user that their sentence is safe.
-pub fn Dispatcher.each_held(self, task: Task, visit: fn(Event)) fails Refusal {
-  slot = @slot_of(task)
-  if @tasks[slot].state is :responsive { return }
-  @pool.each(@tasks[slot].mailbox, entry => visit(entry.event))
-  if slot == @focused { @pool.each(@ahead, entry => visit(entry.event)) }
+pub fn Dispatcher.each_held(self, task: Task, visit: fn(Event)) {
+  if not @is_in_table(task) or @state(task) is :responsive { return }
+  @pool.each(@tasks[task.slot].mailbox, entry => visit(entry.event))
+  if task.slot == @focused { @pool.each(@ahead, entry => visit(entry.event)) }
 }
 
 fn Dispatcher.note_progress(edit self, slot: TaskSlot) {
@@ -59,5 +83,9 @@ fn Dispatcher.note_progress(edit self, slot: TaskSlot) {
 // task may only be slow, and then what was typed ahead should still go where its answer says. But
 // the user mustn't be kept from leaving.
 fn Dispatcher.should_give_up(self) -> Bool {
-  @tasks[@focused].state is :hung and @shortcuts_ahead > 0
+  match @tasks[@focused].state {
+    :responsive => false
+    :hung => @shortcuts_ahead > 0
+    :ended => true
+  }
 }

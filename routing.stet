@@ -78,8 +78,9 @@ fn Dispatcher.accept(
   @quiet_at = @clock + @settings.quiet_time
   if @is_asking {
     @pool.push(edit @ahead, entry)
-    if intent is :shortcut(_) {
+    if intent is :shortcut(task) {
       @shortcuts_ahead += 1
+      @tasks[task.slot].expected += 1
       @route_ahead()
     }
   } else {
@@ -99,7 +100,11 @@ fn Dispatcher.route_ahead(edit self) {
     }
 
     entry = @pool.first(@ahead) else return
-    if entry.intent is :shortcut(_) { @shortcuts_ahead -= 1 }
+    if entry.intent is :shortcut(task) {
+      @shortcuts_ahead -= 1
+      @tasks[task.slot].expected -= 1
+    }
+
     slot = @route(entry)
     @pool.move_first(edit @ahead, edit @tasks[slot].mailbox)
   }
@@ -112,7 +117,11 @@ fn Dispatcher.route(edit self, entry: Entry) -> TaskSlot {
   index = entry.event.control.index()
   if entry.event.action is :press { @controls[index].receiver = @focused }
   slot = @controls[index].receiver
+  if entry.event.action is :press { @tasks[slot].expected += 1 } else { @tasks[slot].expected -= 1 }
   if not @has_work(slot) { @tasks[slot].since = @clock }
-  if entry.intent is not :typing and slot == @focused { @is_asking = true }
+  if entry.intent is not :typing and slot == @focused and @tasks[slot].state is not :ended {
+    @is_asking = true
+  }
+
   slot
 }

@@ -5,17 +5,19 @@ part of typeahead
 type TaskSlot = u16
 
 // Names a task of the dispatcher that returned it. The slot is below `max_tasks`, so a host can use
-// it as an index into its own tables.
-pub type Task { pub readonly slot: u16 }
+// it as an index into its own tables. A slot is reused, but with a new generation, so the name of a
+// task that has ended never comes to mean another.
+pub type Task { pub readonly slot: u16, generation: u32 }
 
 Task is Equal
 
-// A hung task's input is held for recovery.
-pub type TaskState = responsive | hung
+// The input of a task that's hung or has ended is held for recovery.
+pub type TaskState = responsive | hung | ended
 
+// The defaults are those of a slot that has never been used.
 type TaskRecord {
-  is_in_use: Bool = false,
-  state: TaskState = :responsive,
+  generation: u32 = 0,
+  state: TaskState = :ended,
   base_priority: u8 = 0,
 
   // The events that have been routed to this task, and that it hasn't read.
@@ -23,22 +25,41 @@ type TaskRecord {
 
   // When it last made progress, or was given work after having none.
   since: Duration = 0s,
+
+  // How many releases and shortcuts are meant for it, but haven't been routed yet.
+  expected: u32 = 0,
 }
 
 // Adds a task. A higher priority is more urgent. The first task starts with the focus.
 pub fn Dispatcher.add_task(edit self, priority: u8 = 0) -> Task fails Refusal {
-  slot = @tasks.find_where(record => not record.is_in_use) else fail :too_many_tasks
-  @tasks[slot] = TaskRecord { is_in_use: true, base_priority: priority }
-  @task_in(u16(slot))
+  slot = @free_slot() else fail :too_many_tasks
+  generation = @tasks[slot].generation + 1
+  @tasks[slot] = TaskRecord { generation, state: :responsive, base_priority: priority }
+  @task_in(slot)
 }
 
-// The task that has the focus. It's none until a task has been added.
+// A task that has ended keeps its slot for as long as any input could reach it, since the slot's
+// next task would get that input. A slot that has run out of generations is never used again.
+fn Dispatcher.free_slot(self) -> TaskSlot? {
+  for index, record in @tasks {
+    slot = u16(index)
+    if record.state is not :ended or record.generation == u32.max_value() { continue }
+    if record.mailbox.is_empty() and record.expected == 0 and @focus() != @task_in(slot) {
+      return slot
+    }
+  }
+
+  none
+}
+
+// The task that has the focus, even if it's hung or has ended. It's none until a task has been
+// added.
 pub fn Dispatcher.focus(self) -> Task? {
-  if @tasks[@focused].is_in_use { @task_in(@focused) } else { none }
+  if @tasks[@focused].generation > 0 { @task_in(@focused) } else { none }
 }
 
-pub fn Dispatcher.state(self, task: Task) -> TaskState fails Refusal {
-  @tasks[@slot_of(task)].state
+pub fn Dispatcher.state(self, task: Task) -> TaskState {
+  if @is_in_table(task) { @tasks[task.slot].state } else { :ended }
 }
 
 // The task that the user is waiting for: the focused one, while it has input to read or an answer
@@ -67,10 +88,16 @@ fn Dispatcher.backlog(self, slot: TaskSlot) -> Size {
   Int(@tasks[slot].mailbox.size) + if slot == @focused { Int(@ahead.size) } else { 0 }
 }
 
-fn Dispatcher.task_in(self, slot: TaskSlot) -> Task { Task { slot } }
+fn Dispatcher.task_in(self, slot: TaskSlot) -> Task {
+  Task { slot, generation: @tasks[slot].generation }
+}
 
+fn Dispatcher.is_in_table(self, task: Task) -> Bool {
+  task.slot < @tasks.size and @tasks[task.slot].generation == task.generation
+}
+
+// The slot of a task that hasn't ended.
 fn Dispatcher.slot_of(self, task: Task) -> TaskSlot fails Refusal {
-  record = @tasks.get(task.slot) else fail :no_such_task
-  if not record.is_in_use { fail :no_such_task }
+  if @state(task) is :ended { fail :no_such_task }
   task.slot
 }

@@ -57,7 +57,7 @@ Refusal is Shown {
       :already_down => "that key or switch is already down"
       :not_down => "that key or switch isn't down"
       :too_many_tasks => "there's no room for another task (see max_tasks)"
-      :no_such_task => "there's no such task"
+      :no_such_task => "there's no such task, or it has ended"
       :not_asked => "that task doesn't owe an answer"
       :input_pending => "the focus can't move while input is pending"
       :user_is_typing => "the focus can't move so soon after input (see quiet_time)"
@@ -91,6 +91,7 @@ pub unique type Dispatcher {
 
   accepted: Size = 0,
   delivered: Size = 0,
+  salvaged: Size = 0,
 }
 
 // Takes all the memory that the dispatcher will ever use.
@@ -105,8 +106,8 @@ pub fn Dispatcher.new(settings: Settings = Settings {}) -> Dispatcher {
   }
 }
 
-// Where the accepted events are. The others add up to `accepted`.
-pub data Counts { accepted: Size, delivered: Size, waiting: Size, held: Size }
+// Where the accepted events are. The other four add up to `accepted`.
+pub data Counts { accepted: Size, delivered: Size, salvaged: Size, waiting: Size, held: Size }
 
 pub fn Dispatcher.counts(self) -> Counts {
   var waiting = 0, held = 0
@@ -118,7 +119,7 @@ pub fn Dispatcher.counts(self) -> Counts {
     }
   }
 
-  Counts { accepted: @accepted, delivered: @delivered, waiting, held }
+  Counts { accepted: @accepted, delivered: @delivered, salvaged: @salvaged, waiting, held }
 }
 
 fn Dispatcher.set_clock(edit self, now: Duration) { @clock = max(@clock, now) }

@@ -8,7 +8,7 @@ test "what's typed ahead waits for the answer, and follows the focus" {
   type_text(edit input, "hi")
   expect input.read(launcher, 0s)?.must_answer == true
   expect input.read(launcher, 0s) is none
-  expect input.counts() == Counts { accepted: 6, delivered: 1, waiting: 5, held: 0 }
+  expect input.counts() == Counts { accepted: 6, delivered: 1, salvaged: 0, waiting: 5, held: 0 }
 
   editor = input.add_task()  // It didn't even exist when the user typed.
   input.answer(launcher, editor, 0s)

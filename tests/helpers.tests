@@ -33,3 +33,14 @@ pub fn held_for(input: Dispatcher, task: Task) -> Text {
   input.each_held(task, event => text.add(spell(event)))
   text
 }
+
+// Salvages everything, and expects that it was all held for this task.
+pub fn salvage_all(edit input: Dispatcher, task: Task, now: Duration = 0s) -> Text {
+  var text = ""
+  input.salvage(now, (owner, event) => {
+    expect owner == task
+    text.add(spell(event))
+  })
+
+  text
+}

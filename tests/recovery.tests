@@ -14,7 +14,7 @@ test "a task hangs when its input has gone unread for too long, and gets it all 
   expect input.state(editor) == :hung and input.boosted() is none
   type_text(edit input, "c", 106s)
   expect held_for(input, editor) == "+a-a+b-b+c-c"
-  expect input.counts() == Counts { accepted: 6, delivered: 0, waiting: 0, held: 6 }
+  expect input.counts() == Counts { accepted: 6, delivered: 0, salvaged: 0, waiting: 0, held: 6 }
 
   expect read_all(edit input, editor, 200s) == "+a-a+b-b+c-c"
   expect input.state(editor) == :responsive

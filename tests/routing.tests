@@ -9,7 +9,7 @@ test "the focused task reads each event once, in order" {
   expect input.focus() == editor
   expect read_all(edit input, other) == ""
   expect read_all(edit input, editor) == "+h-h+i-i"
-  expect input.counts() == Counts { accepted: 4, delivered: 4, waiting: 0, held: 0 }
+  expect input.counts() == Counts { accepted: 4, delivered: 4, salvaged: 0, waiting: 0, held: 0 }
 }
 
 test "an event keeps its time, and an earlier time doesn't jump the queue" {
