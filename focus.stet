@@ -13,7 +13,8 @@ pub fn Dispatcher.answer(edit self, task: Task, next: Task, now: Duration) fails
   @set_clock(now)
   @note_progress(slot)
   @is_asking = false
-  @focused = next_slot
+  @log(:answered(task))
+  @move_focus(next_slot)
   @route_ahead()
 }
 
@@ -34,9 +35,12 @@ pub fn Dispatcher.request_focus(edit self, task: Task, now: Duration) fails Refu
   slot = @slot_of(task)
   @set_clock(now)
   if slot == @focused { return }
-  if @is_input_pending() { fail :input_pending }
-  if @clock < @quiet_at { fail :user_is_typing }
-  @focused = slot
+  if @focus_refusal() is some(reason) {
+    @log(:focus_refused(task))
+    fail reason
+  }
+
+  @move_focus(slot)
 }
 
 // Whether any event is waiting, any key or switch is down, or a focus event has no answer yet.
@@ -47,6 +51,16 @@ pub fn Dispatcher.is_input_pending(self) -> Bool {
     or @controls_down > 0
     or not @tasks[@focused].mailbox.is_empty()
     or @tasks.any(record => record.state is :responsive and not record.mailbox.is_empty())
+}
+
+fn Dispatcher.focus_refusal(self) -> Refusal? {
+  if @is_input_pending() { return :input_pending }
+  if @clock < @quiet_at { :user_is_typing } else { none }
+}
+
+fn Dispatcher.move_focus(edit self, slot: TaskSlot) {
+  if slot != @focused { @log(:focused(@task_in(slot))) }
+  @focused = slot
 }
 
 // Whether a task has read the focus event that later input is waiting on.

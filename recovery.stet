@@ -19,6 +19,7 @@ pub fn Dispatcher.tick(edit self, now: Duration) -> Duration {
     deadline = @tasks[slot].since + @settings.patience
     if deadline <= @clock {
       @tasks[slot].state = :hung
+      @log(:hung(@task_in(u16(slot)), @backlog(u16(slot))))
     } else {
       @next_check = min(@next_check, deadline)
     }
@@ -36,7 +37,7 @@ pub fn Dispatcher.restart(edit self, task: Task, now: Duration) fails Refusal {
   @set_clock(now)
   @note_progress(slot)
   if @owes_answer(slot) {
-    @is_asking = false
+    @give_up()
     @route_ahead()
   }
 }
@@ -48,6 +49,7 @@ pub fn Dispatcher.end_task(edit self, task: Task, now: Duration) fails Refusal {
   slot = @slot_of(task)
   @set_clock(now)
   @tasks[slot].state = :ended
+  @log(:ended(task, @backlog(slot)))
   @route_ahead()
 }
 
@@ -62,6 +64,7 @@ pub fn Dispatcher.salvage<E>(edit self, now: Duration, keep: fn(Task, Event) fai
       keep(task, entry.event)
       _ = @pool.pop(edit @tasks[slot].mailbox)
       @salvaged += 1
+      @log(:salvaged(entry.event.number, task))
     }
   }
 }
@@ -75,6 +78,7 @@ pub fn Dispatcher.each_held(self, task: Task, visit: fn(Event)) {
 }
 
 fn Dispatcher.note_progress(edit self, slot: TaskSlot) {
+  if @tasks[slot].state is :hung { @log(:recovered(@task_in(slot))) }
   @tasks[slot].state = :responsive
   @tasks[slot].since = @clock
 }
@@ -88,4 +92,10 @@ fn Dispatcher.should_give_up(self) -> Bool {
     :hung => @shortcuts_ahead > 0
     :ended => true
   }
+}
+
+// Closes the open question, and leaves the focus where it is.
+fn Dispatcher.give_up(edit self) {
+  @is_asking = false
+  @log(:gave_up(@task_in(@focused)))
 }

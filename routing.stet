@@ -14,8 +14,12 @@ pub fn Dispatcher.press(
   now: Duration,
   intent: Intent = :typing,
 ) -> Size fails Refusal {
-  target = if intent is :shortcut(task) { @slot_of(task) } else { @focused }
-  if @press_refusal(control, target) is some(reason) { fail reason }
+  @set_clock(now)
+  if @press_refusal(control, intent) is some(reason) {
+    @log(:press_refused(reason))
+    fail reason
+  }
+
   @controls[control.index()].is_down = true
   @controls_down += 1
   @accept(control, :press, now, intent)
@@ -33,6 +37,7 @@ pub fn Dispatcher.release(
   claim fails == not (old self).is_down(control)
 
   if not @is_down(control) { fail :not_down }
+  @set_clock(now)
   @controls[control.index()].is_down = false
   @controls_down -= 1
   @accept(control, :release, now, if may_move_focus { :may_move_focus } else { :typing })
@@ -52,16 +57,19 @@ pub fn Dispatcher.read(edit self, task: Task, now: Duration) -> Delivery? fails 
   @note_progress(slot)
   entry = try @pool.pop(edit @tasks[slot].mailbox)
   @delivered += 1
+  @log(:delivered(entry.event.number, task))
   Delivery { event: entry.event, must_answer: @owes_answer(slot) }
 }
 
-fn Dispatcher.press_refusal(self, control: Control, target: TaskSlot) -> Refusal? {
+fn Dispatcher.press_refusal(self, control: Control, intent: Intent) -> Refusal? {
   if @is_down(control) { return :already_down }
   if @focus() is none { return :no_such_task }
+  if intent is :shortcut(task) and @state(task) is :ended { return :no_such_task }
 
   // The press, its release, and the releases that have already been promised a slot.
   needed = 2 + @controls_down
   if needed > @pool.free { return :pool_full }
+  target = if intent is :shortcut(task) { task.slot } else { @focused }
   if @backlog(target) + needed > @max_backlog { :backlog_full } else { none }
 }
 
@@ -74,9 +82,10 @@ fn Dispatcher.accept(
 ) -> Size {
   entry = Entry { event: Event { number: @accepted, time: now, control, action }, intent }
   @accepted += 1
-  @set_clock(now)
   @quiet_at = @clock + @settings.quiet_time
+  @log(:accepted(entry.event.number))
   if @is_asking {
+    @log(:typed_ahead(entry.event.number))
     @pool.push(edit @ahead, entry)
     if intent is :shortcut(task) {
       @shortcuts_ahead += 1
@@ -96,7 +105,7 @@ fn Dispatcher.route_ahead(edit self) {
   loop {
     if @is_asking {
       if not @should_give_up() { return }
-      @is_asking = false
+      @give_up()
     }
 
     entry = @pool.first(@ahead) else return
@@ -113,14 +122,18 @@ fn Dispatcher.route_ahead(edit self) {
 // Chooses the task that gets an event, and applies the event's effect on the focus. Events have to
 // come here in their original order, and never while a question is open.
 fn Dispatcher.route(edit self, entry: Entry) -> TaskSlot {
-  if entry.intent is :shortcut(task) { @focused = task.slot }
+  if entry.intent is :shortcut(task) { @move_focus(task.slot) }
   index = entry.event.control.index()
   if entry.event.action is :press { @controls[index].receiver = @focused }
   slot = @controls[index].receiver
   if entry.event.action is :press { @tasks[slot].expected += 1 } else { @tasks[slot].expected -= 1 }
   if not @has_work(slot) { @tasks[slot].since = @clock }
-  if entry.intent is not :typing and slot == @focused and @tasks[slot].state is not :ended {
+
+  (number, task, state) = (entry.event.number, @task_in(slot), @tasks[slot].state)
+  @log(if state is :responsive { :routed(number, task) } else { :held(number, task) })
+  if entry.intent is not :typing and slot == @focused and state is not :ended {
     @is_asking = true
+    @log(:asked(task))
   }
 
   slot

@@ -33,9 +33,13 @@ type TaskRecord {
 // Adds a task. A higher priority is more urgent. The first task starts with the focus.
 pub fn Dispatcher.add_task(edit self, priority: u8 = 0) -> Task fails Refusal {
   slot = @free_slot() else fail :too_many_tasks
+  is_first = @focus() is none
   generation = @tasks[slot].generation + 1
   @tasks[slot] = TaskRecord { generation, state: :responsive, base_priority: priority }
-  @task_in(slot)
+  task = @task_in(slot)
+  @log(:added(task))
+  if is_first { @log(:focused(task)) }
+  task
 }
 
 // A task that has ended keeps its slot for as long as any input could reach it, since the slot's

@@ -5,7 +5,7 @@
 
 pub module
 
-part events, task_table, routing, focus, recovery
+part events, task_table, routing, focus, recovery, tracing
 
 import ./pool { Pool, Queue }
 
@@ -27,6 +27,9 @@ pub data Settings {
   // How long after the latest event a task still can't take the focus. A slow typist has nothing
   // pending between one letter and the next, but is still in the middle of a sentence.
   quiet_time: QuietTime = 10s,
+
+  // How many trace records are kept. An event makes three, or four if it's typed ahead.
+  trace_size: TraceSize = 16_384,
 }
 
 pub type Patience = Duration where it > 0s
@@ -36,6 +39,7 @@ pub type PoolSize = Int where 2 <= it <= 0xffff_ffff
 // Under half, so that even the smallest pool has room for one press and its release.
 pub type ReservePercent = Int where 0 <= it < 50
 pub type TaskCount = Int where 1 <= it <= 1 << 16
+pub type TraceSize = Size where it >= 1
 
 // Why a call was refused.
 pub type Refusal =
@@ -71,6 +75,7 @@ pub unique type Dispatcher {
   max_backlog: Size,
   tasks: List<TaskRecord>,
   controls: List<ControlState>,
+  trace_ring: TraceRing,
   focused: TaskSlot = 0,
 
   // A question is open from when a focus event is routed to the focused task until that task
@@ -103,6 +108,7 @@ pub fn Dispatcher.new(settings: Settings = Settings {}) -> Dispatcher {
     max_backlog: settings.pool_size - settings.pool_size * settings.reserve_percent / 100,
     tasks: List.filled(settings.max_tasks, TaskRecord {}),
     controls: List.filled(control_count, ControlState {}),
+    trace_ring: TraceRing.new(settings.trace_size),
   }
 }
 

@@ -1,0 +1,89 @@
+// A record of where each event went, and why.
+//
+// The trace names events by their numbers and never says which key they were, so that it isn't a
+// key logger.
+
+part of typeahead
+
+pub data TraceRecord { time: Duration, step: TraceStep }
+
+pub type TraceStep =
+  // What happened to the event with this number. It's `held` in place of `routed` if its task is
+  // hung or has ended.
+  | accepted(Size)
+  | typed_ahead(Size)
+  | routed(Size, Task)
+  | held(Size, Task)
+  | delivered(Size, Task)
+  | salvaged(Size, Task)
+  | press_refused(Refusal)
+  // The focus, and the question of where it goes next.
+  | asked(Task)
+  | answered(Task)
+  | gave_up(Task)
+  | focused(Task)
+  | focus_refused(Task)
+  // A task's life. The number is how many events were set aside.
+  | added(Task)
+  | hung(Task, Size)
+  | recovered(Task)
+  | ended(Task, Size)
+  // This many records were overwritten before the host took them.
+  | missed(Size)
+
+// Takes the oldest record out of the trace.
+pub fn Dispatcher.next_trace(edit self) -> TraceRecord? { @trace_ring.pop() }
+
+// Puts a step into words, with the host's names for its tasks.
+pub fn TraceStep.describe(self, name: fn(Task) -> Text) -> Text {
+  match self {
+    :accepted(number) => "#{number} accepted"
+    :typed_ahead(number) => "#{number} waits for the answer"
+    :routed(number, task) => "#{number} routed to {name(task)}"
+    :held(number, task) => "#{number} held for {name(task)}"
+    :delivered(number, task) => "#{number} read by {name(task)}"
+    :salvaged(number, task) => "#{number} salvaged from {name(task)}"
+    :press_refused(reason) => "press refused: {reason}"
+    :asked(task) => "later input waits for {name(task)} to answer"
+    :answered(task) => "{name(task)} answered"
+    :gave_up(task) => "gave up on an answer from {name(task)}"
+    :focused(task) => "{name(task)} has the focus"
+    :focus_refused(task) => "{name(task)} was refused the focus"
+    :added(task) => "{name(task)} added"
+    :hung(task, count) => "{name(task)} hung, with {count.with_noun("event", "events")} set aside"
+    :recovered(task) => "{name(task)} recovered"
+    :ended(task, count) => "{name(task)} ended, with {count.with_noun("event", "events")} set aside"
+    :missed(count) => "{count.with_noun("record", "records")} missed"
+  }
+}
+
+fn Dispatcher.log(edit self, step: TraceStep) {
+  @trace_ring.push(TraceRecord { time: @clock, step })
+}
+
+// When the ring is full, the oldest record is overwritten, since input mustn't wait for a trace.
+// `unread` counts those records too, so it may be more than the ring holds.
+type TraceRing { records: List<TraceRecord>, next: Size = 0, unread: Size = 0 }
+
+fn TraceRing.new(size: TraceSize) -> TraceRing {
+  TraceRing { records: List.filled(size, TraceRecord { time: 0s, step: :missed(0) }) }
+}
+
+fn TraceRing.push(edit self, record: TraceRecord) {
+  @records[@next] = record
+  @next = if @next + 1 == @records.size { 0 } else { @next + 1 }
+  @unread += 1
+}
+
+fn TraceRing.pop(edit self) -> TraceRecord? {
+  if @unread == 0 { return none }
+  if @unread > @records.size {
+    missed = @unread - @records.size
+    @unread = @records.size
+    return TraceRecord { time: @records[@next].time, step: :missed(missed) }
+  }
+
+  oldest = if @unread <= @next { @next - @unread } else { @next + @records.size - @unread }
+  @unread -= 1
+  @records[oldest]
+}
