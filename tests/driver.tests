@@ -1,0 +1,126 @@
+// Makes any sequence of calls on a dispatcher, sensible or not, for the tests that generate them.
+
+import random
+import typeahead { Control, Delivery, Dispatcher, Event, Intent, Refusal, Settings, Task }
+
+// The world is small, so that the pool fills, slots are reused and calls often meet.
+pub const small = Settings {
+  pool_size: 12,
+  reserve_percent: 25,
+  max_tasks: 3,
+  patience: 5s,
+  quiet_time: 2s,
+}
+
+pub const controls: List<Control> = [:key(0), :key(1023), :switch(0)]
+
+pub type Which = Int where 0 <= it < 3
+pub type Seconds = Int where -1 <= it <= 6
+
+// A task is picked by counting back from the newest, or is the focused one if the pick is 0.
+pub type Pick = Int where 0 <= it <= 5
+
+pub type Step =
+  | add(u8)
+  | press(Which)
+  | press_enter(Which)
+  | press_shortcut(Which, Pick)
+  | release(Which, Bool)
+  | read(Pick)
+  | answer(Pick, Pick)
+  | request(Pick)
+  | restart(Pick)
+  | end(Pick)
+  | salvage
+  | wait(Seconds)
+  | tick
+
+pub type Outcome =
+  | done
+  | refused(Refusal)
+  | accepted(Event)
+  | delivered(Task, Delivery)
+  | salvaged(List<(Task, Event)>)
+
+pub data Driver { input: Dispatcher, tasks: List<Task>, now: Duration = 0s }
+
+pub fn Driver.new() -> Driver {
+  var input = Dispatcher.new(small)
+  tasks: List<Task> = [input.add_task(), input.add_task()]
+  Driver { input, tasks }
+}
+
+pub fn Driver.task(self, pick: Pick) -> Task {
+  if pick == 0 {
+    return @input.focus() else panic("there's a task from the start")
+  }
+
+  @tasks[max(@tasks.size - pick, 0)]
+}
+
+pub fn Driver.apply(edit self, step: Step) -> Outcome {
+  @call(step) catch reason { :refused(reason) }
+}
+
+fn Driver.call(edit self, step: Step) -> Outcome {
+  match step {
+    :add(priority) => @tasks.push(@input.add_task(priority))
+    :press(which) => return @press(which, :typing)
+    :press_enter(which) => return @press(which, :may_move_focus)
+    :press_shortcut(which, pick) => return @press(which, :shortcut(@task(pick)))
+    :release(which, may_move_focus) => {
+      number = @input.release(controls[which], @now, may_move_focus)
+      return :accepted(Event { number, time: @now, control: controls[which], action: :release })
+    }
+    :read(pick) => {
+      task = @task(pick)
+      if @input.read(task, @now) is some(delivery) { return :delivered(task, delivery) }
+    }
+    :answer(pick, next) => @input.answer(@task(pick), @task(next), @now)
+    :request(pick) => @input.request_focus(@task(pick), @now)
+    :restart(pick) => @input.restart(@task(pick), @now)
+    :end(pick) => @input.end_task(@task(pick), @now)
+    :salvage => {
+      var found = List<(Task, Event)>()
+      @input.salvage(@now, (task, event) => found.push((task, event)))
+      return :salvaged(found.sorted_by(((task, _)) => @tasks.find(task) else panic("it was added")))
+    }
+    :wait(seconds) => @now += seconds * 1s
+    :tick => _ = @input.tick(@now)
+  }
+
+  :done
+}
+
+fn Driver.press(edit self, which: Which, intent: Intent) -> Outcome {
+  number = @input.press(controls[which], @now, intent)
+  :accepted(Event { number, time: @now, control: controls[which], action: :press })
+}
+
+// A long run in which most calls are ones that a real host would make. Generated lists are short,
+// and end their tasks too soon to get far.
+pub fn long_run(seed: u64, size: Size) -> List<Step> {
+  var rng = random.new(seed), steps = List<Step>()
+  for _ in 0..size {
+    (which, pick) = (rng.below(3), rng.below(6))
+    steps.push(match rng.below(100) {
+      0..=11 => :press(which)
+      12..=16 => :press_enter(which)
+      17..=20 => :press_shortcut(which, pick)
+      21..=40 => :release(which, rng.below(5) == 0)
+      41..=54 => :read(0)
+      55..=66 => :read(pick)
+      67..=74 => :answer(0, pick)
+      75..=78 => :request(pick)
+      79..=85 => :wait(rng.below(8) - 1)
+      86..=91 => :tick
+      92..=93 => :salvage
+      94..=96 => :add(u8(rng.below(256)))
+      97 => :answer(pick, 0)
+      98 => :restart(pick)
+      else => :end(pick)
+    })
+  }
+
+  steps
+}
