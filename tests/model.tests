@@ -1,0 +1,228 @@
+// A slow, plain dispatcher to compare the real one with. It keeps every event and task for ever,
+// and works everything else out by searching them. It has no pool, queues, counters or key table.
+
+import typeahead { Control, Counts, Delivery, Event, Intent, Refusal, Task, TaskState }
+import ./driver { Driver, Outcome, Step, controls, long_run, small }
+
+// An event has no owner until it's routed.
+data Item { event: Event, intent: Intent, owner: Task? = none, is_out: Bool = false }
+data Process { priority: Int, state: TaskState = :responsive, since: Duration = 0s }
+
+data Model {
+  items: List<Item> = [],
+  tasks: Map<Task, Process>,
+  focus: Task,
+  question: Int? = none,  // The number of the focus event that later ones wait for.
+  clock: Duration = 0s,
+  last_input: Duration? = none,
+  salvaged: Int = 0,
+}
+
+fn Model.unread(self, task: Task) -> List<Item> {
+  @items.filter(item => not item.is_out and (item.owner else @focus) == task)
+}
+
+fn Model.down(self) -> List<Control> {
+  controls.filter(control => @items.count(item => item.event.control == control) % 2 == 1)
+}
+
+fn Model.has_work(self, task: Task) -> Bool {
+  @items.any(item => item.owner == task and (not item.is_out or @question == item.event.number))
+}
+
+fn Model.owes_answer(self, task: Task) -> Bool {
+  @question is some(number) and @items[number].owner == task and @items[number].is_out
+}
+
+// Whether a task needs a slot: it's alive, or input may still reach it.
+fn Model.is_kept(self, task: Task) -> Bool {
+  routed = @items.filter(item => item.owner == task)
+  @tasks[task].state is not :ended
+    or @focus == task
+    or routed.any(item => not item.is_out)
+    or routed.count(item => item.event.action is :press) * 2 > routed.size
+    or @items.any(item => item.owner is none and item.intent == :shortcut(task))
+}
+
+fn Model.check_alive(self, task: Task) {
+  if @tasks[task].state is :ended { fail Refusal.no_such_task }
+}
+
+fn Model.wake(edit self, task: Task) {
+  @tasks[task] = Process { priority: @tasks[task].priority, since: @clock }
+}
+
+fn Model.route(edit self) {
+  loop {
+    is_leaving = @items.any(item => item.owner is none and item.intent is :shortcut(_))
+    state = @tasks[@focus].state
+    if state is :ended or (state is :hung and is_leaving) { @question = none }
+    if @question is not none { return }
+
+    number = @items.find_where(item => item.owner is none) else return
+    Item { event, intent, .. } = @items[number]
+    if intent is :shortcut(task) { @focus = task }
+    owner = if event.action is :press {
+      @focus
+    } else {
+      press = @items[..number].last_where(item => item.event.control == event.control)
+      press?.owner else panic("a press is routed before its release")
+    }
+
+    if not @has_work(owner) { @tasks[owner].since = @clock }
+    @items[number].owner = owner
+    if intent is not :typing and owner == @focus { @question = number }
+  }
+}
+
+fn Model.accept(edit self, event: Event, intent: Intent) -> Outcome {
+  @items.push(Item { event, intent })
+  @last_input = @clock
+  :accepted(event)
+}
+
+fn Model.press(edit self, control: Control, intent: Intent, now: Duration) -> Outcome {
+  @clock = max(@clock, now)
+  if @down().has(control) { fail Refusal.already_down }
+  if intent is :shortcut(task) { @check_alive(task) }
+  target = if intent is :shortcut(task) { task } else { @focus }
+  needed = @down().size + 2
+  if @items.count(item => not item.is_out) + needed > 12 { fail Refusal.pool_full }
+  if @unread(target).size + needed > 9 { fail Refusal.backlog_full }
+  @accept(Event { number: @items.size, time: now, control, action: :press }, intent)
+}
+
+fn Model.read(edit self, task: Task, now: Duration) -> Outcome {
+  @check_alive(task)
+  @clock = max(@clock, now)
+  if not @owes_answer(task) { @wake(task) }
+  number = @items.find_where(item => item.owner == task and not item.is_out) else return :done
+  @items[number].is_out = true
+  :delivered(task, Delivery { event: @items[number].event, must_answer: @question == number })
+}
+
+fn Model.request(edit self, task: Task, now: Duration) {
+  @check_alive(task)
+  @clock = max(@clock, now)
+  if task == @focus { return }
+  is_unread = @counts().waiting > 0 or not @unread(@focus).is_empty()
+  if is_unread or @question is not none or not @down().is_empty() { fail Refusal.input_pending }
+  if @last_input is some(time) and @clock - time < small.quiet_time { fail Refusal.user_is_typing }
+  @focus = task
+}
+
+fn Model.salvage(edit self) -> Outcome {
+  var found = List<(Task, Event)>()
+  for task, process in @tasks {
+    if process.state is not :ended { continue }
+    for edit item in @items {
+      if item.owner != task or item.is_out { continue }
+      item.is_out = true
+      found.push((task, item.event))
+    }
+  }
+
+  @salvaged += found.size
+  :salvaged(found)
+}
+
+// The driver is only asked for the time, and for which task a pick means.
+fn Model.call(edit self, step: Step, driver: Driver) -> Outcome {
+  now = driver.now
+  match step {
+    :add(_) => if @tasks.count((task, _) => @is_kept(task)) == small.max_tasks {
+      fail Refusal.too_many_tasks
+    }
+    :press(which) => return @press(controls[which], :typing, now)
+    :press_enter(which) => return @press(controls[which], :may_move_focus, now)
+    :press_shortcut(which, pick) =>
+      return @press(controls[which], :shortcut(driver.task(pick)), now)
+    :release(which, may_move_focus) => {
+      if not @down().has(controls[which]) { fail Refusal.not_down }
+      @clock = max(@clock, now)
+      event = Event { number: @items.size, time: now, control: controls[which], action: :release }
+      return @accept(event, if may_move_focus { :may_move_focus } else { :typing })
+    }
+    :read(pick) => return @read(driver.task(pick), now)
+    :answer(pick, next) => {
+      @check_alive(driver.task(pick))
+      @check_alive(driver.task(next))
+      if not @owes_answer(driver.task(pick)) { fail Refusal.not_asked }
+      @clock = max(@clock, now)
+      @wake(driver.task(pick))
+      @question = none
+      @focus = driver.task(next)
+    }
+    :request(pick) => @request(driver.task(pick), now)
+    :restart(pick) => {
+      @check_alive(driver.task(pick))
+      @clock = max(@clock, now)
+      @wake(driver.task(pick))
+      if @owes_answer(driver.task(pick)) { @question = none }
+    }
+    :end(pick) => {
+      @check_alive(driver.task(pick))
+      @clock = max(@clock, now)
+      @tasks[driver.task(pick)].state = :ended
+    }
+    :salvage => {
+      @clock = max(@clock, now)
+      return @salvage()
+    }
+    :wait(_) => {}
+    :tick => {
+      @clock = max(@clock, now)
+      for task, process in copy @tasks {
+        is_late = @has_work(task) and @clock - process.since >= small.patience
+        if process.state is :responsive and is_late { @tasks[task].state = :hung }
+      }
+    }
+  }
+
+  :done
+}
+
+fn Model.counts(self) -> Counts {
+  unread = @items.filter(item => not item.is_out)
+  waiting = unread.count(item => @tasks[item.owner else @focus].state is :responsive)
+  Counts {
+    accepted: @items.size,
+    delivered: @items.size - unread.size - @salvaged,
+    salvaged: @salvaged,
+    waiting,
+    held: unread.size - waiting,
+  }
+}
+
+fn compare(steps: [Step]) {
+  var driver = Driver.new()
+  var model = Model {
+    tasks: Map.of(driver.tasks, task => (task, Process { priority: 0 })),
+    focus: driver.tasks[0],
+  }
+
+  for step in steps {
+    expected: Outcome = model.call(step, driver) catch reason { :refused(reason) }
+    model.route()
+    expect driver.apply(step) == expected
+    if step is :add(priority) and expected is :done {
+      expect not model.tasks.has(driver.task(1))
+      model.tasks[driver.task(1)] = Process { priority }
+    }
+
+    expect driver.input.focus() == model.focus
+    expect driver.input.counts() == model.counts()
+    for task, process in model.tasks {
+      expect driver.input.state(task) == process.state
+      if process.state is :ended { continue }
+      is_boosted = task == model.focus and process.state is :responsive and model.has_work(task)
+      expect driver.input.priority(task) == process.priority + if is_boosted { 256 } else { 0 }
+    }
+  }
+}
+
+test "it agrees with the plain version on any calls" (steps: List<Step>) { compare(steps) }
+
+test "it agrees with the plain version through long runs" (seed: u64) {
+  compare(long_run(seed, 300))
+}
