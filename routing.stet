@@ -46,6 +46,11 @@ pub fn Dispatcher.release(
 // Whether a press of this control has been accepted, and its release hasn't.
 pub fn Dispatcher.is_down(self, control: Control) -> Bool { @controls[control.index()].is_down }
 
+// Whether `read` has an event for this task. A scheduler uses this to wake it.
+pub fn Dispatcher.has_input(self, task: Task) -> Bool {
+  @state(task) is not :ended and not @tasks[task.slot].mailbox.is_empty()
+}
+
 // Delivers the oldest event that's ready for this task, if there is one. A hung task that reads is
 // responsive again, and starts with the input that was held for it.
 pub fn Dispatcher.read(edit self, task: Task, now: Duration) -> Delivery? fails Refusal {

@@ -77,9 +77,10 @@ pub fn Dispatcher.boosted(self) -> Task? {
   }
 }
 
-// The priority that the host's scheduler should run a task at now.
-pub fn Dispatcher.priority(self, task: Task) -> Int fails Refusal {
-  base = Int(@tasks[@slot_of(task)].base_priority)
+// The priority that the host's scheduler should run a task at now, or none if it has ended.
+pub fn Dispatcher.priority(self, task: Task) -> Int? {
+  if @state(task) is :ended { return none }
+  base = Int(@tasks[task.slot].base_priority)
   if @boosted() == task { base + @settings.boost } else { base }
 }
 

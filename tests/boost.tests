@@ -8,7 +8,7 @@ test "the boost lasts until the answer, and then passes to the task that reads t
 
   tap(edit input, 'E', :may_move_focus)
   type_text(edit input, "hi")
-  expect input.priority(launcher) > input.priority(backup)
+  expect input.priority(launcher) == 256 and input.priority(backup) == 255
   expect read_all(edit input, launcher) == "+E"
   expect input.boosted() == launcher
 

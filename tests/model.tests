@@ -214,6 +214,8 @@ fn compare(steps: [Step]) {
     expect driver.input.counts() == model.counts()
     for task, process in model.tasks {
       expect driver.input.state(task) == process.state
+      is_ready = model.items.any(item => item.owner == task and not item.is_out)
+      expect driver.input.has_input(task) == (is_ready and process.state is not :ended)
       if process.state is :ended { continue }
       is_boosted = task == model.focus and process.state is :responsive and model.has_work(task)
       expect driver.input.priority(task) == process.priority + if is_boosted { 256 } else { 0 }

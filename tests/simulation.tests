@@ -1,0 +1,82 @@
+import typeahead { Settings, Task }
+import ../simulation { Machine, Program }
+import ./helpers { held_for, key, spell }
+
+fn received(machine: Machine, task: Task) -> Text {
+  machine.received(task).map(event => spell(event)).join("")
+}
+
+// A launcher needs two seconds to open an editor, while a more urgent task never stops working.
+fn launch_under_load(boost: u16) -> (Text, Text) {
+  var machine = Machine.new(Settings { boost })
+  launcher = machine.start(Program { name: "launcher", answer_time: 2s })
+  editor = machine.start(Program { name: "editor" })
+  _ = machine.start(Program { name: "backup", priority: 9, is_busy: true })
+  machine.link(launcher, key('E'), editor)
+  machine.tap(key('E'), 500ms, :may_move_focus)
+  machine.tap(key('h'), 500ms)
+  machine.tap(key('i'), 500ms)
+  machine.run_for(10s)
+  (received(machine, editor), held_for(machine.input, launcher))
+}
+
+test "the boost gets typed-ahead input past a busy task" {
+  // Once the launcher is in the background it starves again, so its release is held for it.
+  expect launch_under_load(256) == ("+h-h+i-i", "-E")
+}
+
+test "without the boost the launcher starves, and the input is held" {
+  expect launch_under_load(0) == ("", "+E-E+h-h+i-i")
+}
+
+test "a spinning task loses its boost, so that the others run again" {
+  var machine = Machine.new()
+  editor = machine.start(Program { name: "editor" })
+  chat = machine.start(Program { name: "chat" })
+  machine.freeze(editor)
+  machine.tap(key('E'), 1s, :may_move_focus)
+  machine.tap(key('T'), 1s, :shortcut(chat))
+  machine.tap(key('x'), 1s)
+  machine.run_for(2s - 1us)
+  expect received(machine, chat) == ""
+  machine.run_for(1s)
+  expect received(machine, chat) == "+T-T+x-x"
+
+  if each(true, false) { machine.thaw(editor) } else { machine.restart(editor) }
+  machine.run_for(1s)
+  expect received(machine, editor) == "+E-E" and machine.input.focus() == chat
+}
+
+test "tasks of the same priority take turns" {
+  var machine = Machine.new(Settings { boost: 0 })
+  editor = machine.start(Program { name: "editor", event_time: 100ms })
+  _ = machine.start(Program { name: "backup", is_busy: true })
+  machine.tap(key('a'), 0s)
+  machine.run_for(190ms)
+  expect received(machine, editor) == "+a"
+  machine.run_for(20ms)
+  expect received(machine, editor) == "+a-a"
+}
+
+test "an answer that comes after the user has left changes nothing" {
+  var machine = Machine.new()
+  launcher = machine.start(Program { name: "launcher", answer_time: 8s })
+  editor = machine.start(Program { name: "editor" })
+  chat = machine.start(Program { name: "chat" })
+  machine.link(launcher, key('E'), editor)
+  machine.tap(key('E'), 1s, :may_move_focus)
+  machine.tap(key('T'), 1s, :shortcut(chat))
+  machine.run_for(20s)
+  expect machine.input.focus() == chat and received(machine, launcher) == "+E-E"
+}
+
+test "a task keeps the focus if the one that it would open has ended" {
+  var machine = Machine.new()
+  launcher = machine.start(Program { name: "launcher" })
+  editor = machine.start(Program { name: "editor", is_busy: true })
+  machine.link(launcher, key('E'), editor)
+  machine.input.end_task(editor, machine.now)
+  machine.tap(key('E'), 1s, :may_move_focus)
+  machine.run_for(1s)
+  expect machine.input.focus() == launcher and received(machine, launcher) == "+E-E"
+}
