@@ -126,7 +126,7 @@ fn Dispatcher.route_ahead(edit self) {
 
 // Chooses the task that gets an event, and applies the event's effect on the focus. Events have to
 // come here in their original order, and never while a question is open.
-fn Dispatcher.route(edit self, entry: Entry) -> TaskSlot {
+inline fn Dispatcher.route(edit self, entry: Entry) -> TaskSlot {
   if entry.intent is :shortcut(task) { @move_focus(task.slot) }
   index = entry.event.control.index()
   if entry.event.action is :press { @controls[index].receiver = @focused }
