@@ -5,6 +5,7 @@ part of typeahead
 // Reports the outcome of the focus event that `task` has just read. `next` is the task that has the
 // focus now, which may be `task` itself. What was typed ahead is then routed from there.
 pub fn Dispatcher.answer(edit self, task: Task, next: Task, now: Duration) fails Refusal {
+  claim never allocates
   claim if fails { identical(self, old self) }
 
   slot = @slot_of(task)
@@ -21,8 +22,15 @@ pub fn Dispatcher.answer(edit self, task: Task, next: Task, now: Duration) fails
 // Gives the focus to a task that asks for it by itself, such as a pop-up. A request that's refused
 // isn't remembered, so the task has to ask again.
 pub fn Dispatcher.request_focus(edit self, task: Task, now: Duration) fails Refusal {
-  claim if (old self).is_input_pending() or fails { @focus() == (old self).focus() }
-  claim if succeeds { @focus() == task }
+  claim never allocates
+  claim @focused == if succeeds { task.slot } else { old @focused }
+  claim identical(@tasks, old @tasks)
+  claim if (old self).has_pending_input() { @focused == old @focused }
+  claim if (old self).state(task) is not :ended
+      and not (old self).has_pending_input()
+      and now >= old @quiet_at {
+    succeeds
+  }
 
   // The harm: the focus is taken from a task that hasn't read its input, or that the user is
   // holding a key down in, or from under what was typed ahead.
@@ -46,6 +54,8 @@ pub fn Dispatcher.request_focus(edit self, task: Task, now: Duration) fails Refu
 // Whether any event is waiting, any key or switch is down, or a focus event has no answer yet.
 // Input that's held for recovery only counts while its task has the focus.
 pub fn Dispatcher.is_input_pending(self) -> Bool {
+  claim never allocates
+
   @is_asking
     or not @ahead.is_empty()
     or @controls_down > 0
@@ -66,4 +76,11 @@ fn Dispatcher.move_focus(edit self, slot: TaskSlot) {
 // Whether a task has read the focus event that later input is waiting on.
 fn Dispatcher.owes_answer(self, slot: TaskSlot) -> Bool {
   @is_asking and slot == @focused and @tasks[slot].mailbox.is_empty()
+}
+
+// What the claims mean by pending input.
+pub spec fn Dispatcher.has_pending_input(self) -> Bool {
+  @is_asking or @ahead.size > 0 or @controls_down > 0 or any slot, record in @tasks {
+    record.mailbox.size > 0 and (record.state is :responsive or slot == @focused)
+  }
 }

@@ -9,6 +9,8 @@ part of typeahead
 // Marks the tasks that have run out of time as hung, and returns the time by which it should be
 // called again. Before that time it does no work, so it can also be called on every timer tick.
 pub fn Dispatcher.tick(edit self, now: Duration) -> Duration {
+  claim never allocates
+
   @set_clock(now)
   if @clock < @next_check { return @next_check }
 
@@ -33,6 +35,8 @@ pub fn Dispatcher.tick(edit self, now: Duration) -> Duration {
 // run reads all the input that the old one hadn't. If the old run owed an answer, which the new one
 // can't know, the task keeps the focus.
 pub fn Dispatcher.restart(edit self, task: Task, now: Duration) fails Refusal {
+  claim never allocates
+
   slot = @slot_of(task)
   @set_clock(now)
   @note_progress(slot)
@@ -46,6 +50,8 @@ pub fn Dispatcher.restart(edit self, task: Task, now: Duration) fails Refusal {
 // until it's salvaged. It keeps the focus if it has it, so that the rest of a sentence isn't typed
 // into some other program. A task that closes normally should pass the focus on by `answer` first.
 pub fn Dispatcher.end_task(edit self, task: Task, now: Duration) fails Refusal {
+  claim never allocates
+
   slot = @slot_of(task)
   @set_clock(now)
   @tasks[slot].state = :ended

@@ -14,6 +14,8 @@ pub fn Dispatcher.press(
   now: Duration,
   intent: Intent = :typing,
 ) -> Size fails Refusal {
+  claim never allocates
+
   @set_clock(now)
   if @press_refusal(control, intent) is some(reason) {
     @log(:press_refused(reason))
@@ -34,6 +36,7 @@ pub fn Dispatcher.release(
   now: Duration,
   may_move_focus: Bool = false,
 ) -> Size fails Refusal {
+  claim never allocates
   claim fails == not (old self).is_down(control)
 
   if not @is_down(control) { fail :not_down }
@@ -44,16 +47,24 @@ pub fn Dispatcher.release(
 }
 
 // Whether a press of this control has been accepted, and its release hasn't.
-pub fn Dispatcher.is_down(self, control: Control) -> Bool { @controls[control.index()].is_down }
+pub fn Dispatcher.is_down(self, control: Control) -> Bool {
+  claim never allocates
+
+  @controls[control.index()].is_down
+}
 
 // Whether `read` has an event for this task. A scheduler uses this to wake it.
 pub fn Dispatcher.has_input(self, task: Task) -> Bool {
+  claim never allocates
+
   @state(task) is not :ended and not @tasks[task.slot].mailbox.is_empty()
 }
 
 // Delivers the oldest event that's ready for this task, if there is one. A hung task that reads is
 // responsive again, and starts with the input that was held for it.
 pub fn Dispatcher.read(edit self, task: Task, now: Duration) -> Delivery? fails Refusal {
+  claim never allocates
+
   slot = @slot_of(task)
   @set_clock(now)
 

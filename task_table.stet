@@ -32,6 +32,8 @@ type TaskRecord {
 
 // Adds a task. A higher priority is more urgent. The first task starts with the focus.
 pub fn Dispatcher.add_task(edit self, priority: u8 = 0) -> Task fails Refusal {
+  claim never allocates
+
   slot = @free_slot() else fail :too_many_tasks
   is_first = @focus() is none
   generation = @tasks[slot].generation + 1
@@ -59,10 +61,14 @@ fn Dispatcher.free_slot(self) -> TaskSlot? {
 // The task that has the focus, even if it's hung or has ended. It's none until a task has been
 // added.
 pub fn Dispatcher.focus(self) -> Task? {
+  claim never allocates
+
   if @tasks[@focused].generation > 0 { @task_in(@focused) } else { none }
 }
 
 pub fn Dispatcher.state(self, task: Task) -> TaskState {
+  claim never allocates
+
   if @is_in_table(task) { @tasks[task.slot].state } else { :ended }
 }
 
@@ -70,6 +76,8 @@ pub fn Dispatcher.state(self, task: Task) -> TaskState {
 // to give. So the boost passes on with the focus, and lasts until what was typed ahead is read.
 // A hung task has no boost, since one that's spinning would starve all the others.
 pub fn Dispatcher.boosted(self) -> Task? {
+  claim never allocates
+
   if @tasks[@focused].state is :responsive and @has_work(@focused) {
     @task_in(@focused)
   } else {
@@ -79,6 +87,8 @@ pub fn Dispatcher.boosted(self) -> Task? {
 
 // The priority that the host's scheduler should run a task at now, or none if it has ended.
 pub fn Dispatcher.priority(self, task: Task) -> Int? {
+  claim never allocates
+
   if @state(task) is :ended { return none }
   base = Int(@tasks[task.slot].base_priority)
   if @boosted() == task { base + @settings.boost } else { base }

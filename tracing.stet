@@ -32,7 +32,11 @@ pub type TraceStep =
   | missed(Size)
 
 // Takes the oldest record out of the trace.
-pub fn Dispatcher.next_trace(edit self) -> TraceRecord? { @trace_ring.pop() }
+pub fn Dispatcher.next_trace(edit self) -> TraceRecord? {
+  claim never allocates
+
+  @trace_ring.pop()
+}
 
 // Puts a step into words, with the host's names for its tasks.
 pub fn TraceStep.describe(self, name: fn(Task) -> Text) -> Text {

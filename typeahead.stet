@@ -98,9 +98,17 @@ pub unique type Dispatcher {
   delivered: Size = 0,
   salvaged: Size = 0,
 }
+  claim every pub method {
+    if (old self).is_balanced() { @is_balanced() }
+  }
+  claim every pub method {
+    if (old self).has_room_for_releases() { @has_room_for_releases() }
+  }
 
 // Takes all the memory that the dispatcher will ever use.
 pub fn Dispatcher.new(settings: Settings = Settings {}) -> Dispatcher {
+  claim result.is_balanced() and result.has_room_for_releases()
+
   blank = Event { number: 0, time: 0s, control: :key(0), action: :press }
   Dispatcher {
     settings,
@@ -116,8 +124,17 @@ pub fn Dispatcher.new(settings: Settings = Settings {}) -> Dispatcher {
 pub data Counts { accepted: Size, delivered: Size, salvaged: Size, waiting: Size, held: Size }
 
 pub fn Dispatcher.counts(self) -> Counts {
+  claim never allocates
+  claim if @is_balanced() {
+    result.accepted == result.delivered + result.salvaged + result.waiting + result.held
+  }
+
   var waiting = 0, held = 0
   for slot, record in @tasks {
+    invariant waiting + held
+      == @tasks[..slot].sum(each => each.mailbox.size)
+        + if @focused < slot { @ahead.size } else { 0 }
+
     if record.state is :responsive {
       waiting += @backlog(u16(slot))
     } else {
@@ -129,3 +146,15 @@ pub fn Dispatcher.counts(self) -> Counts {
 }
 
 fn Dispatcher.set_clock(edit self, now: Duration) { @clock = max(@clock, now) }
+
+// As many events have come out or are still queued as were accepted.
+pub spec fn Dispatcher.is_balanced(self) -> Bool {
+  @focused < @tasks.size
+    and @accepted
+      == @delivered + @salvaged + @ahead.size + @tasks.sum(record => record.mailbox.size)
+}
+
+// The pool has a free slot for each key or switch that's down.
+pub spec fn Dispatcher.has_room_for_releases(self) -> Bool {
+  @controls_down == @controls.count(control => control.is_down) and @controls_down <= @pool.free
+}
