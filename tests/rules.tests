@@ -59,7 +59,9 @@ fn take_step(edit driver: Driver, edit ledger: Ledger, step: Step) {
 // Lets go of every key, and has every task wake up and read to the end.
 fn wind_down(edit driver: Driver, edit ledger: Ledger) {
   for which in 0..3 { take_step(edit driver, edit ledger, :release(which, false)) }
-  for _ in 0..=ledger.undelivered() {
+
+  // A focus event takes one round to read, and another to give up on its answer.
+  for _ in 0..=2 * ledger.undelivered() {
     for task in copy driver.tasks {
       if driver.input.state(task) is :ended { continue }
       driver.input.restart(task, driver.now)
@@ -102,3 +104,13 @@ fn check_rules(steps: [Step]) {
 test "the rules hold for any calls" (steps: List<Step>) { check_rules(steps) }
 
 test "the rules hold through long runs" (seed: u64) { check_rules(long_run(seed, 400)) }
+
+test "the rules hold when shortcuts pass the focus back and forth" {
+  check_rules([
+    :press_shortcut(0, 1),
+    :press_shortcut(1, 2),
+    :release(0, false),
+    :press_shortcut(0, 0),
+    :release(0, true),
+  ])
+}
