@@ -122,3 +122,14 @@ test "a background task can't take the focus between two slow letters" {
   input.request_focus(pop_up, 130s)
   expect input.focus() == pop_up
 }
+
+test "input that's waiting for a background task is pending too" {
+  var input = Dispatcher.new()
+  (launcher, editor, pop_up) = (input.add_task(), input.add_task(), input.add_task())
+  tap(edit input, 'E', :may_move_focus)
+  expect read_all(edit input, launcher) == "+E"
+  input.answer(launcher, editor, 0s)
+  expect input.request_focus(pop_up, 1h) fails :input_pending
+  expect read_all(edit input, launcher, 1h) == "-E"
+  input.request_focus(pop_up, 1h)
+}
