@@ -24,7 +24,7 @@ pub fn Dispatcher.answer(edit self, task: Task, next: Task, now: Duration) fails
 pub fn Dispatcher.request_focus(edit self, task: Task, now: Duration) fails Refusal {
   claim never allocates
   claim @focused == if succeeds { task.slot } else { old @focused }
-  claim identical(@tasks, old @tasks)
+  claim if fails { identical(@tasks, old @tasks) }
   claim if (old self).has_pending_input() { @focused == old @focused }
   claim if (old self).state(task) is not :ended
       and not (old self).has_pending_input()
@@ -68,9 +68,17 @@ fn Dispatcher.focus_refusal(self) -> Refusal? {
   if @clock < @quiet_at { :user_is_typing } else { none }
 }
 
+// A task that gains the focus gets its full time again, even if it was hung. It had no boost in the
+// background, so it may only have been starved.
 fn Dispatcher.move_focus(edit self, slot: TaskSlot) {
-  if slot != @focused { @log(:focused(@task_in(slot))) }
+  if slot == @focused { return }
   @focused = slot
+  @log(:focused(@task_in(slot)))
+  @tasks[slot].since = @clock
+  if @tasks[slot].state is :hung {
+    @tasks[slot].state = :responsive
+    @log(:retried(@task_in(slot)))
+  }
 }
 
 // Whether a task has read the focus event that later input is waiting on.

@@ -27,6 +27,7 @@ pub type TraceStep =
   | added(Task)
   | hung(Task, Size)
   | recovered(Task)
+  | retried(Task)
   | ended(Task, Size)
   // This many records were overwritten before the host took them.
   | missed(Size)
@@ -56,6 +57,7 @@ pub fn TraceStep.describe(self, name: fn(Task) -> Text) -> Text {
     :added(task) => "{name(task)} added"
     :hung(task, count) => "{name(task)} hung, with {count.with_noun("event", "events")} set aside"
     :recovered(task) => "{name(task)} recovered"
+    :retried(task) => "{name(task)} gets another chance"
     :ended(task, count) => "{name(task)} ended, with {count.with_noun("event", "events")} set aside"
     :missed(count) => "{count.with_noun("record", "records")} missed"
   }

@@ -52,6 +52,11 @@ fn Model.wake(edit self, task: Task) {
   @tasks[task] = Process { priority: @tasks[task].priority, since: @clock }
 }
 
+fn Model.give_focus(edit self, task: Task) {
+  if task != @focus and @tasks[task].state is not :ended { @wake(task) }
+  @focus = task
+}
+
 fn Model.route(edit self) {
   loop {
     is_leaving = @items.any(item => item.owner is none and item.intent is :shortcut(_))
@@ -61,7 +66,7 @@ fn Model.route(edit self) {
 
     number = @items.find_where(item => item.owner is none) else return
     Item { event, intent, .. } = @items[number]
-    if intent is :shortcut(task) { @focus = task }
+    if intent is :shortcut(task) { @give_focus(task) }
     owner = if event.action is :press {
       @focus
     } else {
@@ -108,7 +113,7 @@ fn Model.request(edit self, task: Task, now: Duration) {
   is_unread = @counts().waiting > 0 or not @unread(@focus).is_empty()
   if is_unread or @question is not none or not @down().is_empty() { fail Refusal.input_pending }
   if @last_input is some(time) and @clock - time < small.quiet_time { fail Refusal.user_is_typing }
-  @focus = task
+  @give_focus(task)
 }
 
 fn Model.salvage(edit self) -> Outcome {
@@ -151,7 +156,7 @@ fn Model.call(edit self, step: Step, driver: Driver) -> Outcome {
       @clock = max(@clock, now)
       @wake(driver.task(pick))
       @question = none
-      @focus = driver.task(next)
+      @give_focus(driver.task(next))
     }
     :request(pick) => @request(driver.task(pick), now)
     :restart(pick) => {

@@ -80,3 +80,18 @@ test "a task keeps the focus if the one that it would open has ended" {
   machine.run_for(1s)
   expect machine.input.focus() == launcher and received(machine, launcher) == "+E-E"
 }
+
+test "a task that starved in the background is boosted when the user comes back to it" {
+  var machine = Machine.new()
+  launcher = machine.start(Program { name: "launcher", event_time: 1s })
+  editor = machine.start(Program { name: "editor" })
+  _ = machine.start(Program { name: "backup", priority: 9, is_busy: true })
+  machine.link(launcher, key('E'), editor)
+  machine.tap(key('E'), 1s, :may_move_focus)
+
+  // Its release has gone unread for nearly too long, or for much too long.
+  machine.run_for(each(4900ms, 1m))
+  machine.tap(key('T'), 1s, :shortcut(launcher))
+  machine.run_for(10s)
+  expect received(machine, launcher) == "+E-E+T-T"
+}
