@@ -9,13 +9,38 @@
 - **Who gets what was typed after a focus event, if the task hangs before it answers?** If the task
   comes back, its answer still decides. If the user leaves by a shortcut first, or the task ends,
   that input stays with that task, since nobody knows where else it was meant to go.
+- **Is a restarted program the same task?** It is, so it may read the release of a key whose press
+  its old run read. An event that the old run had read counts as delivered, and isn't repeated.
 
 ## Rules that must always hold
 1. Nothing I type is lost or doubled. Every accepted event has been delivered once, is still
    waiting or is held for recovery.
 2. Each task gets my input in the order that I typed it.
-3. What I type ahead goes where it would have gone if the computer had kept up with me.
+3. What I type ahead goes where it would have gone if the computer had kept up with me, unless a
+   task ends or is restarted before it answers, or I leave it while it's hung.
 4. A background task can't take the focus while my input is pending.
 5. A key never sticks. Its release is always accepted, and goes to the task that got its press.
 6. A hung task can't trap me. I can switch away, and what I typed is still there when it's back.
 7. The dispatcher takes all of its memory at the start, and never allocates again.
+
+## Other rules
+- The host says which events may move the focus. A shortcut is the user's own move, so it changes
+  the focus even with input pending, at its place in the input.
+- A release waits its turn like any other event. So a task has to answer for a press without seeing
+  its release, and a control that acts when it's let go should mark the release instead.
+- A release that's marked `may_move_focus` is an ordinary one if its task has lost the focus.
+- A second press of a key that's down is refused. Auto-repeat is up to the task that reads it.
+- Key codes are below 1,024, and switches below 256.
+- A task is hung after 5 s with input to read or an answer to give, and no progress. Reading an
+  event, answering, being restarted or gaining the focus gives it the full time again.
+- A shortcut waits behind a task that owes an answer until that task answers or is hung.
+- A hung or ended task keeps the focus, and collects what's typed, until the user leaves it or
+  another task's request is granted.
+- Only the focused task is boosted, while it has input to read or an answer to give and isn't hung.
+- A request for the focus is also refused for 10 s after any event. It isn't remembered.
+- A press is refused if its task's unread input would pass 95% of the pool. That leaves room to get
+  away from one hung task. If several fill the pool, the host has to restart or end one.
+- An ended task counts toward `max_tasks` until it has lost the focus, its keys are up, no shortcut
+  to it is waiting and its input is salvaged.
+- A time that's earlier than one already seen is kept on its event, but doesn't turn the clock back.
+- A full trace overwrites its oldest records, and says how many. It never records which key it was.
