@@ -5,9 +5,10 @@ import ./typeahead { Dispatcher, Task }
 
 pub data NoRoom {}
 
-// The methods that visit events allocate nothing of their own.
+// The methods that visit events come to an end, and allocate nothing of their own.
 pub fn visit_held(edit input: Dispatcher, task: Task, now: Duration, limit: Int) -> Int {
   claim never allocates
+  claim terminates
 
   var last = -1
   input.each_held(task, event => { last = event.number })

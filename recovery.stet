@@ -10,6 +10,7 @@ part of typeahead
 // called again. Before that time it does no work, so it can also be called on every timer tick.
 pub fn Dispatcher.tick(edit self, now: Duration) -> Duration {
   claim never allocates
+  claim terminates
 
   @set_clock(now)
   if @clock < @next_check { return @next_check }
@@ -67,6 +68,8 @@ pub fn Dispatcher.salvage<E>(edit self, now: Duration, keep: fn(Task, Event) fai
     if @tasks[slot].state is not :ended { continue }
     task = @task_in(u16(slot))
     while @pool.first(@tasks[slot].mailbox) is some(entry) {
+      decreases @tasks[slot].mailbox.size
+
       keep(task, entry.event)
       _ = @pool.pop(edit @tasks[slot].mailbox)
       @salvaged += 1

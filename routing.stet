@@ -119,6 +119,8 @@ fn Dispatcher.accept(
 // Routes what was typed ahead, up to the next question that's worth waiting for.
 fn Dispatcher.route_ahead(edit self) {
   loop {
+    decreases @ahead.size
+
     if @is_asking {
       if not @should_give_up() { return }
       @give_up()
