@@ -123,6 +123,16 @@ test "a background task can't take the focus between two slow letters" {
   expect input.focus() == pop_up
 }
 
+test "an event with an earlier time doesn't cut the quiet time short" {
+  var input = Dispatcher.new(Settings { quiet_time: 30s })
+  (editor, pop_up) = (input.add_task(), input.add_task())
+  _ = input.press(key('a'), 100s)
+  _ = input.release(key('a'), 1s)
+  expect read_all(edit input, editor) == "+a-a"
+  expect input.request_focus(pop_up, 130s - 1us) fails :user_is_typing
+  input.request_focus(pop_up, 130s)
+}
+
 test "input that's waiting for a background task is pending too" {
   var input = Dispatcher.new()
   (launcher, editor, pop_up) = (input.add_task(), input.add_task(), input.add_task())

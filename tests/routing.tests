@@ -1,4 +1,4 @@
-import typeahead { Counts, Dispatcher, Event, Settings }
+import typeahead { Control, Counts, Dispatcher, Event, Settings }
 import ./helpers { key, read_all, type_text }
 
 test "the focused task reads each event once, in order" {
@@ -30,6 +30,27 @@ test "a key and a switch with the same number are different controls" {
   expect input.release(:switch(1), 0s) fails :not_down
   expect input.press(:key(1), 0s) fails :already_down
   expect input.press(:switch(1), 0s) == 1
+}
+
+test "every key and switch has its own state and its own receiver" {
+  var controls = List<Control>()
+  for code in 0..1024 { controls.push(:key(u16(code))) }
+  for number in 0..256 { controls.push(:switch(u8(number))) }
+
+  // All of them go down at once, and each in a task of its own.
+  var input = Dispatcher.new(Settings { max_tasks: controls.size })
+  tasks = controls.map(_ => input.add_task())
+  for at, control in controls {
+    expect not input.is_down(control)
+    _ = input.press(control, 0s, :shortcut(tasks[at]))
+    expect input.read(tasks[at], 0s)?.event.control == control
+    input.answer(tasks[at], tasks[at], 0s)
+  }
+
+  for at, control in controls {
+    number = input.release(control, 0s)
+    expect input.read(tasks[at], 0s)?.event == Event { number, time: 0s, control, action: :release }
+  }
 }
 
 test "a full pool refuses a press, and still takes every release" {

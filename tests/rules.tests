@@ -1,6 +1,6 @@
 // Checks the rules in NOTES.md from outside, by what goes in and what comes out.
 
-import typeahead { Event, Task }
+import typeahead { Event, Task, TaskState, TraceStep }
 import ./driver { Driver, Outcome, Step, long_run }
 
 // Each accepted event, by its number, and the task that it came out at.
@@ -74,31 +74,72 @@ fn wind_down(edit driver: Driver, edit ledger: Ledger) {
   take_step(edit driver, edit ledger, :salvage)
 }
 
-// The trace, by itself, says where each event went, and that it was routed there first.
-fn receivers_in_trace(edit driver: Driver) -> List<Task?> {
-  var routes = List<Task?>(), receivers = List<Task?>()
-  while driver.input.next_trace() is some(record) {
-    match record.step {
-      :accepted(_) => receivers.push(none)
-      :routed(number, task) | :held(number, task) => {
-        expect number == routes.size
-        routes.push(task)
-      }
-      :delivered(number, task) | :salvaged(number, task) => receivers[number] = task
-      else => {}
-    }
-  }
+// What someone would know from the trace alone.
+data Replay {
+  routes: List<Task?> = [],
+  receivers: List<Task?> = [],
+  states: Map<Task, TaskState> = Map(),
+  focus: Task? = none,
+  asked: Task? = none,
+}
 
-  expect routes == receivers
-  receivers
+fn Replay.change(edit self, task: Task, from: TaskState, to: TaskState) {
+  expect @states[task] == from
+  @states[task] = to
+}
+
+fn Replay.note(edit self, step: TraceStep) {
+  match step {
+    :accepted(number) => {
+      expect number == @receivers.size
+      @receivers.push(none)
+    }
+    :typed_ahead(number) => expect number == @receivers.size - 1 and @asked is not none
+    :routed(number, task) | :held(number, task) => {
+      expect number == @routes.size and @asked is none
+      expect (step is :routed(_, _)) == (@states[task] is :responsive)
+      @routes.push(task)
+    }
+    :delivered(number, task) | :salvaged(number, task) => {
+      expect @routes[number] == task
+      expect @states[task] == if step is :delivered(_, _) { :responsive } else { :ended }
+      @receivers[number] = task
+    }
+    :asked(task) => {
+      expect @asked is none and @focus == task
+      @asked = task
+    }
+    :answered(task) | :gave_up(task) => expect @asked.take() == task
+    :focused(task) => @focus = task
+    :added(task) => @states[task] = :responsive
+    :hung(task, _) => @change(task, :responsive, :hung)
+    :recovered(task) | :retried(task) => @change(task, :hung, :responsive)
+    :ended(task, _) => @states[task] = :ended
+    :press_refused(_) | :focus_refused(_) => {}
+    :missed(_) => panic("the trace has room for a whole step")
+  }
+}
+
+// The trace, by itself, says who has the focus, what state each task is in and where each event
+// went.
+fn follow_trace(edit driver: Driver, edit replay: Replay, ledger: Ledger) {
+  while driver.input.next_trace() is some(record) { replay.note(record.step) }
+  expect replay.focus == driver.input.focus()
+  expect driver.tasks.all(task => replay.states[task] == driver.input.state(task))
+  expect replay.receivers == ledger.receivers
 }
 
 fn check_rules(steps: [Step]) {
-  var driver = Driver.new(), ledger = Ledger {}
-  for step in steps { take_step(edit driver, edit ledger, step) }
+  var driver = Driver.new(), ledger = Ledger {}, replay = Replay {}
+  for step in steps {
+    take_step(edit driver, edit ledger, step)
+    follow_trace(edit driver, edit replay, ledger)
+  }
+
   wind_down(edit driver, edit ledger)
   expect ledger.undelivered() == 0
-  expect receivers_in_trace(edit driver) == ledger.receivers
+  follow_trace(edit driver, edit replay, ledger)
+  expect replay.routes == replay.receivers
 }
 
 test "the rules hold for any calls" (steps: List<Step>) { check_rules(steps) }

@@ -56,6 +56,19 @@ test "the trace follows input that's salvaged" {
   ]
 }
 
+test "the trace shows a hung task getting another chance" {
+  var input = Dispatcher.new()
+  (editor, chat) = (input.add_task(), input.add_task())
+  type_text(edit input, "a")
+  _ = input.tick(5s)
+  _ = input.press(key('T'), 5s, :shortcut(chat))
+  _ = input.read(chat, 5s)
+  _ = trace_lines(edit input)
+  input.answer(chat, editor, 6s)
+  expect trace_lines(edit input)
+    == ["6s B answered", "6s A has the focus", "6s A gets another chance"]
+}
+
 test "a trace that overflows says how much is missing, and keeps the newest" {
   var input = Dispatcher.new(Settings { trace_size: 3 })
   _ = input.add_task()
