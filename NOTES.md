@@ -38,8 +38,10 @@
   another task's request is granted.
 - Only the focused task is boosted, while it has input to read or an answer to give and isn't hung.
 - A request for the focus is also refused for 10 s after any event. It isn't remembered.
-- A press is refused if its task's unread input would pass 95% of the pool. That leaves room to get
-  away from one hung task. If several fill the pool, the host has to restart or end one.
+- A press is refused if its task's unread input would reach into the reserve, which is 5% of the
+  pool and at least two slots. That leaves room to get away from one hung task. If several fill the
+  pool, the host has to restart or end one.
+- A pool with a reserve needs at least four slots. A `reserve_percent` of 0 gives up rule 6.
 - An ended task counts toward `max_tasks` until it has lost the focus, its keys are up, no shortcut
   to it is waiting and its input is salvaged.
 - A time that's earlier than one already seen is kept on its event, but doesn't turn the clock back.

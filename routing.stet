@@ -83,7 +83,7 @@ fn Dispatcher.press_refusal(self, control: Control, intent: Intent) -> Refusal? 
   if intent is :shortcut(task) and @state(task) is :ended { return :no_such_task }
 
   // The press, its release, and the releases that have already been promised a slot.
-  needed = 2 + @controls_down
+  needed = tap_size + @controls_down
   if needed > @pool.free { return :pool_full }
   target = if intent is :shortcut(task) { task.slot } else { @focused }
   if @backlog(target) + needed > @max_backlog { :backlog_full } else { none }

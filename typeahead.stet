@@ -14,7 +14,7 @@ pub data Settings {
   pool_size: PoolSize = 4096,
 
   // The share of the pool that presses for any one task can't fill. It leaves the user room to
-  // switch away from a hung task and work in another.
+  // switch away from a hung task and work in another. Unless it's 0, it's at least two slots.
   reserve_percent: ReservePercent = 5,
   max_tasks: TaskCount = 64,
 
@@ -30,13 +30,21 @@ pub data Settings {
 
   // How many trace records are kept. An event makes three, or four if it's typed ahead.
   trace_size: TraceSize = 16_384,
+} where reserve_percent == 0 or pool_size >= 2 * tap_size, "a pool with a reserve needs 4 slots"
+
+// The slots that a press and its release take.
+const tap_size = 2
+
+// How many slots no one task may fill. Fewer than a shortcut takes would be of no use.
+fn Settings.reserve(self) -> Size {
+  if @reserve_percent == 0 { 0 } else { max(tap_size, @pool_size * @reserve_percent / 100) }
 }
 
 pub type Patience = Duration where it > 0s
 pub type QuietTime = Duration where it >= 0s
 pub type PoolSize = Int where 2 <= it <= 0xffff_ffff
 
-// Under half, so that even the smallest pool has room for one press and its release.
+// Under half, so that there's always room for one press and its release beside the reserve.
 pub type ReservePercent = Int where 0 <= it < 50
 pub type TaskCount = Int where 1 <= it <= 1 << 16
 pub type TraceSize = Size where it >= 1
@@ -113,7 +121,7 @@ pub fn Dispatcher.new(settings: Settings = Settings {}) -> Dispatcher {
   Dispatcher {
     settings,
     pool: Pool.new(settings.pool_size, Entry { event: blank, intent: :typing }),
-    max_backlog: settings.pool_size - settings.pool_size * settings.reserve_percent / 100,
+    max_backlog: settings.pool_size - settings.reserve(),
     tasks: List.filled(settings.max_tasks, TaskRecord {}),
     controls: List.filled(control_count, ControlState {}),
     trace_ring: TraceRing.new(settings.trace_size),

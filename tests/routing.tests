@@ -54,7 +54,7 @@ test "every key and switch has its own state and its own receiver" {
 }
 
 test "a full pool refuses a press, and still takes every release" {
-  var input = Dispatcher.new(Settings { pool_size: 5 })
+  var input = Dispatcher.new(Settings { pool_size: 5, reserve_percent: 0 })
   editor = input.add_task()
   _ = input.press(key('a'), 0s)
   _ = input.press(key('b'), 0s)
