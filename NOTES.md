@@ -41,6 +41,11 @@
 - A press is refused if its task's unread input would reach into the reserve, which is 5% of the
   pool and at least two slots. That leaves room to get away from one hung task. If several fill the
   pool, the host has to restart or end one.
+- A press that has to wait for an answer is refused if, should all that's typed ahead go to one task,
+  there would be no room left for a shortcut.
+- If the pool has under four slots to spare, a shortcut away from a hung task ends the wait for that
+  task's answer even if the shortcut is refused. Releases for other tasks may have been stuck behind
+  it, and once they're read, the next try is accepted.
 - A pool with a reserve needs at least four slots. A `reserve_percent` of 0 gives up rule 6.
 - An ended task counts toward `max_tasks` until it has lost the focus, its keys are up, no shortcut
   to it is waiting and its input is salvaged.

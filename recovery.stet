@@ -95,10 +95,10 @@ fn Dispatcher.note_progress(edit self, slot: TaskSlot) {
 // Whether to stop waiting for the answer to the open question. A hang isn't reason enough, as the
 // task may only be slow, and then what was typed ahead should still go where its answer says. But
 // the user mustn't be kept from leaving.
-fn Dispatcher.should_give_up(self) -> Bool {
+fn Dispatcher.should_give_up(self, is_leaving: Bool) -> Bool {
   match @tasks[@focused].state {
     :responsive => false
-    :hung => @shortcuts_ahead > 0
+    :hung => is_leaving or @shortcuts_ahead > 0
     :ended => true
   }
 }

@@ -17,6 +17,7 @@ pub fn Dispatcher.press(
   claim never allocates
 
   @set_clock(now)
+  if @is_tight_escape(control, intent) { @route_ahead(is_leaving: true) }
   if @press_refusal(control, intent) is some(reason) {
     @log(:press_refused(reason))
     fail reason
@@ -86,7 +87,7 @@ fn Dispatcher.press_refusal(self, control: Control, intent: Intent) -> Refusal? 
   needed = tap_size + @controls_down
   if needed > @pool.free { return :pool_full }
   target = if intent is :shortcut(task) { task.slot } else { @focused }
-  if @backlog(target) + needed > @max_backlog { :backlog_full } else { none }
+  if @backlog(target) + needed > @max_backlog or @could_trap() { :backlog_full } else { none }
 }
 
 fn Dispatcher.accept(
@@ -117,12 +118,12 @@ fn Dispatcher.accept(
 }
 
 // Routes what was typed ahead, up to the next question that's worth waiting for.
-fn Dispatcher.route_ahead(edit self) {
+fn Dispatcher.route_ahead(edit self, is_leaving: Bool = false) {
   loop {
     decreases @ahead.size
 
     if @is_asking {
-      if not @should_give_up() { return }
+      if not @should_give_up(is_leaving) { return }
       @give_up()
     }
 

@@ -5,7 +5,7 @@
 
 pub module
 
-part events, task_table, routing, focus, recovery, tracing
+part events, task_table, routing, focus, recovery, escape, tracing
 
 import ./pool { Pool, Queue }
 

@@ -1,7 +1,8 @@
 // A hung task can't trap the user, whatever the size of the pool.
 
+import random
 import typeahead { Dispatcher, Intent, Settings, Task }
-import ./helpers { key, read_all, tap }
+import ./helpers { held_for, key, read_all, tap }
 
 // Taps a key until a press is refused, and returns what was typed.
 fn fill(edit input: Dispatcher, intent: Intent, now: Duration) -> Text {
@@ -33,6 +34,114 @@ test "the user can leave a task that hung with all the input it could take" {
 
   escape_to(edit input, chat, 5s)
   expect read_all(edit input, editor, 5s) == typed
+}
+
+// Has a task read a switch that acts when it's let go. It then owes an answer, and has nothing in
+// the pool.
+fn ask(edit input: Dispatcher, task: Task, now: Duration) {
+  _ = input.press(:switch(1), now)
+  _ = input.release(:switch(1), now, may_move_focus: true)
+  expect read_all(edit input, task, now) == "+1-1"
+}
+
+test "what's typed ahead can't give the reserve to a task that then hangs" {
+  var input = Dispatcher.new(Settings { pool_size: each(16, 4096) })
+  (editor, chat) = (input.add_task(), input.add_task())
+  _ = fill(edit input, :typing, 0s)
+  _ = input.tick(5s)
+  escape_to(edit input, chat, 5s)
+
+  // The user types on, and the answer sends it all back to the editor.
+  ask(edit input, chat, 5s)
+  _ = fill(edit input, :typing, 5s)
+  input.answer(chat, editor, 5s)
+  _ = input.tick(10s)
+  escape_to(edit input, chat, 10s)
+}
+
+test "shortcuts that wait can't give the reserve to a task that then hangs" {
+  var input = Dispatcher.new(Settings { pool_size: each(16, 4096) })
+  (chat, editor) = (input.add_task(), input.add_task())
+  ask(edit input, chat, 0s)
+  expect fill(edit input, :shortcut(editor), 0s) != ""
+  input.answer(chat, chat, 0s)
+  _ = input.tick(5s)
+  escape_to(edit input, chat, 5s)
+}
+
+test "a shortcut that finds no room frees the releases that are stuck behind a hung task" {
+  var input = Dispatcher.new(Settings { pool_size: 8 })
+  (editor, chat) = (input.add_task(), input.add_task())
+  tap(edit input, 'a', :typing)
+  tap(edit input, 'b', :typing)
+  _ = input.press(key('T'), 0s, :shortcut(chat))
+  expect read_all(edit input, chat) == "+T"
+  tap(edit input, 'E', :may_move_focus)
+  _ = input.release(key('T'), 0s)
+  input.answer(chat, editor, 0s)
+  _ = input.tick(5s)
+  expect held_for(input, editor) == "+a-a+b-b+E-E-T"
+
+  expect input.press(key('T'), 5s, :shortcut(chat)) fails :pool_full
+  expect read_all(edit input, chat, 5s) == "-T"
+  escape_to(edit input, chat, 5s)
+  expect read_all(edit input, editor, 5s) == "+a-a+b-b+E-E"
+}
+
+// Has a task read its next event, if it has one.
+fn run_once(edit input: Dispatcher, task: Task, next: Task, now: Duration) {
+  delivery = input.read(task, now) else return
+  if delivery.must_answer { input.answer(task, next, now) }
+}
+
+fn catch_up(edit input: Dispatcher, tasks: [Task], next: Task, now: Duration) {
+  while tasks.first_where(task => input.has_input(task)) is some(task) {
+    run_once(edit input, task, next, now)
+  }
+}
+
+type SmallPool = Int where 4 <= it <= 24
+
+test "whatever was typed, the user can leave the one task that never reads" (
+  seed: u64,
+  pool_size: SmallPool,
+) {
+  var rng = random.new(seed), now = 0s
+  var input = Dispatcher.new(Settings { pool_size, reserve_percent: rng.below(49) + 1 })
+  tasks = [input.add_task(), input.add_task(), input.add_task()]
+  (frozen, working) = (tasks[0], tasks[1..])
+  for _ in 0..200 {
+    (control, task) = (key('a' + u8(rng.below(3))), tasks[rng.below(3)])
+    intents: [Intent; 3] = [:typing, :may_move_focus, :shortcut(task)]
+    match rng.below(10) {
+      0 => {
+        now += 5s
+        _ = input.tick(now)
+      }
+      1..=3 => run_once(edit input, working[rng.below(2)], task, now)
+      _ if input.is_down(control) => _ = input.release(control, now, rng.below(4) == 0)
+      else => _ = input.press(control, now, intents[rng.below(3)]) catch _ { continue }
+    }
+  }
+
+  for letter in "abc".bytes {
+    if input.is_down(key(letter)) { _ = input.release(key(letter), now) }
+  }
+
+  // The others send the focus to the frozen task whenever they can, and it hangs each time.
+  for _ in 0..pool_size {
+    catch_up(edit input, working, frozen, now)
+    now += 5s
+    _ = input.tick(now)
+  }
+
+  // The first try may only free some releases.
+  _ = input.press(key('T'), now, :shortcut(working[0])) catch _ {
+    catch_up(edit input, working, frozen, now)
+    input.press(key('T'), now, :shortcut(working[0]))
+  }
+
+  expect input.focus() == working[0]
 }
 
 test "with no reserve, one task may have the whole pool" {

@@ -44,6 +44,14 @@ fn Model.is_kept(self, task: Task) -> Bool {
     or @items.any(item => item.owner is none and item.intent == :shortcut(task))
 }
 
+// A task's unread input, the releases that it's owed and the shortcuts to it that are waiting.
+fn Model.share(self, task: Task) -> Int {
+  routed = @items.filter(item => item.owner == task)
+  routed.count(item => not item.is_out)
+    + routed.sum(item => if item.event.action is :press { 1 } else { -1 })
+    + @items.count(item => item.owner is none and item.intent == :shortcut(task))
+}
+
 fn Model.check_alive(self, task: Task) {
   if @tasks[task].state is :ended { fail Refusal.no_such_task }
 }
@@ -57,9 +65,10 @@ fn Model.give_focus(edit self, task: Task) {
   @focus = task
 }
 
-fn Model.route(edit self) {
+fn Model.route(edit self, has_tried_to_leave: Bool = false) {
   loop {
-    is_leaving = @items.any(item => item.owner is none and item.intent is :shortcut(_))
+    is_leaving =
+      has_tried_to_leave or @items.any(item => item.owner is none and item.intent is :shortcut(_))
     state = @tasks[@focus].state
     if state is :ended or (state is :hung and is_leaving) { @question = none }
     if @question is not none { return }
@@ -92,8 +101,17 @@ fn Model.press(edit self, control: Control, intent: Intent, now: Duration) -> Ou
   if intent is :shortcut(task) { @check_alive(task) }
   target = if intent is :shortcut(task) { task } else { @focus }
   needed = @down().size + 2
-  if @items.count(item => not item.is_out) + needed > 12 { fail Refusal.pool_full }
+  taken = @items.count(item => not item.is_out) + needed
+  if taken > 10 and target != @focus { @route(has_tried_to_leave: true) }
+  if taken > 12 { fail Refusal.pool_full }
   if @unread(target).size + needed > 9 { fail Refusal.backlog_full }
+
+  // Two slots have to be left if any one task gets all that isn't sure to go to another.
+  tasks = @tasks.keys()
+  could_trap = tasks.any(
+    task => taken - tasks.sum(other => if other == task { 0 } else { @share(other) }) > 10
+  )
+  if @question is not none and could_trap { fail Refusal.backlog_full }
   @accept(Event { number: @items.size, time: now, control, action: :press }, intent)
 }
 
