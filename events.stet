@@ -6,6 +6,7 @@ part of typeahead
 const key_count = 1024
 const control_count = key_count + 256
 
+type ControlIndex = Int where 0 <= it < control_count
 pub type KeyCode = u16 where it < key_count
 
 // Something that the user can press. Switches, such as a head switch, are routed just like keys.
@@ -28,7 +29,7 @@ pub type Intent = typing | may_move_focus | shortcut(Task)
 pub data Delivery { event: Event, must_answer: Bool }
 
 // A control's place in the dispatcher's table.
-fn Control.index(self) -> Size {
+fn Control.index(self) -> ControlIndex {
   match self {
     :key(code) => Int(code)
     :switch(number) => key_count + Int(number)

@@ -4,8 +4,8 @@ part of typeahead
 
 type Entry { event: Event, intent: Intent }
 
-// `receiver` is the task that the control's latest press was routed to.
-type ControlState { is_down: Bool = false, receiver: TaskSlot = 0 }
+// `receiver` is the task that has been routed the control's press, and not yet its release.
+type ControlState { is_down: Bool = false, receiver: TaskSlot? = none }
 
 // Accepts a press, and returns the event's number. Nothing is ever dropped to make room for it.
 pub fn Dispatcher.press(
@@ -23,8 +23,6 @@ pub fn Dispatcher.press(
     fail reason
   }
 
-  @controls[control.index()].is_down = true
-  @controls_down += 1
   @accept(control, :press, now, intent)
 }
 
@@ -42,8 +40,6 @@ pub fn Dispatcher.release(
 
   if not @is_down(control) { fail :not_down }
   @set_clock(now)
-  @controls[control.index()].is_down = false
-  @controls_down -= 1
   @accept(control, :release, now, if may_move_focus { :may_move_focus } else { :typing })
 }
 
@@ -90,7 +86,7 @@ fn Dispatcher.press_refusal(self, control: Control, intent: Intent) -> Refusal? 
   if @backlog(target) + needed > @max_backlog or @could_trap() { :backlog_full } else { none }
 }
 
-fn Dispatcher.accept(
+inline fn Dispatcher.accept(
   edit self,
   control: Control,
   action: Action,
@@ -98,20 +94,26 @@ fn Dispatcher.accept(
   intent: Intent,
 ) -> Size {
   entry = Entry { event: Event { number: @accepted, time: now, control, action }, intent }
+  @log(:accepted(entry.event.number))
+  must_wait = @is_asking or not @ahead.is_empty()
+  if must_wait { @log(:typed_ahead(entry.event.number)) }
+  slot = if must_wait { none } else { @route(entry) }
+
   @accepted += 1
   @quiet_at = @clock + @settings.quiet_time
-  @log(:accepted(entry.event.number))
-  if @is_asking {
-    @log(:typed_ahead(entry.event.number))
+  @controls[control.index()].is_down = action is :press
+  if action is :press { @controls_down += 1 } else { @controls_down -= 1 }
+  if slot is some(receiver) {
+    @pool.push(edit @tasks[receiver].mailbox, entry)
+    pair_up(edit @controls[control.index()], edit @tasks[receiver], receiver, action)
+    @ask_about(entry, receiver)
+  } else {
     @pool.push(edit @ahead, entry)
     if intent is :shortcut(task) {
       @shortcuts_ahead += 1
       @tasks[task.slot].expected += 1
       @route_ahead()
     }
-  } else {
-    slot = @route(entry)
-    @pool.push(edit @tasks[slot].mailbox, entry)
   }
 
   entry.event.number
@@ -128,32 +130,53 @@ fn Dispatcher.route_ahead(edit self, is_leaving: Bool = false) {
     }
 
     entry = @pool.first(@ahead) else return
-    if entry.intent is :shortcut(task) {
-      @shortcuts_ahead -= 1
-      @tasks[task.slot].expected -= 1
-    }
-
     slot = @route(entry)
     @pool.move_first(edit @ahead, edit @tasks[slot].mailbox)
+    pair_up(
+      edit @controls[entry.event.control.index()],
+      edit @tasks[slot],
+      slot,
+      entry.event.action,
+    )
+    if entry.intent is :shortcut(_) {
+      @shortcuts_ahead -= 1
+      @tasks[slot].expected -= 1
+    }
+
+    @ask_about(entry, slot)
   }
 }
 
-// Chooses the task that gets an event, and applies the event's effect on the focus. Events have to
+// Chooses the task that gets an event, and applies a shortcut's effect on the focus. Events have to
 // come here in their original order, and never while a question is open.
 inline fn Dispatcher.route(edit self, entry: Entry) -> TaskSlot {
   if entry.intent is :shortcut(task) { @move_focus(task.slot) }
-  index = entry.event.control.index()
-  if entry.event.action is :press { @controls[index].receiver = @focused }
-  slot = @controls[index].receiver
-  if entry.event.action is :press { @tasks[slot].expected += 1 } else { @tasks[slot].expected -= 1 }
-  if not @has_work(slot) { @tasks[slot].since = @clock }
-
-  (number, task, state) = (entry.event.number, @task_in(slot), @tasks[slot].state)
-  @log(if state is :responsive { :routed(number, task) } else { :held(number, task) })
-  if entry.intent is not :typing and slot == @focused and state is not :ended {
-    @is_asking = true
-    @log(:asked(task))
+  slot = match entry.event.action {
+    :press => @focused
+    :release => @controls[entry.event.control.index()].receiver else panic("its press came first")
   }
 
+  if not @has_work(slot) { @tasks[slot].since = @clock }
+  (number, task, state) = (entry.event.number, @task_in(slot), @tasks[slot].state)
+  @log(if state is :responsive { :routed(number, task) } else { :held(number, task) })
   slot
+}
+
+// Notes that a task that's routed a press is owed its release.
+inline fn pair_up(
+  edit control: ControlState,
+  edit task: TaskRecord,
+  slot: TaskSlot,
+  action: Action,
+) {
+  control.receiver = if action is :press { slot } else { none }
+  if action is :press { task.expected += 1 } else { task.expected -= 1 }
+}
+
+// Opens a question if the event that was just routed calls for one.
+inline fn Dispatcher.ask_about(edit self, entry: Entry, slot: TaskSlot) {
+  if entry.intent is not :typing and slot == @focused and @tasks[slot].state is not :ended {
+    @is_asking = true
+    @log(:asked(@task_in(slot)))
+  }
 }

@@ -70,6 +70,7 @@ fn Dispatcher.log(edit self, step: TraceStep) {
 // When the ring is full, the oldest record is overwritten, since input mustn't wait for a trace.
 // `unread` counts those records too, so it may be more than the ring holds.
 type TraceRing { records: List<TraceRecord>, next: Size = 0, unread: Size = 0 }
+  where next < records.size
 
 fn TraceRing.new(size: TraceSize) -> TraceRing {
   TraceRing { records: List.filled(size, TraceRecord { time: 0s, step: :missed(0) }) }

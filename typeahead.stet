@@ -82,7 +82,7 @@ pub unique type Dispatcher {
   pool: Pool<Entry>,
   max_backlog: Size,
   tasks: List<TaskRecord>,
-  controls: List<ControlState>,
+  controls: [ControlState; control_count] = [ControlState {}; control_count],
   trace_ring: TraceRing,
   focused: TaskSlot = 0,
 
@@ -123,7 +123,6 @@ pub fn Dispatcher.new(settings: Settings = Settings {}) -> Dispatcher {
     pool: Pool.new(settings.pool_size, Entry { event: blank, intent: :typing }),
     max_backlog: settings.pool_size - settings.reserve(),
     tasks: List.filled(settings.max_tasks, TaskRecord {}),
-    controls: List.filled(control_count, ControlState {}),
     trace_ring: TraceRing.new(settings.trace_size),
   }
 }
