@@ -15,12 +15,21 @@ fn Dispatcher.is_nearly_full(self) -> Bool {
 // slots, and those that the other tasks give back by reading.
 fn Dispatcher.could_trap(self) -> Bool {
   if not @is_asking or not @is_nearly_full() { return false }
-  total = @tasks.sum(record => record.share())
-  @tasks.any(record => @pool.free + total - record.share() < @controls_down + 2 * tap_size)
+  var total = 0, largest = 0
+  for slot in 0..@tasks.size {
+    total += @share(slot)
+    largest = max(largest, @share(slot))
+  }
+
+  @pool.free + total - largest < @controls_down + 2 * tap_size
 }
 
 // The slots, taken or promised, whose events are sure to go to this task.
-fn TaskRecord.share(self) -> Int { Int(@mailbox.size) + Int(@expected) }
+fn Dispatcher.share(self, slot: Size) -> Int {
+  proved require slot < @tasks.size
+
+  Int(@pool.size(slot)) + Int(@tasks[slot].expected)
+}
 
 // Whether this press is a try at leaving a hung task, and may find no room. The task then loses its
 // say at once, even if the press is refused. That settles where the typed-ahead input goes, and

@@ -24,7 +24,10 @@ pub fn Dispatcher.answer(edit self, task: Task, next: Task, now: Duration) fails
 pub fn Dispatcher.request_focus(edit self, task: Task, now: Duration) fails Refusal {
   claim never allocates
   claim @focused == if succeeds { task.slot } else { old @focused }
-  claim if fails { identical(@tasks, old @tasks) }
+  claim if fails {
+    identical(@tasks, old @tasks) and identical(@pool, old @pool)
+  }
+
   claim if (old self).has_pending_input() { @focused == old @focused }
   claim if (old self).state(task) is not :ended
       and not (old self).has_pending_input()
@@ -36,8 +39,8 @@ pub fn Dispatcher.request_focus(edit self, task: Task, now: Duration) fails Refu
   // holding a key down in, or from under what was typed ahead.
   claim if @focused != old @focused {
     old @controls_down == 0
-      and old @ahead.size == 0
-      and every at, record in old @tasks { at != old @focused or record.mailbox.size == 0 }
+      and old @pool.items[@ahead()].size == 0
+      and old @pool.items[@focused].size == 0
   }
 
   slot = @slot_of(task)
@@ -57,10 +60,10 @@ pub fn Dispatcher.is_input_pending(self) -> Bool {
   claim never allocates
 
   @is_asking
-    or not @ahead.is_empty()
+    or not @pool.is_empty(@ahead())
     or @controls_down > 0
-    or not @tasks[@focused].mailbox.is_empty()
-    or @tasks.any(record => record.state is :responsive and not record.mailbox.is_empty())
+    or not @pool.is_empty(@focused)
+    or any slot, record in @tasks { record.state is :responsive and not @pool.is_empty(slot) }
 }
 
 fn Dispatcher.focus_refusal(self) -> Refusal? {
@@ -71,6 +74,8 @@ fn Dispatcher.focus_refusal(self) -> Refusal? {
 // A task that gains the focus gets its full time again, even if it was hung. It had no boost in the
 // background, so it may only have been starved.
 fn Dispatcher.move_focus(edit self, slot: TaskSlot) {
+  proved require slot < @tasks.size
+
   if slot == @focused { return }
   @focused = slot
   @log(:focused(@task_in(slot)))
@@ -83,12 +88,12 @@ fn Dispatcher.move_focus(edit self, slot: TaskSlot) {
 
 // Whether a task has read the focus event that later input is waiting on.
 fn Dispatcher.owes_answer(self, slot: TaskSlot) -> Bool {
-  @is_asking and slot == @focused and @tasks[slot].mailbox.is_empty()
+  @is_asking and slot == @focused and @pool.is_empty(slot)
 }
 
 // What the claims mean by pending input.
 pub spec fn Dispatcher.has_pending_input(self) -> Bool {
-  @is_asking or @ahead.size > 0 or @controls_down > 0 or any slot, record in @tasks {
-    record.mailbox.size > 0 and (record.state is :responsive or slot == @focused)
+  @is_asking or @pool.items[@ahead()].size > 0 or @controls_down > 0 or any slot, record in @tasks {
+    @pool.items[slot].size > 0 and (record.state is :responsive or slot == @focused)
   }
 }

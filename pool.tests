@@ -1,7 +1,7 @@
 type Which = Int where 0 <= it < 3
 type Step = push(Which) | pop(Which) | move(Which)
 
-fn items(pool: Pool<Int>, queue: Queue) -> List<Int> {
+fn items(pool: Pool<Int>, queue: Which) -> List<Int> {
   var found = List<Int>()
   pool.each(queue, item => found.push(item))
   found
@@ -9,39 +9,37 @@ fn items(pool: Pool<Int>, queue: Queue) -> List<Int> {
 
 test "queues that share a pool behave like separate lists" (steps: List<Step>) {
   capacity = 5
-  var pool = Pool.new(capacity, -1), queues = [Queue.empty(); 3]
+  var pool = Pool.new(capacity, 3, -1)
   var lists = List.filled(3, List<Int>())
   for number, step in steps {
     match step {
       :push(at) => if pool.free > 0 {
-        pool.push(edit queues[at], number)
+        pool.push(at, number)
         lists[at].push(number)
       }
-      :pop(at) => {
-        expect pool.pop(edit queues[at]) == lists[at].first()
-        if not lists[at].is_empty() { _ = lists[at].remove(0) }
-      }
+      :pop(at) => if not pool.is_empty(at) { expect pool.pop(at) == lists[at].remove(0) }
       :move(at) => if not lists[at].is_empty() {
         next = (at + 1) % 3
-        queues.edit_two(at, next, (from, to) => pool.move_first(edit from, edit to))
+        pool.move_first(at, next)
         moved = lists[at].remove(0)
         lists[next].push(moved)
       }
     }
 
     expect pool.free == capacity - lists.sum(list => list.size)
-    for at, queue in queues {
-      expect items(pool, queue) == lists[at] and pool.first(queue) == lists[at].first()
+    for at in 0..3 {
+      expect items(pool, at) == lists[at] and pool.first(at) == lists[at].first()
+      expect pool.size(at) == lists[at].size
     }
   }
 }
 
 test "every slot can be used, again and again" {
-  var pool = Pool.new(3, 0), queue = Queue.empty()
+  var pool = Pool.new(3, 1, 0)
   for _ in 0..3 {
-    for item in [1, 2, 3] { pool.push(edit queue, item) }
+    for item in [1, 2, 3] { pool.push(0, item) }
     expect pool.free == 0
-    for item in [1, 2, 3] { expect pool.pop(edit queue) == item }
-    expect pool.pop(edit queue) is none
+    for item in [1, 2, 3] { expect pool.pop(0) == item }
+    expect pool.first(0) is none
   }
 }

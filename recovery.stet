@@ -67,11 +67,11 @@ pub fn Dispatcher.salvage<E>(edit self, now: Duration, keep: fn(Task, Event) fai
   for slot in 0..@tasks.size {
     if @tasks[slot].state is not :ended { continue }
     task = @task_in(u16(slot))
-    while @pool.first(@tasks[slot].mailbox) is some(entry) {
-      decreases @tasks[slot].mailbox.size
+    while @pool.first(slot) is some(entry) {
+      decreases @pool.size(slot)
 
       keep(task, entry.event)
-      _ = @pool.pop(edit @tasks[slot].mailbox)
+      _ = @pool.pop(slot)
       @salvaged += 1
       @log(:salvaged(entry.event.number, task))
     }
@@ -82,11 +82,13 @@ pub fn Dispatcher.salvage<E>(edit self, now: Duration, keep: fn(Task, Event) fai
 // to show the user that their sentence is safe.
 pub fn Dispatcher.each_held(self, task: Task, visit: fn(Event)) {
   if not @is_in_table(task) or @state(task) is :responsive { return }
-  @pool.each(@tasks[task.slot].mailbox, entry => visit(entry.event))
-  if task.slot == @focused { @pool.each(@ahead, entry => visit(entry.event)) }
+  @pool.each(task.slot, entry => visit(entry.event))
+  if task.slot == @focused { @pool.each(@ahead(), entry => visit(entry.event)) }
 }
 
 fn Dispatcher.note_progress(edit self, slot: TaskSlot) {
+  proved require slot < @tasks.size
+
   if @tasks[slot].state is :hung { @log(:recovered(@task_in(slot))) }
   @tasks[slot].state = :responsive
   @tasks[slot].since = @clock

@@ -54,7 +54,7 @@ pub fn Dispatcher.is_down(self, control: Control) -> Bool {
 pub fn Dispatcher.has_input(self, task: Task) -> Bool {
   claim never allocates
 
-  @state(task) is not :ended and not @tasks[task.slot].mailbox.is_empty()
+  @state(task) is not :ended and not @pool.is_empty(task.slot)
 }
 
 // Delivers the oldest event that's ready for this task, if there is one. A hung task that reads is
@@ -68,7 +68,8 @@ pub fn Dispatcher.read(edit self, task: Task, now: Duration) -> Delivery? fails 
   // Polling isn't progress while an answer is due, or a task could hold up the input for ever.
   if @owes_answer(slot) { return none }
   @note_progress(slot)
-  entry = try @pool.pop(edit @tasks[slot].mailbox)
+  if @pool.is_empty(slot) { return none }
+  entry = @pool.pop(slot)
   @delivered += 1
   @log(:delivered(entry.event.number, task))
   Delivery { event: entry.event, must_answer: @owes_answer(slot) }
@@ -93,9 +94,14 @@ inline fn Dispatcher.accept(
   now: Duration,
   intent: Intent,
 ) -> Size {
+  proved require @is_down(control) == (action is :release)
+  proved require action is :release or @controls_down + tap_size <= @pool.free
+  proved require if intent is :shortcut(task) { action is :press and @is_in_table(task) }
+
   entry = Entry { event: Event { number: @accepted, time: now, control, action }, intent }
   @log(:accepted(entry.event.number))
-  must_wait = @is_asking or not @ahead.is_empty()
+  ahead = @ahead()
+  must_wait = @is_asking or not @pool.is_empty(ahead)
   if must_wait { @log(:typed_ahead(entry.event.number)) }
   slot = if must_wait { none } else { @route(entry) }
 
@@ -104,11 +110,11 @@ inline fn Dispatcher.accept(
   @controls[control.index()].is_down = action is :press
   if action is :press { @controls_down += 1 } else { @controls_down -= 1 }
   if slot is some(receiver) {
-    @pool.push(edit @tasks[receiver].mailbox, entry)
+    @pool.push(receiver, entry)
     pair_up(edit @controls[control.index()], edit @tasks[receiver], receiver, action)
     @ask_about(entry, receiver)
   } else {
-    @pool.push(edit @ahead, entry)
+    @pool.push(ahead, entry)
     if intent is :shortcut(task) {
       @shortcuts_ahead += 1
       @tasks[task.slot].expected += 1
@@ -122,16 +128,16 @@ inline fn Dispatcher.accept(
 // Routes what was typed ahead, up to the next question that's worth waiting for.
 fn Dispatcher.route_ahead(edit self, is_leaving: Bool = false) {
   loop {
-    decreases @ahead.size
+    decreases @pool.size(@ahead())
 
     if @is_asking {
       if not @should_give_up(is_leaving) { return }
       @give_up()
     }
 
-    entry = @pool.first(@ahead) else return
+    entry = @pool.first(@ahead()) else return
     slot = @route(entry)
-    @pool.move_first(edit @ahead, edit @tasks[slot].mailbox)
+    @pool.move_first(@ahead(), slot)
     pair_up(
       edit @controls[entry.event.control.index()],
       edit @tasks[slot],
@@ -150,6 +156,8 @@ fn Dispatcher.route_ahead(edit self, is_leaving: Bool = false) {
 // Chooses the task that gets an event, and applies a shortcut's effect on the focus. Events have to
 // come here in their original order, and never while a question is open.
 inline fn Dispatcher.route(edit self, entry: Entry) -> TaskSlot {
+  proved require if entry.intent is :shortcut(task) { task.slot < @tasks.size }
+
   if entry.intent is :shortcut(task) { @move_focus(task.slot) }
   slot = match entry.event.action {
     :press => @focused

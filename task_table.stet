@@ -20,9 +20,6 @@ type TaskRecord {
   state: TaskState = :ended,
   base_priority: u8 = 0,
 
-  // The events that have been routed to this task, and that it hasn't read.
-  mailbox: Queue = Queue.empty(),
-
   // When it last made progress, or was given work after having none.
   since: Duration = 0s,
 
@@ -50,9 +47,7 @@ fn Dispatcher.free_slot(self) -> TaskSlot? {
   for index, record in @tasks {
     slot = u16(index)
     if record.state is not :ended or record.generation == u32.max_value() { continue }
-    if record.mailbox.is_empty() and record.expected == 0 and @focus() != @task_in(slot) {
-      return slot
-    }
+    if @pool.is_empty(slot) and record.expected == 0 and @focus() != @task_in(slot) { return slot }
   }
 
   none
@@ -95,15 +90,21 @@ pub fn Dispatcher.priority(self, task: Task) -> Int? {
 }
 
 fn Dispatcher.has_work(self, slot: TaskSlot) -> Bool {
-  not @tasks[slot].mailbox.is_empty() or (@is_asking and slot == @focused)
+  proved require slot < @tasks.size
+
+  not @pool.is_empty(slot) or (@is_asking and slot == @focused)
 }
 
 // How many events can't be delivered until this task reads or answers.
 fn Dispatcher.backlog(self, slot: TaskSlot) -> Size {
-  Int(@tasks[slot].mailbox.size) + if slot == @focused { Int(@ahead.size) } else { 0 }
+  proved require slot < @tasks.size
+
+  Int(@pool.size(slot)) + if slot == @focused { Int(@pool.size(@ahead())) } else { 0 }
 }
 
 fn Dispatcher.task_in(self, slot: TaskSlot) -> Task {
+  proved require slot < @tasks.size
+
   Task { slot, generation: @tasks[slot].generation }
 }
 

@@ -7,7 +7,7 @@ pub module
 
 part events, task_table, routing, focus, recovery, escape, tracing
 
-import ./pool { Pool, Queue }
+import ./pool { Pool }
 
 pub data Settings {
   // How many events can be stored. A press needs two free slots, as one is kept for its release.
@@ -79,6 +79,9 @@ Refusal is Shown {
 
 pub unique type Dispatcher {
   pub readonly settings: Settings,
+
+  // Queue n is the mailbox of the task in slot n: the events that have been routed to it, and that
+  // it hasn't read. The last queue is `ahead`.
   pool: Pool<Entry>,
   max_backlog: Size,
   tasks: List<TaskRecord>,
@@ -89,7 +92,6 @@ pub unique type Dispatcher {
   // A question is open from when a focus event is routed to the focused task until that task
   // answers. Meanwhile later events wait in `ahead`, so the focus event is last in its mailbox.
   is_asking: Bool = false,
-  ahead: Queue = Queue.empty(),
   shortcuts_ahead: Size = 0,
 
   // The pool always has this many slots free, one for each release that's still to come.
@@ -106,21 +108,29 @@ pub unique type Dispatcher {
   delivered: Size = 0,
   salvaged: Size = 0,
 }
-  claim every pub method {
-    if (old self).is_balanced() { @is_balanced() }
+  claim @tasks.size == @settings.max_tasks and @pool.items.size == @tasks.size + 1
+  claim @focused < @tasks.size
+  claim every control in @controls {
+    if control.receiver is some(slot) { slot < @tasks.size }
   }
-  claim every pub method {
-    if (old self).has_room_for_releases() { @has_room_for_releases() }
+  // As many events have come out or are still queued as were accepted.
+  claim @accepted == @delivered + @salvaged + @pool.items.sum(queue => queue.size)
+  // The pool has a free slot for each key or switch that's down.
+  claim @controls_down == @controls.count(control => control.is_down)
+    and @controls_down <= @pool.free
+  claim every entry in @pool.items[@tasks.size] {
+    if entry.intent is :shortcut(task) { task.slot < @tasks.size }
   }
 
 // Takes all the memory that the dispatcher will ever use.
 pub fn Dispatcher.new(settings: Settings = Settings {}) -> Dispatcher {
-  claim result.is_balanced() and result.has_room_for_releases()
-
   blank = Event { number: 0, time: 0s, control: :key(0), action: :press }
   Dispatcher {
     settings,
-    pool: Pool.new(settings.pool_size, Entry { event: blank, intent: :typing }),
+    pool: Pool.new(settings.pool_size, settings.max_tasks + 1, Entry {
+      event: blank,
+      intent: :typing,
+    }),
     max_backlog: settings.pool_size - settings.reserve(),
     tasks: List.filled(settings.max_tasks, TaskRecord {}),
     trace_ring: TraceRing.new(settings.trace_size),
@@ -132,15 +142,13 @@ pub data Counts { accepted: Size, delivered: Size, salvaged: Size, waiting: Size
 
 pub fn Dispatcher.counts(self) -> Counts {
   claim never allocates
-  claim if @is_balanced() {
-    result.accepted == result.delivered + result.salvaged + result.waiting + result.held
-  }
+  claim result.accepted == result.delivered + result.salvaged + result.waiting + result.held
 
   var waiting = 0, held = 0
   for slot, record in @tasks {
     invariant waiting + held
-      == @tasks[..slot].sum(each => each.mailbox.size)
-        + if @focused < slot { @ahead.size } else { 0 }
+      == @pool.items[..slot].sum(queue => queue.size)
+        + if @focused < slot { @pool.size(@ahead()) } else { 0 }
 
     if record.state is :responsive {
       waiting += @backlog(u16(slot))
@@ -152,16 +160,7 @@ pub fn Dispatcher.counts(self) -> Counts {
   Counts { accepted: @accepted, delivered: @delivered, salvaged: @salvaged, waiting, held }
 }
 
+// The pool's queue for events that haven't been routed yet.
+fn Dispatcher.ahead(self) -> Size { @tasks.size }
+
 fn Dispatcher.set_clock(edit self, now: Duration) { @clock = max(@clock, now) }
-
-// As many events have come out or are still queued as were accepted.
-pub spec fn Dispatcher.is_balanced(self) -> Bool {
-  @focused < @tasks.size
-    and @accepted
-      == @delivered + @salvaged + @ahead.size + @tasks.sum(record => record.mailbox.size)
-}
-
-// The pool has a free slot for each key or switch that's down.
-pub spec fn Dispatcher.has_room_for_releases(self) -> Bool {
-  @controls_down == @controls.count(control => control.is_down) and @controls_down <= @pool.free
-}
