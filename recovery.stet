@@ -67,15 +67,34 @@ pub fn Dispatcher.salvage<E>(edit self, now: Duration, keep: fn(Task, Event) fai
   for slot in 0..@tasks.size {
     if @tasks[slot].state is not :ended { continue }
     task = @task_in(u16(slot))
-    while @pool.first(slot) is some(entry) {
-      decreases @pool.size(slot)
+    while @first_unread(u16(slot)) is some(event) {
+      decreases @pool.items[slot].size
 
-      keep(task, entry.event)
-      _ = @pool.pop(slot)
-      @salvaged += 1
-      @log(:salvaged(entry.event.number, task))
+      keep(task, event)
+      @drop_salvaged(u16(slot))
     }
   }
+}
+
+// These two are apart from `salvage`, since claims can't prove the guards that generic code
+// reaches.
+fn Dispatcher.first_unread(self, slot: TaskSlot) -> Event? {
+  proved require slot < @tasks.size
+
+  @pool.first(slot)?.event
+}
+
+fn Dispatcher.drop_salvaged(edit self, slot: TaskSlot) {
+  proved require slot < @tasks.size and @pool.items[slot].size > 0
+  claim @came_out
+    == old @came_out + [Receipt { task: @task_in(slot), event: (old @pool.items)[slot][0].event }]
+  claim @pool.items == (old @pool.items).with_item_at(slot, (old @pool.items)[slot][1..])
+
+  task = @task_in(slot)
+  entry = @pool.pop(slot)
+  @salvaged += 1
+  @came_out = proof_only(@came_out + [Receipt { task, event: entry.event }])
+  @log(:salvaged(entry.event.number, task))
 }
 
 // Visits the input that's held for a task, oldest first, and leaves it there. A host can use this

@@ -15,6 +15,12 @@ pub fn Dispatcher.press(
   intent: Intent = :typing,
 ) -> Size fails Refusal {
   claim never allocates
+  claim if fails { @typed == old @typed }
+  claim if succeeds {
+    @typed
+      == old @typed
+        + [Entry { event: Event { number: result, time: now, control, action: :press }, intent }]
+  }
 
   @set_clock(now)
   if @is_tight_escape(control, intent) { @route_ahead(is_leaving: true) }
@@ -37,6 +43,16 @@ pub fn Dispatcher.release(
 ) -> Size fails Refusal {
   claim never allocates
   claim fails == not (old self).is_down(control)
+  claim if fails { identical(self, old self) }
+  claim if succeeds {
+    @typed
+      == old @typed + [
+        Entry {
+          event: Event { number: result, time: now, control, action: :release },
+          intent: if may_move_focus { :may_move_focus } else { :typing },
+        },
+      ]
+  }
 
   if not @is_down(control) { fail :not_down }
   @set_clock(now)
@@ -61,6 +77,17 @@ pub fn Dispatcher.has_input(self, task: Task) -> Bool {
 // responsive again, and starts with the input that was held for it.
 pub fn Dispatcher.read(edit self, task: Task, now: Duration) -> Delivery? fails Refusal {
   claim never allocates
+  claim fails == ((old self).state(task) is :ended)
+  claim if fails { identical(self, old self) }
+
+  // It returns none only if all that was routed to the task has come out.
+  claim if succeeds {
+    if result is some(delivery) {
+      @came_out == old @came_out + [Receipt { task, event: delivery.event }]
+    } else {
+      @came_out == old @came_out and events_for(@came_out, task) == events_for(@routed, task)
+    }
+  }
 
   slot = @slot_of(task)
   @set_clock(now)
@@ -71,6 +98,7 @@ pub fn Dispatcher.read(edit self, task: Task, now: Duration) -> Delivery? fails 
   if @pool.is_empty(slot) { return none }
   entry = @pool.pop(slot)
   @delivered += 1
+  @came_out = proof_only(@came_out + [Receipt { task, event: entry.event }])
   @log(:delivered(entry.event.number, task))
   Delivery { event: entry.event, must_answer: @owes_answer(slot) }
 }
@@ -106,11 +134,20 @@ inline fn Dispatcher.accept(
   slot = if must_wait { none } else { @route(entry) }
 
   @accepted += 1
+  @typed = proof_only(@typed + [entry])
   @quiet_at = @clock + @settings.quiet_time
   @controls[control.index()].is_down = action is :press
   if action is :press { @controls_down += 1 } else { @controls_down -= 1 }
   if slot is some(receiver) {
     @pool.push(receiver, entry)
+    @routed = proof_only(
+      @routed + [
+        Receipt {
+          task: Task { slot: receiver, generation: @tasks[receiver].generation },
+          event: entry.event,
+        },
+      ]
+    )
     pair_up(edit @controls[control.index()], edit @tasks[receiver], receiver, action)
     @ask_about(entry, receiver)
   } else {
@@ -127,6 +164,8 @@ inline fn Dispatcher.accept(
 
 // Routes what was typed ahead, up to the next question that's worth waiting for.
 fn Dispatcher.route_ahead(edit self, is_leaving: Bool = false) {
+  claim (old @routed).is_prefix_of(@routed)
+
   loop {
     decreases @pool.size(@ahead())
 
@@ -138,6 +177,10 @@ fn Dispatcher.route_ahead(edit self, is_leaving: Bool = false) {
     entry = @pool.first(@ahead()) else return
     slot = @route(entry)
     @pool.move_first(@ahead(), slot)
+    @routed = proof_only(
+      @routed
+        + [Receipt { task: Task { slot, generation: @tasks[slot].generation }, event: entry.event }]
+    )
     pair_up(
       edit @controls[entry.event.control.index()],
       edit @tasks[slot],

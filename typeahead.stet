@@ -5,7 +5,7 @@
 
 pub module
 
-part events, task_table, routing, focus, recovery, escape, tracing
+part events, task_table, routing, focus, recovery, escape, tracing, history
 
 import ./pool { Pool }
 
@@ -107,6 +107,12 @@ pub unique type Dispatcher {
   accepted: Size = 0,
   delivered: Size = 0,
   salvaged: Size = 0,
+
+  // For the proofs: every event that was accepted, every one that was routed, and every one that
+  // was delivered or salvaged, each in the order that it happened.
+  typed: ProofOnly<List<Entry>> = proof_only([]),
+  routed: ProofOnly<List<Receipt>> = proof_only([]),
+  came_out: ProofOnly<List<Receipt>> = proof_only([]),
 }
   claim @tasks.size == @settings.max_tasks and @pool.items.size == @tasks.size + 1
   claim @focused < @tasks.size
@@ -121,6 +127,17 @@ pub unique type Dispatcher {
   claim every entry in @pool.items[@tasks.size] {
     if entry.intent is :shortcut(task) { task.slot < @tasks.size }
   }
+  // Events are routed in the order that they were accepted, and the rest wait in that order.
+  claim @typed.size == @accepted and every number, entry in @typed { entry.event.number == number }
+  claim @routed.size <= @typed.size and @pool.items[@tasks.size] == @typed[@routed.size..]
+  claim every number, receipt in @routed { receipt.event == @typed[number].event }
+  // What has come out at a task, followed by its mailbox, is exactly what was routed to it.
+  claim every task: Task {
+    events_for(@routed, task) == events_for(@came_out, task) + unread(@tasks, @pool.items, task)
+  }
+  claim every pub method except [press, release] { @typed == old @typed }
+  claim every pub method except [read, salvage] { @came_out == old @came_out }
+  claim every pub method { (old @routed).is_prefix_of(@routed) }
 
 // Takes all the memory that the dispatcher will ever use.
 pub fn Dispatcher.new(settings: Settings = Settings {}) -> Dispatcher {
