@@ -3,7 +3,7 @@
 part of typeahead
 
 // An event, and the task that it was routed to or that it came out at.
-data Receipt { task: Task, event: Event }
+internal data Receipt { task: Task, event: Event }
 
 // One task's events, in the same order.
 spec fn events_for(receipts: [Receipt], task: Task) -> [Event] {
@@ -20,6 +20,14 @@ spec fn unread(tasks: [TaskRecord], queues: [[Entry]], task: Task) -> [Event] {
     and task.slot < queues.size
     and tasks[task.slot].generation == task.generation
   if has_slot { events_of(queues[task.slot]) } else { [] }
+}
+
+// The input that can't be delivered until a task reads or answers, if that task is hung or has
+// ended.
+internal spec fn Dispatcher.held_for(self, task: Task) -> [Event] {
+  if @state(task) is :responsive { return [] }
+  mailbox = unread(@tasks, @pool.items, task)
+  if task == @task_in(@focused) { mailbox + events_of(@pool.items[@ahead()]) } else { mailbox }
 }
 
 // An event comes out just as it was accepted, and at the task that it was routed to.

@@ -1,7 +1,7 @@
 // This file is only here for its proofs. A method that takes a closure is proved for the closures
 // that something passes to it.
 
-import ./typeahead { Dispatcher, Task }
+import ./typeahead { Dispatcher, Event, Receipt, Task }
 
 pub data NoRoom {}
 
@@ -14,4 +14,26 @@ pub fn visit_held(edit input: Dispatcher, task: Task, now: Duration, limit: Int)
   input.each_held(task, event => { last = event.number })
   input.salvage(now, (_, event) => if event.number > limit { fail NoRoom {} })
   last
+}
+
+// What's recorded as salvaged is just what the host has kept, wherever the host's closure fails.
+pub fn keep_some(edit input: Dispatcher, now: Duration, room: Size) -> List<Receipt> {
+  claim input.came_out == old input.came_out + result
+
+  var kept = List<Receipt>()
+  input.salvage(now, (task, event) => {
+    if kept.size == room { fail NoRoom {} }
+    kept.push(Receipt { task, event })
+  }) catch _ {}
+
+  kept
+}
+
+// `each_held` shows all of a task's held input, in order.
+pub fn list_held(input: Dispatcher, task: Task) -> List<Event> {
+  claim result == input.held_for(task)
+
+  var shown = List<Event>()
+  input.each_held(task, event => shown.push(event))
+  shown
 }

@@ -63,6 +63,14 @@ pub fn Dispatcher.end_task(edit self, task: Task, now: Duration) fails Refusal {
 // Hands the input of tasks that have ended to `keep`, each task's in order, and frees its room in
 // the pool. If `keep` fails, as it might on a full disk, that event and the rest stay held.
 pub fn Dispatcher.salvage<E>(edit self, now: Duration, keep: fn(Task, Event) fails E) fails E {
+  claim every slot, record in @tasks {
+    if record.state is :ended {
+      fails or @pool.items[slot].size == 0
+    } else {
+      @pool.items[slot] == (old @pool.items)[slot]
+    }
+  }
+
   @set_clock(now)
   for slot in 0..@tasks.size {
     if @tasks[slot].state is not :ended { continue }

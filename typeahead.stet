@@ -112,7 +112,7 @@ pub unique type Dispatcher {
   // was delivered or salvaged, each in the order that it happened.
   typed: ProofOnly<List<Entry>> = proof_only([]),
   routed: ProofOnly<List<Receipt>> = proof_only([]),
-  came_out: ProofOnly<List<Receipt>> = proof_only([]),
+  internal readonly came_out: ProofOnly<List<Receipt>> = proof_only([]),
 }
   claim @tasks.size == @settings.max_tasks and @pool.items.size == @tasks.size + 1
   claim @focused < @tasks.size
