@@ -28,7 +28,7 @@ fn Dispatcher.could_trap(self) -> Bool {
 fn Dispatcher.share(self, slot: Size) -> Int {
   proved require slot < @tasks.size
 
-  Int(@pool.size(slot)) + Int(@tasks[slot].expected)
+  Int(@pool.size(slot)) + @tasks[slot].expected
 }
 
 // Whether this press is a try at leaving a hung task, and may find no room. The task then loses its

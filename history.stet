@@ -5,6 +5,12 @@ part of typeahead
 // An event, and the task that it was routed to or that it came out at.
 internal data Receipt { task: Task, event: Event }
 
+spec fn receipt(tasks: [TaskRecord], slot: TaskSlot, entry: Entry) -> Receipt {
+  require slot < tasks.size
+
+  Receipt { task: Task { slot, generation: tasks[slot].generation }, event: entry.event }
+}
+
 // One task's events, in the same order.
 spec fn events_for(receipts: [Receipt], task: Task) -> [Event] {
   last = receipts.last() else return []

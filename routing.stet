@@ -29,7 +29,7 @@ pub fn Dispatcher.press(
     fail reason
   }
 
-  @accept(control, :press, now, intent)
+  @accept(Entry { event: Event { number: @accepted, time: now, control, action: :press }, intent })
 }
 
 // Accepts the release of a control that's down, however full the pool is, and returns the event's
@@ -56,12 +56,14 @@ pub fn Dispatcher.release(
 
   if not @is_down(control) { fail :not_down }
   @set_clock(now)
-  @accept(control, :release, now, if may_move_focus { :may_move_focus } else { :typing })
+  event = Event { number: @accepted, time: now, control, action: :release }
+  @accept(Entry { event, intent: if may_move_focus { :may_move_focus } else { :typing } })
 }
 
 // Whether a press of this control has been accepted, and its release hasn't.
 pub fn Dispatcher.is_down(self, control: Control) -> Bool {
   claim never allocates
+  claim result == is_pressed(@typed, control)
 
   @controls[control.index()].is_down
 }
@@ -115,51 +117,57 @@ fn Dispatcher.press_refusal(self, control: Control, intent: Intent) -> Refusal? 
   if @backlog(target) + needed > @max_backlog or @could_trap() { :backlog_full } else { none }
 }
 
-inline fn Dispatcher.accept(
-  edit self,
-  control: Control,
-  action: Action,
-  now: Duration,
-  intent: Intent,
-) -> Size {
-  proved require @is_down(control) == (action is :release)
-  proved require action is :release or @controls_down + tap_size <= @pool.free
-  proved require if intent is :shortcut(task) { action is :press and @is_in_table(task) }
+inline fn Dispatcher.accept(edit self, entry: Entry) -> Size {
+  proved require @can_accept(entry)
+  claim result == entry.event.number and @typed == old @typed + [entry]
+  claim (old @routed).is_prefix_of(@routed)
 
-  entry = Entry { event: Event { number: @accepted, time: now, control, action }, intent }
   @log(:accepted(entry.event.number))
-  ahead = @ahead()
-  must_wait = @is_asking or not @pool.is_empty(ahead)
-  if must_wait { @log(:typed_ahead(entry.event.number)) }
-  slot = if must_wait { none } else { @route(entry) }
-
-  @accepted += 1
-  @typed = proof_only(@typed + [entry])
-  @quiet_at = @clock + @settings.quiet_time
-  @controls[control.index()].is_down = action is :press
-  if action is :press { @controls_down += 1 } else { @controls_down -= 1 }
-  if slot is some(receiver) {
-    @pool.push(receiver, entry)
-    @routed = proof_only(
-      @routed + [
-        Receipt {
-          task: Task { slot: receiver, generation: @tasks[receiver].generation },
-          event: entry.event,
-        },
-      ]
-    )
-    pair_up(edit @controls[control.index()], edit @tasks[receiver], receiver, action)
-    @ask_about(entry, receiver)
+  if @is_asking or not @pool.is_empty(@ahead()) {
+    @log(:typed_ahead(entry.event.number))
+    @store(entry, none)
+    if entry.intent is :shortcut(_) { @route_ahead() }
   } else {
-    @pool.push(ahead, entry)
-    if intent is :shortcut(task) {
-      @shortcuts_ahead += 1
-      @tasks[task.slot].expected += 1
-      @route_ahead()
-    }
+    slot = @route(entry)
+    @store(entry, slot)
+    @ask_about(entry, slot)
   }
 
   entry.event.number
+}
+
+// Puts a new event in its receiver's mailbox, or in `ahead` if it has no receiver yet.
+inline fn Dispatcher.store(edit self, entry: Entry, receiver: TaskSlot?) {
+  proved require @can_accept(entry)
+  proved require if receiver is some(slot) {
+    @routed.size == @typed.size and @is_receiver(entry, slot)
+  }
+
+  claim @typed == old @typed + [entry]
+  claim @routed
+    == if receiver is some(slot) {
+      old @routed + [receipt(@tasks, slot, entry)]
+    } else {
+      old @routed
+    }
+
+  (index, action) = (entry.event.control.index(), entry.event.action)
+  @accepted += 1
+  @typed = proof_only(@typed + [entry])
+  @quiet_at = @clock + @settings.quiet_time
+  @controls[index].is_down = action is :press
+  if action is :press { @controls_down += 1 } else { @controls_down -= 1 }
+  if receiver is some(slot) {
+    @pool.push(slot, entry)
+    @routed = proof_only(@routed + [receipt(@tasks, slot, entry)])
+    pair_up(edit @controls[index], edit @tasks[slot], slot, action)
+  } else {
+    @pool.push(@tasks.size, entry)
+    if entry.intent is :shortcut(task) {
+      @shortcuts_ahead += 1
+      @tasks[task.slot].expected += 1
+    }
+  }
 }
 
 // Routes what was typed ahead, up to the next question that's worth waiting for.
@@ -176,30 +184,33 @@ fn Dispatcher.route_ahead(edit self, is_leaving: Bool = false) {
 
     entry = @pool.first(@ahead()) else return
     slot = @route(entry)
-    @pool.move_first(@ahead(), slot)
-    @routed = proof_only(
-      @routed
-        + [Receipt { task: Task { slot, generation: @tasks[slot].generation }, event: entry.event }]
-    )
-    pair_up(
-      edit @controls[entry.event.control.index()],
-      edit @tasks[slot],
-      slot,
-      entry.event.action,
-    )
-    if entry.intent is :shortcut(_) {
-      @shortcuts_ahead -= 1
-      @tasks[slot].expected -= 1
-    }
-
+    @forward(entry, slot)
     @ask_about(entry, slot)
+  }
+}
+
+// Moves the first event in `ahead` to its receiver's mailbox.
+inline fn Dispatcher.forward(edit self, entry: Entry, slot: TaskSlot) {
+  proved require @typed.get(@routed.size) == entry and @is_receiver(entry, slot)
+  claim @routed == old @routed + [receipt(@tasks, slot, entry)]
+
+  @pool.move_first(@ahead(), slot)
+  @routed = proof_only(@routed + [receipt(@tasks, slot, entry)])
+  (index, action) = (entry.event.control.index(), entry.event.action)
+  pair_up(edit @controls[index], edit @tasks[slot], slot, action)
+  if entry.intent is :shortcut(_) {
+    @shortcuts_ahead -= 1
+    @tasks[slot].expected -= 1
   }
 }
 
 // Chooses the task that gets an event, and applies a shortcut's effect on the focus. Events have to
 // come here in their original order, and never while a question is open.
 inline fn Dispatcher.route(edit self, entry: Entry) -> TaskSlot {
-  proved require if entry.intent is :shortcut(task) { task.slot < @tasks.size }
+  proved require @is_well_formed(entry)
+  proved require entry.event.action is :press
+    or @controls[entry.event.control.index()].receiver is not none
+  claim @is_receiver(entry, result)
 
   if entry.intent is :shortcut(task) { @move_focus(task.slot) }
   slot = match entry.event.action {

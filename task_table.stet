@@ -24,7 +24,7 @@ type TaskRecord {
   since: Duration = 0s,
 
   // How many releases and shortcuts are meant for it, but haven't been routed yet.
-  expected: u32 = 0,
+  expected: Size = 0,
 }
 
 // Adds a task. A higher priority is more urgent. The first task starts with the focus.

@@ -5,7 +5,7 @@
 
 pub module
 
-part events, task_table, routing, focus, recovery, escape, tracing, history
+part events, task_table, routing, focus, recovery, escape, tracing, history, releases
 
 import ./pool { Pool }
 
@@ -125,7 +125,11 @@ pub unique type Dispatcher {
   claim @controls_down == @controls.count(control => control.is_down)
     and @controls_down <= @pool.free
   claim every entry in @pool.items[@tasks.size] {
-    if entry.intent is :shortcut(task) { task.slot < @tasks.size }
+    if entry.intent is :shortcut(task) {
+      entry.event.action is :press
+        and task.slot < @tasks.size
+        and @tasks[task.slot].generation == task.generation
+    }
   }
   // Events are routed in the order that they were accepted, and the rest wait in that order.
   claim @typed.size == @accepted and every number, entry in @typed { entry.event.number == number }
@@ -135,6 +139,34 @@ pub unique type Dispatcher {
   claim every task: Task {
     events_for(@routed, task) == events_for(@came_out, task) + unread(@tasks, @pool.items, task)
   }
+  // Each control's presses and releases take turns, and a release is routed where its press was.
+  claim every number, entry in @typed {
+    (entry.event.action is :release) == is_pressed(@typed[..number], entry.event.control)
+  }
+  claim every number, receipt in @routed {
+    receipt.event.action is :press
+      or holder(@routed[..number], receipt.event.control) == receipt.task
+  }
+  // The table of controls agrees with that history, and no two controls share a place in it.
+  claim every control: Control {
+    @controls[control.index()].is_down == is_pressed(@typed, control)
+  }
+  claim every control: Control {
+    match @controls[control.index()].receiver {
+      some(slot) => holder(@routed, control) == Task { slot, generation: @tasks[slot].generation }
+      none => holder(@routed, control) is none
+    }
+  }
+  claim every control: Control {
+    (@controls[control.index()].receiver is not none) == is_pressed(@typed[..@routed.size], control)
+  }
+  // A task's slot isn't reused while it's expecting something, so these counts have to be exact.
+  claim every slot, record in @tasks {
+    record.expected
+      == @controls.count(control => control.receiver is some(to) and to == slot)
+        + @pool.items[@tasks.size].count(entry => entry.intent is :shortcut(to) and to.slot == slot)
+  }
+  claim @shortcuts_ahead == @pool.items[@tasks.size].count(entry => entry.intent is :shortcut(_))
   claim every pub method except [press, release] { @typed == old @typed }
   claim every pub method except [read, salvage] { @came_out == old @came_out }
   claim every pub method { (old @routed).is_prefix_of(@routed) }

@@ -1,0 +1,65 @@
+// Why a release goes to the task that got its press. None of this is ever run.
+
+part of typeahead
+
+// Whether a control's latest event is a press.
+spec fn is_pressed(entries: [Entry], control: Control) -> Bool {
+  last = entries.last() else return false
+  if last.event.control == control { return last.event.action is :press }
+  is_pressed(entries[..entries.size - 1], control)
+}
+
+// The task that was routed a control's latest event, if that's a press.
+spec fn holder(routed: [Receipt], control: Control) -> Task? {
+  last = routed.last() else return none
+  if last.event.control != control { return holder(routed[..routed.size - 1], control) }
+  if last.event.action is :press { last.task } else { none }
+}
+
+// Only a press can be a shortcut, and its task has to have a slot.
+spec fn Dispatcher.is_well_formed(self, entry: Entry) -> Bool {
+  if entry.intent is :shortcut(task) {
+    entry.event.action is :press and @is_in_table(task)
+  } else {
+    true
+  }
+}
+
+spec fn Dispatcher.can_accept(self, entry: Entry) -> Bool {
+  entry.event.number == @accepted
+    and @is_well_formed(entry)
+    and @is_down(entry.event.control) == (entry.event.action is :release)
+    and (entry.event.action is :release or @controls_down + tap_size <= @pool.free)
+}
+
+// Whether the next event to be routed belongs in this slot's mailbox.
+spec fn Dispatcher.is_receiver(self, entry: Entry, slot: TaskSlot) -> Bool {
+  match entry.event.action {
+    :press => slot == @focused
+      and if entry.intent is :shortcut(task) { task.slot == slot } else { true }
+    :release => @controls[entry.event.control.index()].receiver == slot
+  }
+}
+
+// The event before a release, of those for its control, is a press that went to the same task.
+pub proof fn a_release_follows_its_press(input: Dispatcher, before: Size, release: Size) {
+  require before < release < input.routed.size
+
+  spec control = input.routed[release].event.control
+
+  require input.routed[release].event.action is :release
+  require input.routed[before].event.control == control
+  require every between in before + 1..release { input.routed[between].event.control != control }
+
+  claim input.routed[before].event.action is :press
+  claim input.routed[before].task == input.routed[release].task
+
+  holder_is_the_latest(input.routed[..release], control, before)
+}
+
+proof fn holder_is_the_latest(routed: [Receipt], control: Control, at: Size) {
+  require at < routed.size and routed[at].event.control == control
+  require every later in at + 1..routed.size { routed[later].event.control != control }
+  claim holder(routed, control)
+    == if routed[at].event.action is :press { routed[at].task } else { none }
+}
