@@ -7,6 +7,14 @@ part of typeahead
 pub fn Dispatcher.answer(edit self, task: Task, next: Task, now: Duration) fails Refusal {
   claim never allocates
   claim if fails { identical(self, old self) }
+  claim succeeds
+    == ((old self).state(task) is not :ended
+      and (old self).state(next) is not :ended
+      and (old self).has_read_question(task))
+  claim if succeeds { @follows_shortcuts(next, old @routed.size) }
+
+  // The harm: a background task takes the focus by answering.
+  claim if (old self).focus() != task { fails }
 
   slot = @slot_of(task)
   next_slot = @slot_of(next)
@@ -43,6 +51,20 @@ pub fn Dispatcher.request_focus(edit self, task: Task, now: Duration) fails Refu
       and old @pool.items[@focused].size == 0
   }
 
+  // The same in terms of what the user did, and not of the counts and queues that the code tests.
+  claim if @focused != old @focused {
+    @routed.size == @typed.size
+      and (every control: Control { not is_pressed(@typed, control) })
+      and (every entry in @typed {
+        entry.event.time + @settings.quiet_time <= max(old @clock, now)
+      })
+      and every other: Task {
+        if (old self).state(other) is :responsive or (old self).focus() == other {
+          events_for(@came_out, other) == events_for(@routed, other)
+        }
+      }
+  }
+
   slot = @slot_of(task)
   @set_clock(now)
   if slot == @focused { return }
@@ -74,7 +96,8 @@ fn Dispatcher.focus_refusal(self) -> Refusal? {
 // A task that gains the focus gets its full time again, even if it was hung. It had no boost in the
 // background, so it may only have been starved.
 fn Dispatcher.move_focus(edit self, slot: TaskSlot) {
-  proved require slot < @tasks.size
+  proved require slot < @tasks.size and @tasks[slot].generation > 0 and not @is_asking
+  claim @focused == slot
 
   if slot == @focused { return }
   @focused = slot
@@ -96,4 +119,58 @@ pub spec fn Dispatcher.has_pending_input(self) -> Bool {
   @is_asking or @pool.items[@ahead()].size > 0 or @controls_down > 0 or any slot, record in @tasks {
     @pool.items[slot].size > 0 and (record.state is :responsive or slot == @focused)
   }
+}
+
+// Whether a question is open, and this task has the focus and has read all that it was routed.
+spec fn Dispatcher.has_read_question(self, task: Task) -> Bool {
+  @is_asking and @focus() == task and events_for(@came_out, task) == events_for(@routed, task)
+}
+
+// The task that the last shortcut among these events names, or else `start`.
+spec fn focus_after(start: Task?, entries: [Entry]) -> Task? {
+  claim result == start
+    or any entry in entries { entry.intent is :shortcut(task) and result == task }
+
+  last = entries.last() else return start
+  if last.intent is :shortcut(task) {
+    task
+  } else {
+    focus_after(start, entries[..entries.size - 1])
+  }
+}
+
+// Whether, from the event with this number on, the focus has gone from `start` just where the
+// shortcuts say, and each press has gone to the task that had it at that point.
+spec fn Dispatcher.follows_shortcuts(self, start: Task?, from: Int) -> Bool {
+  0 <= from <= @routed.size
+    and @focus() == focus_after(start, @typed[from..@routed.size])
+    and every number in from..@routed.size {
+      @routed[number].event.action is :release
+        or @routed[number].task == focus_after(start, @typed[from..number + 1])
+    }
+}
+
+// Two stretches that each follow the shortcuts do so together.
+proof fn shortcuts_join(middle: Dispatcher, end: Dispatcher, start: Task?, from: Int) {
+  require middle.typed.is_prefix_of(end.typed) and middle.routed.is_prefix_of(end.routed)
+  require middle.follows_shortcuts(start, from)
+  require end.follows_shortcuts(middle.focus(), middle.routed.size)
+  claim end.follows_shortcuts(start, from)
+
+  at = middle.routed.size
+  prove every to in from..=at { end.typed[from..to] == middle.typed[from..to] }
+  prove every to in at..=end.routed.size {
+    focus_after(start, end.typed[from..to]) == focus_after(middle.focus(), end.typed[at..to])
+  } by {
+    focus_after_splits(start, end.typed, from, at, to)
+  }
+}
+
+proof fn focus_after_splits(start: Task?, entries: [Entry], from: Int, at: Int, to: Int) {
+  require 0 <= from <= at <= to <= entries.size
+  decreases to - at
+  claim focus_after(start, entries[from..to])
+    == focus_after(focus_after(start, entries[from..at]), entries[at..to])
+
+  if at < to { focus_after_splits(start, entries, from, at, to - 1) }
 }

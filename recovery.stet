@@ -114,7 +114,7 @@ pub fn Dispatcher.each_held(self, task: Task, visit: fn(Event)) {
 }
 
 fn Dispatcher.note_progress(edit self, slot: TaskSlot) {
-  proved require slot < @tasks.size
+  proved require slot < @tasks.size and @tasks[slot].state is not :ended
 
   if @tasks[slot].state is :hung { @log(:recovered(@task_in(slot))) }
   @tasks[slot].state = :responsive

@@ -19,7 +19,7 @@ spec fn holder(routed: [Receipt], control: Control) -> Task? {
 // Only a press can be a shortcut, and its task has to have a slot.
 spec fn Dispatcher.is_well_formed(self, entry: Entry) -> Bool {
   if entry.intent is :shortcut(task) {
-    entry.event.action is :press and @is_in_table(task)
+    entry.event.action is :press and task.generation > 0 and @is_in_table(task)
   } else {
     true
   }
@@ -27,6 +27,8 @@ spec fn Dispatcher.is_well_formed(self, entry: Entry) -> Bool {
 
 spec fn Dispatcher.can_accept(self, entry: Entry) -> Bool {
   entry.event.number == @accepted
+    and entry.event.time <= @clock
+    and @focus() is not none
     and @is_well_formed(entry)
     and @is_down(entry.event.control) == (entry.event.action is :release)
     and (entry.event.action is :release or @controls_down + tap_size <= @pool.free)
@@ -34,7 +36,7 @@ spec fn Dispatcher.can_accept(self, entry: Entry) -> Bool {
 
 // Whether the next event to be routed belongs in this slot's mailbox.
 spec fn Dispatcher.is_receiver(self, entry: Entry, slot: TaskSlot) -> Bool {
-  match entry.event.action {
+  not @is_asking and match entry.event.action {
     :press => slot == @focused
       and if entry.intent is :shortcut(task) { task.slot == slot } else { true }
     :release => @controls[entry.event.control.index()].receiver == slot

@@ -29,7 +29,11 @@ pub fn Dispatcher.press(
     fail reason
   }
 
-  @accept(Entry { event: Event { number: @accepted, time: now, control, action: :press }, intent })
+  spec before = self
+  event = Event { number: @accepted, time: now, control, action: :press }
+  @accept(Entry { event, intent })
+  proof shortcuts_join(before, self, (old self).focus(), old @routed.size)
+  event.number
 }
 
 // Accepts the release of a control that's down, however full the pool is, and returns the event's
@@ -58,6 +62,7 @@ pub fn Dispatcher.release(
   @set_clock(now)
   event = Event { number: @accepted, time: now, control, action: :release }
   @accept(Entry { event, intent: if may_move_focus { :may_move_focus } else { :typing } })
+  event.number
 }
 
 // Whether a press of this control has been accepted, and its release hasn't.
@@ -117,10 +122,14 @@ fn Dispatcher.press_refusal(self, control: Control, intent: Intent) -> Refusal? 
   if @backlog(target) + needed > @max_backlog or @could_trap() { :backlog_full } else { none }
 }
 
-inline fn Dispatcher.accept(edit self, entry: Entry) -> Size {
+inline fn Dispatcher.accept(edit self, entry: Entry) {
   proved require @can_accept(entry)
-  claim result == entry.event.number and @typed == old @typed + [entry]
+  claim @typed == old @typed + [entry]
   claim (old @routed).is_prefix_of(@routed)
+  claim @follows_shortcuts((old self).focus(), old @routed.size)
+  claim if old @is_asking and old @tasks[@focused].state is :responsive {
+    @is_asking and @routed == old @routed
+  }
 
   @log(:accepted(entry.event.number))
   if @is_asking or not @pool.is_empty(@ahead()) {
@@ -132,8 +141,6 @@ inline fn Dispatcher.accept(edit self, entry: Entry) -> Size {
     @store(entry, slot)
     @ask_about(entry, slot)
   }
-
-  entry.event.number
 }
 
 // Puts a new event in its receiver's mailbox, or in `ahead` if it has no receiver yet.
@@ -173,9 +180,15 @@ inline fn Dispatcher.store(edit self, entry: Entry, receiver: TaskSlot?) {
 // Routes what was typed ahead, up to the next question that's worth waiting for.
 fn Dispatcher.route_ahead(edit self, is_leaving: Bool = false) {
   claim (old @routed).is_prefix_of(@routed)
+  claim @follows_shortcuts((old self).focus(), old @routed.size)
+  claim if old @is_asking and old @tasks[@focused].state is :responsive {
+    @is_asking and @routed == old @routed
+  }
 
   loop {
     decreases @pool.size(@ahead())
+    invariant (old @routed).is_prefix_of(@routed)
+    invariant @follows_shortcuts((old self).focus(), old @routed.size)
 
     if @is_asking {
       if not @should_give_up(is_leaving) { return }
@@ -207,10 +220,11 @@ inline fn Dispatcher.forward(edit self, entry: Entry, slot: TaskSlot) {
 // Chooses the task that gets an event, and applies a shortcut's effect on the focus. Events have to
 // come here in their original order, and never while a question is open.
 inline fn Dispatcher.route(edit self, entry: Entry) -> TaskSlot {
-  proved require @is_well_formed(entry)
+  proved require @is_well_formed(entry) and not @is_asking
   proved require entry.event.action is :press
     or @controls[entry.event.control.index()].receiver is not none
   claim @is_receiver(entry, result)
+  claim @focus() == if entry.intent is :shortcut(task) { task } else { (old self).focus() }
 
   if entry.intent is :shortcut(task) { @move_focus(task.slot) }
   slot = match entry.event.action {
@@ -237,6 +251,9 @@ inline fn pair_up(
 
 // Opens a question if the event that was just routed calls for one.
 inline fn Dispatcher.ask_about(edit self, entry: Entry, slot: TaskSlot) {
+  proved require slot < @tasks.size and @routed.last() == receipt(@tasks, slot, entry)
+  proved require @typed[@routed.size - 1] == entry
+
   if entry.intent is not :typing and slot == @focused and @tasks[slot].state is not :ended {
     @is_asking = true
     @log(:asked(@task_in(slot)))

@@ -128,6 +128,7 @@ pub unique type Dispatcher {
     if entry.intent is :shortcut(task) {
       entry.event.action is :press
         and task.slot < @tasks.size
+        and task.generation > 0
         and @tasks[task.slot].generation == task.generation
     }
   }
@@ -167,6 +168,32 @@ pub unique type Dispatcher {
         + @pool.items[@tasks.size].count(entry => entry.intent is :shortcut(to) and to.slot == slot)
   }
   claim @shortcuts_ahead == @pool.items[@tasks.size].count(entry => entry.intent is :shortcut(_))
+  // Only the user's own focus event opens a question, and only for the task that has the focus.
+  claim if @is_asking {
+    @routed.last() is some(last)
+      and last.task == @focus()
+      and @typed[@routed.size - 1].intent is not :typing
+  }
+  claim every record in @tasks { record.generation > 0 or record.state is :ended }
+  claim @typed.size == 0 or @focus() is not none
+  // The quiet time covers every event, whatever order their times came in.
+  claim @quiet_at <= @clock + @settings.quiet_time
+  claim every entry in @typed { entry.event.time + @settings.quiet_time <= @quiet_at }
+  // Apart from an answer or a request, only the user's shortcuts move the focus.
+  claim every pub method except [add_task, answer, request_focus] {
+    @follows_shortcuts((old self).focus(), old @routed.size)
+  }
+  claim every pub method except [answer, request_focus] {
+    if (old self).focus() is some(before) and @focus() is some(now) and now != before {
+      any number in old @routed.size..@routed.size { @typed[number].intent == :shortcut(now) }
+    }
+  }
+  // Later input waits for a task's answer, until that task is hung, restarted or has ended.
+  claim every pub method except [answer, tick, restart, end_task] {
+    if old @is_asking and old @tasks[@focused].state is :responsive {
+      @is_asking and @routed == old @routed
+    }
+  }
   claim every pub method except [press, release] { @typed == old @typed }
   claim every pub method except [read, salvage] { @came_out == old @came_out }
   claim every pub method { (old @routed).is_prefix_of(@routed) }
