@@ -17,6 +17,8 @@ fn Dispatcher.could_trap(self) -> Bool {
   if not @is_asking or not @is_nearly_full() { return false }
   var total = 0, largest = 0
   for slot in 0..@tasks.size {
+    invariant 0 <= largest <= total <= slot * (1 << 34)
+
     total += @share(slot)
     largest = max(largest, @share(slot))
   }
@@ -27,6 +29,7 @@ fn Dispatcher.could_trap(self) -> Bool {
 // The slots, taken or promised, whose events are sure to go to this task.
 fn Dispatcher.share(self, slot: Size) -> Int {
   proved require slot < @tasks.size
+  claim 0 <= result <= 1 << 34
 
   Int(@pool.size(slot)) + @tasks[slot].expected
 }

@@ -6,6 +6,7 @@ part of typeahead
 // focus now, which may be `task` itself. What was typed ahead is then routed from there.
 pub fn Dispatcher.answer(edit self, task: Task, next: Task, now: Duration) fails Refusal {
   claim never allocates
+  claim terminates
   claim if fails { identical(self, old self) }
   claim succeeds
     == ((old self).state(task) is not :ended
@@ -31,6 +32,7 @@ pub fn Dispatcher.answer(edit self, task: Task, next: Task, now: Duration) fails
 // isn't remembered, so the task has to ask again.
 pub fn Dispatcher.request_focus(edit self, task: Task, now: Duration) fails Refusal {
   claim never allocates
+  claim terminates
   claim @focused == if succeeds { task.slot } else { old @focused }
   claim if fails {
     identical(@tasks, old @tasks) and identical(@pool, old @pool)
@@ -80,6 +82,7 @@ pub fn Dispatcher.request_focus(edit self, task: Task, now: Duration) fails Refu
 // Input that's held for recovery only counts while its task has the focus.
 pub fn Dispatcher.is_input_pending(self) -> Bool {
   claim never allocates
+  claim terminates
 
   @is_asking
     or not @pool.is_empty(@ahead())

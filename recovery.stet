@@ -37,6 +37,7 @@ pub fn Dispatcher.tick(edit self, now: Duration) -> Duration {
 // can't know, the task keeps the focus.
 pub fn Dispatcher.restart(edit self, task: Task, now: Duration) fails Refusal {
   claim never allocates
+  claim terminates
 
   slot = @slot_of(task)
   @set_clock(now)
@@ -52,6 +53,7 @@ pub fn Dispatcher.restart(edit self, task: Task, now: Duration) fails Refusal {
 // into some other program. A task that closes normally should pass the focus on by `answer` first.
 pub fn Dispatcher.end_task(edit self, task: Task, now: Duration) fails Refusal {
   claim never allocates
+  claim terminates
 
   slot = @slot_of(task)
   @set_clock(now)
@@ -63,23 +65,33 @@ pub fn Dispatcher.end_task(edit self, task: Task, now: Duration) fails Refusal {
 // Hands the input of tasks that have ended to `keep`, each task's in order, and frees its room in
 // the pool. If `keep` fails, as it might on a full disk, that event and the rest stay held.
 pub fn Dispatcher.salvage<E>(edit self, now: Duration, keep: fn(Task, Event) fails E) fails E {
-  claim every slot, record in @tasks {
-    if record.state is :ended {
-      fails or @pool.items[slot].size == 0
-    } else {
-      @pool.items[slot] == (old @pool.items)[slot]
-    }
-  }
+  claim @has_salvaged(old @pool.items, if succeeds { @tasks.size } else { 0 })
 
   @set_clock(now)
   for slot in 0..@tasks.size {
+    // An importer's `stet add` needs this, since it tries any closure.
+    invariant @has_salvaged(old @pool.items, slot)
+
     if @tasks[slot].state is not :ended { continue }
     task = @task_in(u16(slot))
     while @first_unread(u16(slot)) is some(event) {
       decreases @pool.items[slot].size
+      invariant @has_salvaged(old @pool.items, slot)  // It needs this too.
 
       keep(task, event)
       @drop_salvaged(u16(slot))
+    }
+  }
+}
+
+// Whether the ended tasks in the first `count` slots have no input left, and no live task has lost
+// any.
+spec fn Dispatcher.has_salvaged(self, before: [[Entry]], count: Int) -> Bool {
+  before.size == @pool.items.size and every slot, record in @tasks {
+    if record.state is :ended {
+      slot >= count or @pool.items[slot].size == 0
+    } else {
+      @pool.items[slot] == before[slot]
     }
   }
 }

@@ -15,6 +15,7 @@ pub fn Dispatcher.press(
   intent: Intent = :typing,
 ) -> Size fails Refusal {
   claim never allocates
+  claim terminates
   claim if fails { @typed == old @typed }
   claim if succeeds {
     @typed
@@ -46,6 +47,7 @@ pub fn Dispatcher.release(
   may_move_focus: Bool = false,
 ) -> Size fails Refusal {
   claim never allocates
+  claim terminates
   claim fails == not (old self).is_down(control)
   claim if fails { identical(self, old self) }
   claim if succeeds {
@@ -229,7 +231,7 @@ inline fn Dispatcher.route(edit self, entry: Entry) -> TaskSlot {
   if entry.intent is :shortcut(task) { @move_focus(task.slot) }
   slot = match entry.event.action {
     :press => @focused
-    :release => @controls[entry.event.control.index()].receiver else panic("its press came first")
+    :release => @controls[entry.event.control.index()].receiver else never
   }
 
   if not @has_work(slot) { @tasks[slot].since = @clock }

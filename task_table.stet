@@ -30,6 +30,7 @@ type TaskRecord {
 // Adds a task. A higher priority is more urgent. The first task starts with the focus.
 pub fn Dispatcher.add_task(edit self, priority: u8 = 0) -> Task fails Refusal {
   claim never allocates
+  claim terminates
   claim @routed == old @routed
   claim if (old self).focus() is not none { @focus() == (old self).focus() }
 

@@ -5,6 +5,9 @@
 
 pub module
 
+// In a kernel, a panic would lose all that was typed. Nothing here calls `panic` either.
+must only panic explicitly
+
 part events, task_table, routing, focus, recovery, escape, tracing, history, releases
 
 import ./pool { Pool }
@@ -113,9 +116,8 @@ pub unique type Dispatcher {
   typed: ProofOnly<List<Entry>> = proof_only([]),
   routed: ProofOnly<List<Receipt>> = proof_only([]),
   internal readonly came_out: ProofOnly<List<Receipt>> = proof_only([]),
-}
+} where focused < tasks.size <= 1 << 16
   claim @tasks.size == @settings.max_tasks and @pool.items.size == @tasks.size + 1
-  claim @focused < @tasks.size
   claim every control in @controls {
     if control.receiver is some(slot) { slot < @tasks.size }
   }
@@ -218,6 +220,7 @@ pub data Counts { accepted: Size, delivered: Size, salvaged: Size, waiting: Size
 
 pub fn Dispatcher.counts(self) -> Counts {
   claim never allocates
+  claim terminates
   claim result.accepted == result.delivered + result.salvaged + result.waiting + result.held
 
   var waiting = 0, held = 0
