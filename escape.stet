@@ -14,10 +14,16 @@ fn Dispatcher.is_nearly_full(self) -> Bool {
 // ahead goes to the task that has the most already, and that task hangs. The user then has the free
 // slots, and those that the other tasks give back by reading.
 fn Dispatcher.could_trap(self) -> Bool {
-  if not @is_asking or not @is_nearly_full() { return false }
+  claim result == (@must_wait() and not @can_spare_a_tap(none))
+
+  if not @must_wait() or not @is_nearly_full() { return false }
   var total = 0, largest = 0
   for slot in 0..@tasks.size {
     invariant 0 <= largest <= total <= slot * (1 << 34)
+    invariant total
+      == @pool.items[..slot].sum(items => items.size) + @tasks[..slot].sum(task => task.expected)
+    invariant every done in 0..slot { @share(done) <= largest }
+    invariant largest == 0 or any done in 0..slot { @share(done) == largest }
 
     total += @share(slot)
     largest = max(largest, @share(slot))
@@ -44,4 +50,42 @@ fn Dispatcher.is_tight_escape(self, control: Control, intent: Intent) -> Bool {
     and not @is_down(control)
     and @state(task) is not :ended
     and task.slot != @focused
+}
+
+// How many slots would be free for new presses if every task but this one read all that's sure to
+// go to it.
+spec fn Dispatcher.room_without(self, slot: Int) -> Int {
+  require 0 <= slot < @tasks.size < @pool.items.size
+
+  unread = @settings.pool_size - @pool.free - @pool.items[@tasks.size].size
+  shares = unread + @tasks.sum(task => task.expected)
+  @pool.free - @controls_down + shares - @pool.items[slot].size - @tasks[slot].expected
+}
+
+// Whether there would still be room for a shortcut if this task, or with none any task, got one
+// more press and its release, and then hung.
+spec fn Dispatcher.can_spare_a_tap(self, receiver: TaskSlot?) -> Bool {
+  @settings.reserve_percent == 0 or every slot in 0..@tasks.size {
+    (receiver is some(only) and only != slot) or @room_without(slot) >= 2 * tap_size
+  }
+}
+
+// Whether the focused task is hung, every key is up, and no other task has input coming to it.
+spec fn Dispatcher.is_stuck_only_on_focus(self) -> Bool {
+  @settings.reserve_percent > 0
+    and @is_settled()
+    and @tasks[@focused].state is :hung
+    and @controls_down == 0
+    and every slot, task in @tasks {
+      slot == @focused or (@pool.items[slot].size == 0 and task.expected == 0)
+    }
+}
+
+// Whether the focused task is hung, and the newest event is the only shortcut that's waiting.
+spec fn Dispatcher.is_leaving_by_last(self) -> Bool {
+  @tasks[@focused].state is :hung
+    and @routed.size < @typed.size
+    and every number in @routed.size..@typed.size {
+      (@typed[number].intent is :shortcut(_)) == (number == @typed.size - 1)
+    }
 }

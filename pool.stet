@@ -26,7 +26,7 @@ pub type Pool<T: Plain> {
   pub readonly items: ProofOnly<List<List<T>>>,
 }
   claim @slots.size <= 0xffff_ffff and @chains.size == @queues.size and @items.size == @queues.size
-  claim @free + @queues.sum(queue => queue.size) == @slots.size
+  claim @free + @items.sum(items => items.size) == @slots.size
   claim is_chain(@slots, @free_chain, @first_free, @free)
   claim every at, queue in @queues {
     is_chain(@slots, @chains[at], queue.first, queue.size)
@@ -57,7 +57,7 @@ spec fn are_apart(a: [u32], b: [u32]) -> Bool {
   }
 }
 
-pub spec fn Pool.capacity(self) -> Int { @slots.size }
+pub spec fn Pool.capacity(self) -> Int { @free + @items.sum(items => items.size) }
 
 // `blank` fills the slots until they're used, and is never returned.
 pub fn Pool.new(capacity: Capacity, queue_count: Size, blank: T) -> Pool<T> {

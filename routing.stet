@@ -23,8 +23,38 @@ pub fn Dispatcher.press(
         + [Entry { event: Event { number: result, time: now, control, action: :press }, intent }]
   }
 
+  // A press that makes sense is accepted, unless it would take the pool into its reserve.
+  spec makes_sense = not (old self).is_down(control)
+    and (old self).focus() is not none
+    and if intent is :shortcut(task) { (old self).state(task) is not :ended } else { true }
+  claim if not makes_sense { fails }
+  claim if makes_sense and old @pool.free - old @controls_down >= tap_size + @settings.reserve() {
+    succeeds
+  }
+
+  // The harm: the user can't get away from the one task that has hung.
+  spec is_escape = makes_sense
+    and intent is :shortcut(_)
+    and (old self).is_stuck_only_on_focus()
+    and target(intent, old @focused) != old @focused
+  claim if is_escape and intent is :shortcut(task) { succeeds and @focus() == task }
+
   @set_clock(now)
+  prove if is_escape { @shortcuts_ahead == 0 and @pool.free >= tap_size }
   if @is_tight_escape(control, intent) { @route_ahead(is_leaving: true) }
+  prove if is_escape {
+    @pool.items[target(intent, @focused)].size == 0
+      and target(intent, @focused) != @focused
+      and not @could_trap()
+  }
+
+  prove if is_escape {
+    @pool.free >= tap_size and @controls_down == 0 and @max_backlog >= tap_size
+  }
+
+  prove if is_escape { not @is_down(control) and @focus() is not none }
+  prove if is_escape and intent is :shortcut(task) { @state(task) is not :ended }
+  prove if is_escape { @press_refusal(control, intent) is none }
   if @press_refusal(control, intent) is some(reason) {
     @log(:press_refused(reason))
     fail reason
@@ -120,13 +150,27 @@ fn Dispatcher.press_refusal(self, control: Control, intent: Intent) -> Refusal? 
   // The press, its release, and the releases that have already been promised a slot.
   needed = tap_size + @controls_down
   if needed > @pool.free { return :pool_full }
-  target = if intent is :shortcut(task) { task.slot } else { @focused }
-  if @backlog(target) + needed > @max_backlog or @could_trap() { :backlog_full } else { none }
+  if @backlog(target(intent, @focused)) + needed > @max_backlog { return :backlog_full }
+  if @could_trap() { :backlog_full } else { none }
+}
+
+// The task that a press would go to if it were routed now.
+fn target(intent: Intent, focused: TaskSlot) -> TaskSlot {
+  if intent is :shortcut(task) { task.slot } else { focused }
 }
 
 inline fn Dispatcher.accept(edit self, entry: Entry) {
   proved require @can_accept(entry)
+  proved require entry.event.action is :release
+    or @can_spare_a_tap(if @must_wait() { none } else { target(entry.intent, @focused) })
   claim @typed == old @typed + [entry]
+  claim if (old self).is_settled() { @is_settled() }
+  claim if entry.intent is :shortcut(task)
+      and (old self).is_settled()
+      and (not old @is_asking or old @tasks[@focused].state is :hung) {
+    @focus() == task
+  }
+
   claim (old @routed).is_prefix_of(@routed)
   claim @follows_shortcuts((old self).focus(), old @routed.size)
   claim if old @is_asking and old @tasks[@focused].state is :responsive {
@@ -134,7 +178,7 @@ inline fn Dispatcher.accept(edit self, entry: Entry) {
   }
 
   @log(:accepted(entry.event.number))
-  if @is_asking or not @pool.is_empty(@ahead()) {
+  if @must_wait() {
     @log(:typed_ahead(entry.event.number))
     @store(entry, none)
     if entry.intent is :shortcut(_) { @route_ahead() }
@@ -145,9 +189,18 @@ inline fn Dispatcher.accept(edit self, entry: Entry) {
   }
 }
 
+// Whether a new event has to wait its turn in `ahead`.
+fn Dispatcher.must_wait(self) -> Bool { @is_asking or not @pool.is_empty(@ahead()) }
+
+// Whether events are only waiting in `ahead` for an answer that's worth waiting for.
+spec fn Dispatcher.is_settled(self) -> Bool {
+  if @is_asking { not @should_give_up(false) } else { @routed.size == @typed.size }
+}
+
 // Puts a new event in its receiver's mailbox, or in `ahead` if it has no receiver yet.
 inline fn Dispatcher.store(edit self, entry: Entry, receiver: TaskSlot?) {
   proved require @can_accept(entry)
+  proved require entry.event.action is :release or @can_spare_a_tap(receiver)
   proved require if receiver is some(slot) {
     @routed.size == @typed.size and @is_receiver(entry, slot)
   }
@@ -181,6 +234,18 @@ inline fn Dispatcher.store(edit self, entry: Entry, receiver: TaskSlot?) {
 
 // Routes what was typed ahead, up to the next question that's worth waiting for.
 fn Dispatcher.route_ahead(edit self, is_leaving: Bool = false) {
+  claim @is_settled()
+  claim every task: Task {
+    (@state(task) is :ended) == ((old self).state(task) is :ended)
+  }
+
+  claim if old @tasks[@focused].state is :hung and is_leaving and old @shortcuts_ahead == 0 {
+    not @must_wait() and @focused == old @focused and every slot in 0..@tasks.size {
+      slot == @focused or @share(slot) == (old self).share(slot)
+    }
+  }
+
+  claim if (old self).is_leaving_by_last() { @routed.size == @typed.size }
   claim (old @routed).is_prefix_of(@routed)
   claim @follows_shortcuts((old self).focus(), old @routed.size)
   claim if old @is_asking and old @tasks[@focused].state is :responsive {
@@ -191,6 +256,18 @@ fn Dispatcher.route_ahead(edit self, is_leaving: Bool = false) {
     decreases @pool.size(@ahead())
     invariant (old @routed).is_prefix_of(@routed)
     invariant @follows_shortcuts((old self).focus(), old @routed.size)
+    invariant if (old self).is_leaving_by_last() {
+      @is_leaving_by_last() or @routed.size == @typed.size
+    }
+
+    invariant if old @tasks[@focused].state is :hung and old @shortcuts_ahead == 0 {
+      @tasks[@focused].state is :hung
+        and @shortcuts_ahead == 0
+        and @focused == old @focused
+        and every slot in 0..@tasks.size {
+          slot == @focused or @share(slot) == (old self).share(slot)
+        }
+    }
 
     if @is_asking {
       if not @should_give_up(is_leaving) { return }
@@ -226,6 +303,7 @@ inline fn Dispatcher.route(edit self, entry: Entry) -> TaskSlot {
   proved require entry.event.action is :press
     or @controls[entry.event.control.index()].receiver is not none
   claim @is_receiver(entry, result)
+  claim @tasks.map(task => task.expected) == (old @tasks).map(task => task.expected)
   claim @focus() == if entry.intent is :shortcut(task) { task } else { (old self).focus() }
 
   if entry.intent is :shortcut(task) { @move_focus(task.slot) }

@@ -196,12 +196,23 @@ pub unique type Dispatcher {
       @is_asking and @routed == old @routed
     }
   }
+  // Whichever task hangs, the others can give back enough of the pool for a shortcut.
+  claim @max_backlog == @settings.pool_size - @settings.reserve()
+  claim @pool.capacity() == @settings.pool_size
+  claim @settings.reserve_percent == 0
+    or every slot in 0..@tasks.size { @room_without(slot) >= tap_size }
+  claim every pub method {
+    if (old self).is_settled() { @is_settled() }
+  }
   claim every pub method except [press, release] { @typed == old @typed }
   claim every pub method except [read, salvage] { @came_out == old @came_out }
   claim every pub method { (old @routed).is_prefix_of(@routed) }
 
 // Takes all the memory that the dispatcher will ever use.
 pub fn Dispatcher.new(settings: Settings = Settings {}) -> Dispatcher {
+  claim result.is_settled() and result.settings == settings
+  claim result.typed.size == 0 and result.came_out.size == 0
+
   blank = Event { number: 0, time: 0s, control: :key(0), action: :press }
   Dispatcher {
     settings,
