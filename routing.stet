@@ -143,12 +143,17 @@ pub fn Dispatcher.read(edit self, task: Task, now: Duration) -> Delivery? fails 
 }
 
 fn Dispatcher.press_refusal(self, control: Control, intent: Intent) -> Refusal? {
+  claim if result is none {
+    @can_spare_a_tap(if @must_wait() { none } else { target(intent, @focused) })
+  }
+
   if @is_down(control) { return :already_down }
   if @focus() is none { return :no_such_task }
   if intent is :shortcut(task) and @state(task) is :ended { return :no_such_task }
 
   // The press, its release, and the releases that have already been promised a slot.
   needed = tap_size + @controls_down
+  if @settings.pool_size - @pool.free + needed <= @max_backlog { return none }  // The usual case.
   if needed > @pool.free { return :pool_full }
   if @backlog(target(intent, @focused)) + needed > @max_backlog { return :backlog_full }
   if @could_trap() { :backlog_full } else { none }

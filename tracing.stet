@@ -68,9 +68,12 @@ fn Dispatcher.log(edit self, step: TraceStep) {
 }
 
 // When the ring is full, the oldest record is overwritten, since input mustn't wait for a trace.
-// `unread` counts those records too, so it may be more than the ring holds.
-type TraceRing { records: List<TraceRecord>, next: Size = 0, unread: Size = 0 }
-  where next < records.size
+// `offset + next` records are unread, counting those, so a push only has to move `next`.
+type TraceRing { records: List<TraceRecord>, next: Size = 0, offset: Int = 0 }
+  where next < records.size and -records.size <= offset <= most_missed
+
+// The count of missed records stops here, since nor should input be lost to a panic over the trace.
+const most_missed = 1 << 56
 
 fn TraceRing.new(size: TraceSize) -> TraceRing {
   TraceRing { records: List.filled(size, TraceRecord { time: 0s, step: :missed(0) }) }
@@ -78,19 +81,23 @@ fn TraceRing.new(size: TraceSize) -> TraceRing {
 
 fn TraceRing.push(edit self, record: TraceRecord) {
   @records[@next] = record
-  @next = if @next + 1 == @records.size { 0 } else { @next + 1 }
-  @unread += 1
+  if @next + 1 < @records.size {
+    @next += 1
+  } else {
+    @next = 0
+    @offset = min(@offset + @records.size, most_missed)
+  }
 }
 
 fn TraceRing.pop(edit self) -> TraceRecord? {
-  if @unread == 0 { return none }
-  if @unread > @records.size {
-    missed = @unread - @records.size
-    @unread = @records.size
-    return TraceRecord { time: @records[@next].time, step: :missed(missed) }
+  unread = @offset + @next
+  if unread <= 0 { return none }
+  if unread > @records.size {
+    @offset = @records.size - @next
+    return TraceRecord { time: @records[@next].time, step: :missed(unread - @records.size) }
   }
 
-  oldest = if @unread <= @next { @next - @unread } else { @next + @records.size - @unread }
-  @unread -= 1
+  oldest = if unread <= @next { @next - unread } else { @next + @records.size - unread }
+  @offset -= 1
   @records[oldest]
 }
