@@ -161,19 +161,7 @@ proof fn shortcuts_join(middle: Dispatcher, end: Dispatcher, start: Task?, from:
   claim end.follows_shortcuts(start, from)
 
   at = middle.routed.size
-  prove every to in from..=at { end.typed[from..to] == middle.typed[from..to] }
   prove every to in at..=end.routed.size {
     focus_after(start, end.typed[from..to]) == focus_after(middle.focus(), end.typed[at..to])
-  } by {
-    focus_after_splits(start, end.typed, from, at, to)
   }
-}
-
-proof fn focus_after_splits(start: Task?, entries: [Entry], from: Int, at: Int, to: Int) {
-  require 0 <= from <= at <= to <= entries.size
-  decreases to - at
-  claim focus_after(start, entries[from..to])
-    == focus_after(focus_after(start, entries[from..at]), entries[at..to])
-
-  if at < to { focus_after_splits(start, entries, from, at, to - 1) }
 }

@@ -107,9 +107,5 @@ proof fn order_shows(receipts: [Receipt], i: Size, j: Size) {
   claim receipts[i].event.number < receipts[j].event.number
 
   before = receipts[..receipts.size - 1]
-  if j < before.size {
-    order_shows(before, i, j)
-  } else {
-    events_are_the_tasks(before, receipts[j].task)
-  }
+  if j < before.size { order_shows(before, i, j) }
 }

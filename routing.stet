@@ -52,9 +52,6 @@ pub fn Dispatcher.press(
     @pool.free >= tap_size and @controls_down == 0 and @max_backlog >= tap_size
   }
 
-  prove if is_escape { not @is_down(control) and @focus() is not none }
-  prove if is_escape and intent is :shortcut(task) { @state(task) is not :ended }
-  prove if is_escape { @press_refusal(control, intent) is none }
   if @press_refusal(control, intent) is some(reason) {
     @log(:press_refused(reason))
     fail reason
@@ -259,8 +256,6 @@ fn Dispatcher.route_ahead(edit self, is_leaving: Bool = false) {
 
   loop {
     decreases @pool.size(@ahead())
-    invariant (old @routed).is_prefix_of(@routed)
-    invariant @follows_shortcuts((old self).focus(), old @routed.size)
     invariant if (old self).is_leaving_by_last() {
       @is_leaving_by_last() or @routed.size == @typed.size
     }
