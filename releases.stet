@@ -43,6 +43,15 @@ spec fn Dispatcher.is_receiver(self, entry: Entry, slot: TaskSlot) -> Bool {
   }
 }
 
+// Every release has a press before it.
+pub proof fn a_release_has_a_press(input: Dispatcher, release: Size) {
+  require release < input.routed.size and input.routed[release].event.action is :release
+  claim any press in 0..release {
+    input.routed[press].event.control == input.routed[release].event.control
+      and input.routed[press].event.action is :press
+  }
+}
+
 // The event before a release, of those for its control, is a press that went to the same task.
 pub proof fn a_release_follows_its_press(input: Dispatcher, before: Size, release: Size) {
   require before < release < input.routed.size

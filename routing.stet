@@ -120,6 +120,7 @@ pub fn Dispatcher.read(edit self, task: Task, now: Duration) -> Delivery? fails 
   claim if succeeds {
     if result is some(delivery) {
       @came_out == old @came_out + [Receipt { task, event: delivery.event }]
+        and delivery.must_answer == @has_read_question(task)
     } else {
       @came_out == old @came_out and events_for(@came_out, task) == events_for(@routed, task)
     }

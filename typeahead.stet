@@ -126,6 +126,7 @@ pub unique type Dispatcher {
   // The pool has a free slot for each key or switch that's down.
   claim @controls_down == @controls.count(control => control.is_down)
     and @controls_down <= @pool.free
+  // A shortcut that's waiting still names the task in its slot.
   claim every entry in @pool.items[@tasks.size] {
     if entry.intent is :shortcut(task) {
       entry.event.action is :press
@@ -176,11 +177,17 @@ pub unique type Dispatcher {
       and last.task == @focus()
       and @typed[@routed.size - 1].intent is not :typing
   }
+  // Once there's input, some task has the focus.
   claim every record in @tasks { record.generation > 0 or record.state is :ended }
   claim @typed.size == 0 or @focus() is not none
   // The quiet time covers every event, whatever order their times came in.
   claim @quiet_at <= @clock + @settings.quiet_time
   claim every entry in @typed { entry.event.time + @settings.quiet_time <= @quiet_at }
+  // Whichever task hangs, the others can give back enough of the pool for a shortcut.
+  claim @max_backlog == @settings.pool_size - @settings.reserve()
+  claim @pool.capacity() == @settings.pool_size
+  claim @settings.reserve_percent == 0
+    or every slot in 0..@tasks.size { @room_without(slot) >= tap_size }
   // Apart from an answer or a request, only the user's shortcuts move the focus.
   claim every pub method except [add_task, answer, request_focus] {
     @follows_shortcuts((old self).focus(), old @routed.size)
@@ -196,14 +203,11 @@ pub unique type Dispatcher {
       @is_asking and @routed == old @routed
     }
   }
-  // Whichever task hangs, the others can give back enough of the pool for a shortcut.
-  claim @max_backlog == @settings.pool_size - @settings.reserve()
-  claim @pool.capacity() == @settings.pool_size
-  claim @settings.reserve_percent == 0
-    or every slot in 0..@tasks.size { @room_without(slot) >= tap_size }
+  // Input doesn't wait for anything else.
   claim every pub method {
     if (old self).is_settled() { @is_settled() }
   }
+  // The history is never rewritten. The calls that are left out say what they add to it.
   claim every pub method except [press, release] { @typed == old @typed }
   claim every pub method except [read, salvage] { @came_out == old @came_out }
   claim every pub method { (old @routed).is_prefix_of(@routed) }
