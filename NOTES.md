@@ -11,13 +11,17 @@
   that input stays with that task, since nobody knows where else it was meant to go.
 - **Is a restarted program the same task?** It is, so it may read the release of a key whose press
   its old run read. An event that the old run had read counts as delivered, and isn't repeated.
+- **May a shortcut that's refused have an effect?** In one case. If the pool has under four slots to
+  spare, a shortcut away from a hung task ends the wait for its answer even so. Releases for other
+  tasks may be stuck behind that wait, and once they're read, the next try is accepted. Otherwise
+  they could trap the user.
 
 ## Rules that must always hold
 1. Nothing I type is lost or doubled. Every accepted event has been delivered once, is still
    waiting or is held for recovery.
 2. Each task gets my input in the order that I typed it.
 3. What I type ahead goes where it would have gone if the computer had kept up with me, unless a
-   task ends or is restarted before it answers, or I leave it while it's hung.
+   task ends or is restarted before it answers, or I try to leave it while it's hung.
 4. A background task can't take the focus while my input is pending.
 5. A key never sticks. Its release is always accepted, and goes to the task that got its press.
 6. A hung task can't trap me. I can switch away, and what I typed is still there when it's back.
@@ -41,13 +45,11 @@
 - A press is refused if its task's unread input would reach into the reserve, which is 5% of the
   pool and at least two slots. That leaves room to get away from one hung task. If several fill the
   pool, the host has to restart or end one.
-- A press that has to wait for an answer is refused if, should all that's typed ahead go to one task,
-  there would be no room left for a shortcut.
-- If the pool has under four slots to spare, a shortcut away from a hung task ends the wait for that
-  task's answer even if the shortcut is refused. Releases for other tasks may have been stuck behind
-  it, and once they're read, the next try is accepted.
+- A press that has to wait for an answer is refused if, should all that's typed ahead go to one
+  task, there would be no room left for a shortcut.
 - A pool with a reserve needs at least four slots. A `reserve_percent` of 0 gives up rule 6.
 - An ended task counts toward `max_tasks` until it has lost the focus, its keys are up, no shortcut
   to it is waiting and its input is salvaged.
 - A time that's earlier than one already seen is kept on its event, but doesn't turn the clock back.
-- A full trace overwrites its oldest records, and says how many. It never records which key it was.
+- A full trace overwrites its oldest records, and says how many, up to about 2^56. It never records
+  which key it was.

@@ -76,25 +76,52 @@ processor. The demo uses it to follow one message through a slow launch, a pop-u
 Each event takes constant time to accept, route and read: about 25 to 50 ns in all where it
 was written, with the trace on, and with up to 20 million events waiting. An `answer` routes all
 that was typed ahead up to the next focus event. `add_task`, `request_focus`, `is_input_pending`,
-`salvage`, `counts` and a `tick` that's due look at every slot in the task table. The default
-settings take about 560 KB, most of it for the trace.
+`salvage`, `counts` and a `tick` that's due look at every slot in the task table, and so does a
+typed-ahead press when the pool has under four slots to spare. The default settings take about
+560 KB, most of it for the trace.
 
     stet build bench/main.stet -o tmp/bench && tmp/bench
 
 ## How sure it is
-NOTES.md lists the rules. These are **proved**, for calls that return:
-- The counts always add up: accepted = delivered + salvaged + waiting + held.
-- `request_focus` never moves the focus while input is pending: an event is waiting, input is held
-  for the focused task, a key is down or an answer is due. With nothing pending, it's granted to any
-  live task once the quiet time is over.
-- A release is refused only if its key isn't down, and the pool always counts a free slot for each
-  key that is.
-- A refused `answer` changes nothing.
-- No method of the dispatcher allocates after `new`, apart from what your own closures do.
+NOTES.md lists the rules. These are **proved**, for any settings and any sequence of calls:
+- **Nothing is lost, doubled, changed or reordered.** Each accepted event has come out once, by
+  `read` or `salvage`, or is still in the pool. It comes out as it went in, at the task that it was
+  routed to, after that task's earlier events. `read` returns none only if its task has had all that
+  was routed to it. The counts add up: accepted = delivered + salvaged + waiting + held.
+- **A release goes to the task that got its press,** even if that task has ended. It's refused only
+  if its key isn't down, however full the pool is.
+- **A background task can't take the focus.**
+  - `request_focus` never moves it while an event is waiting, input is held for the focused task, a
+    key is down, an answer is due or the quiet time after any event's own time is still running.
+    With nothing pending, it's granted to any live task once the quiet time is over.
+  - `answer` is accepted only from the focused task, once it has read the user's focus event. A
+    refused one changes nothing.
+  - No other call moves the focus, except to where a shortcut of the user's says, at its place in
+    the input, and to the first task that's added. A press goes to the task that has the focus then.
+- **Input waits for an answer, and for nothing else.** While a responsive task owes one, no press,
+  release, read, request or salvage routes anything.
+- **One hung task can't trap the user,** unless `reserve_percent` is 0. A shortcut from it to a live
+  task is accepted, and moves the focus at once, if every key is up and no other task has input
+  coming to it. Any press that makes sense is accepted while it leaves the pool's reserve free.
+- **No call of the dispatcher panics or loops for ever, and none allocates after `new`.**
 
-These are **only tested**: that each event comes out once, unchanged and in order; that a release
-goes to the task that got its press; that typed-ahead input goes to the same task however slow the
-tasks are; and the boost, hangs, the quiet time, the reserve, the pool's links, the trace and the
-simulation. The tests check the rules from outside on generated calls, and compare the dispatcher
-with a plain version (tests/model.tests). Indexes and sums are **checked at run time**, so a bug
-there would panic.
+**Where the proofs stop.**
+- The counts of events are checked at run time, and would panic after 2^56 of them. So are the
+  limits on `Settings` and on a key's code, where you make those values. `new` can run out of
+  memory.
+- Your own closures may panic, loop or allocate. What `salvage` and `each_held` pass to one, and
+  that they end and don't allocate, is proved for the closures in proved.stet.
+- The simulation isn't proved. A `Machine` panics if it's given a task that it didn't start. `stet
+  add` counts its guards and panics, and the counters above. It also lists three loops: the
+  simulation's, and two that the claims prove to end.
+
+These are **only tested**: that typed-ahead input goes to the same task however slow the tasks are,
+and so that each focus event opens a question; when a task counts as hung, and so which input counts
+as waiting and which as held; the boost; the size of the reserve; how long the quiet time lasts at
+most; that a refused shortcut frees the releases behind a hung task; the trace; and the simulation.
+The tests check the rules from outside on generated calls, and compare the dispatcher with a plain
+version (tests/model.tests).
+
+The claims are below `Dispatcher` in typeahead.stet, below `Pool`, and at the top of each method.
+history.stet and releases.stet draw the first two rules from them. After changing a claim, run
+slow/importer.sh, which takes a few minutes: it proves the package as an importer's `stet add` does.
