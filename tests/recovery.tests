@@ -68,6 +68,24 @@ test "a shortcut gets the user away from a task that hangs before it answers" {
   expect input.focus() == chat
 }
 
+test "a shortcut to the hung task itself doesn't take away its say" {
+  var input = Dispatcher.new()
+  (launcher, editor) = (input.add_task(), input.add_task())
+  tap(edit input, 'E', :may_move_focus)
+  expect read_all(edit input, launcher) == "+E"
+  type_text(edit input, "hi")
+
+  is_early = each(true, false)
+  if not is_early { _ = input.tick(5s) }
+  tap(edit input, 'L', :shortcut(launcher))
+  if is_early { _ = input.tick(5s) }
+  expect input.state(launcher) == :hung
+
+  expect input.answer(launcher, editor, 6s) succeeds
+  expect read_all(edit input, editor, 6s) == "+h-h+i-i"
+  expect read_all(edit input, launcher, 6s) == "-E+L"
+}
+
 test "a restarted task reads what its old run didn't" {
   var input = Dispatcher.new()
   editor = input.add_task()
