@@ -129,6 +129,21 @@ spec fn Dispatcher.has_read_question(self, task: Task) -> Bool {
   @is_asking and @focus() == task and events_for(@came_out, task) == events_for(@routed, task)
 }
 
+// Whether a press with this intent is the user's way of leaving a task.
+spec fn leads_away(intent: Intent, from: Task?) -> Bool {
+  intent is :shortcut(task) and from != task
+}
+
+// Whether a shortcut away from the focused task is waiting its turn.
+spec fn Dispatcher.has_asked_to_leave(self) -> Bool {
+  any entry in @pool.items[@ahead()] { leads_away(entry.intent, @focus()) }
+}
+
+// Whether a task that's alive has an answer to give, and the user hasn't tried to leave it.
+spec fn Dispatcher.is_user_waiting(self) -> Bool {
+  @is_asking and @tasks[@focused].state is not :ended and not @has_asked_to_leave()
+}
+
 // The task that the last shortcut among these events names, or else `start`.
 spec fn focus_after(start: Task?, entries: [Entry]) -> Task? {
   claim result == start

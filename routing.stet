@@ -39,6 +39,11 @@ pub fn Dispatcher.press(
     and target(intent, old @focused) != old @focused
   claim if is_escape and intent is :shortcut(task) { succeeds and @focus() == task }
 
+  // The harm: what's typed ahead goes to a task that was only slow, though the user never left it.
+  claim if (old self).is_user_waiting() and not leads_away(intent, (old self).focus()) {
+    @is_asking and @routed == old @routed
+  }
+
   @set_clock(now)
   prove if is_escape { @shortcuts_ahead == 0 and @pool.free >= tap_size }
   if @is_tight_escape(control, intent) { @route_ahead(is_leaving: true) }

@@ -203,6 +203,10 @@ pub unique type Dispatcher {
       @is_asking and @routed == old @routed
     }
   }
+  // A hang doesn't end that wait unless the user tries to leave. `press` says so for itself.
+  claim every pub method except [press, answer, restart, end_task] {
+    if (old self).is_user_waiting() { @is_asking and @routed == old @routed }
+  }
   // Input doesn't wait for anything else.
   claim every pub method {
     if (old self).is_settled() { @is_settled() }
