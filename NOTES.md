@@ -37,7 +37,8 @@
 - Key codes are below 1,024, and switches below 256.
 - A task is hung after 5 s with input to read or an answer to give, and no progress. Reading an
   event, answering, being restarted or gaining the focus gives it the full time again.
-- A shortcut waits behind a task that owes an answer until that task answers or is hung.
+- A shortcut waits behind a task that owes an answer until that task answers or is hung. A shortcut
+  to that same task isn't a way of leaving it, so it waits for the answer even then.
 - A hung or ended task keeps the focus, and collects what's typed, until the user leaves it or
   another task's request is granted.
 - Only the focused task is boosted, while it has input to read or an answer to give and isn't hung.

@@ -15,13 +15,14 @@ fn Dispatcher.is_nearly_full(self) -> Bool {
 // slots, and those that the other tasks give back by reading.
 fn Dispatcher.could_trap(self) -> Bool {
   claim result == (@must_wait() and not @can_spare_a_tap(none))
+  claim if result { @is_nearly_full() }
 
   if not @must_wait() or not @is_nearly_full() { return false }
   var total = 0, largest = 0
   for slot in 0..@tasks.size {
     invariant 0 <= largest <= total <= slot * (1 << 34)
     invariant total
-      == @pool.items[..slot].sum(items => items.size) + @tasks[..slot].sum(task => task.expected)
+      == @pool.items[..slot].sum(items => items.size) + @tasks[..slot].sum(task => task.expected())
     invariant every done in 0..slot { @share(done) <= largest }
     invariant largest == 0 or any done in 0..slot { @share(done) == largest }
 
@@ -37,7 +38,7 @@ fn Dispatcher.share(self, slot: Size) -> Int {
   proved require slot < @tasks.size
   claim 0 <= result <= 1 << 34
 
-  Int(@pool.size(slot)) + @tasks[slot].expected
+  Int(@pool.size(slot)) + @tasks[slot].expected()
 }
 
 // Whether this press is a try at leaving a hung task, and may find no room. The task then loses its
@@ -58,8 +59,8 @@ spec fn Dispatcher.room_without(self, slot: Int) -> Int {
   require 0 <= slot < @tasks.size < @pool.items.size
 
   unread = @settings.pool_size - @pool.free - @pool.items[@tasks.size].size
-  shares = unread + @tasks.sum(task => task.expected)
-  @pool.free - @controls_down + shares - @pool.items[slot].size - @tasks[slot].expected
+  shares = unread + @tasks.sum(task => task.expected())
+  @pool.free - @controls_down + shares - @pool.items[slot].size - @tasks[slot].expected()
 }
 
 // Whether there would still be room for a shortcut if this task, or with none any task, got one
@@ -77,15 +78,15 @@ spec fn Dispatcher.is_stuck_only_on_focus(self) -> Bool {
     and @tasks[@focused].state is :hung
     and @controls_down == 0
     and every slot, task in @tasks {
-      slot == @focused or (@pool.items[slot].size == 0 and task.expected == 0)
+      slot == @focused or (@pool.items[slot].size == 0 and task.expected() == 0)
     }
 }
 
-// Whether the focused task is hung, and the newest event is the only shortcut that's waiting.
+// Whether the focused task is hung, and the newest event is the only shortcut away from it.
 spec fn Dispatcher.is_leaving_by_last(self) -> Bool {
   @tasks[@focused].state is :hung
     and @routed.size < @typed.size
     and every number in @routed.size..@typed.size {
-      (@typed[number].intent is :shortcut(_)) == (number == @typed.size - 1)
+      leads_away(@typed[number].intent, @focus()) == (number == @typed.size - 1)
     }
 }

@@ -139,9 +139,16 @@ fn Dispatcher.note_progress(edit self, slot: TaskSlot) {
 fn Dispatcher.should_give_up(self, is_leaving: Bool) -> Bool {
   match @tasks[@focused].state {
     :responsive => false
-    :hung => is_leaving or @shortcuts_ahead > 0
+    :hung => is_leaving or @is_user_leaving()
     :ended => true
   }
+}
+
+// Whether a shortcut is waiting that leads away from the focused task.
+fn Dispatcher.is_user_leaving(self) -> Bool {
+  claim result == @has_asked_to_leave()
+
+  @shortcuts_ahead > @tasks[@focused].shortcuts_ahead
 }
 
 // Closes the open question, and leaves the focus where it is.

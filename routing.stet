@@ -45,7 +45,7 @@ pub fn Dispatcher.press(
   }
 
   @set_clock(now)
-  prove if is_escape { @shortcuts_ahead == 0 and @pool.free >= tap_size }
+  prove if is_escape { not @is_user_leaving() and @pool.free >= tap_size }
   if @is_tight_escape(control, intent) { @route_ahead(is_leaving: true) }
   prove if is_escape {
     @pool.items[target(intent, @focused)].size == 0
@@ -185,6 +185,10 @@ inline fn Dispatcher.accept(edit self, entry: Entry) {
     @is_asking and @routed == old @routed
   }
 
+  claim if (old self).is_user_waiting() and not leads_away(entry.intent, (old self).focus()) {
+    @is_asking and @routed == old @routed
+  }
+
   @log(:accepted(entry.event.number))
   if @must_wait() {
     @log(:typed_ahead(entry.event.number))
@@ -235,7 +239,7 @@ inline fn Dispatcher.store(edit self, entry: Entry, receiver: TaskSlot?) {
     @pool.push(@tasks.size, entry)
     if entry.intent is :shortcut(task) {
       @shortcuts_ahead += 1
-      @tasks[task.slot].expected += 1
+      @tasks[task.slot].shortcuts_ahead += 1
     }
   }
 }
@@ -247,7 +251,7 @@ fn Dispatcher.route_ahead(edit self, is_leaving: Bool = false) {
     (@state(task) is :ended) == ((old self).state(task) is :ended)
   }
 
-  claim if old @tasks[@focused].state is :hung and is_leaving and old @shortcuts_ahead == 0 {
+  claim if old @tasks[@focused].state is :hung and is_leaving and not (old self).is_user_leaving() {
     not @must_wait() and @focused == old @focused and every slot in 0..@tasks.size {
       slot == @focused or @share(slot) == (old self).share(slot)
     }
@@ -260,15 +264,17 @@ fn Dispatcher.route_ahead(edit self, is_leaving: Bool = false) {
     @is_asking and @routed == old @routed
   }
 
+  claim if (old self).is_user_waiting() and not is_leaving { @is_asking and @routed == old @routed }
+
   loop {
     decreases @pool.size(@ahead())
     invariant if (old self).is_leaving_by_last() {
       @is_leaving_by_last() or @routed.size == @typed.size
     }
 
-    invariant if old @tasks[@focused].state is :hung and old @shortcuts_ahead == 0 {
+    invariant if old @tasks[@focused].state is :hung and not (old self).is_user_leaving() {
       @tasks[@focused].state is :hung
-        and @shortcuts_ahead == 0
+        and not @is_user_leaving()
         and @focused == old @focused
         and every slot in 0..@tasks.size {
           slot == @focused or @share(slot) == (old self).share(slot)
@@ -298,7 +304,7 @@ inline fn Dispatcher.forward(edit self, entry: Entry, slot: TaskSlot) {
   pair_up(edit @controls[index], edit @tasks[slot], slot, action)
   if entry.intent is :shortcut(_) {
     @shortcuts_ahead -= 1
-    @tasks[slot].expected -= 1
+    @tasks[slot].shortcuts_ahead -= 1
   }
 }
 
@@ -309,7 +315,7 @@ inline fn Dispatcher.route(edit self, entry: Entry) -> TaskSlot {
   proved require entry.event.action is :press
     or @controls[entry.event.control.index()].receiver is not none
   claim @is_receiver(entry, result)
-  claim @tasks.map(task => task.expected) == (old @tasks).map(task => task.expected)
+  claim @tasks.map(task => task.expected()) == (old @tasks).map(task => task.expected())
   claim @focus() == if entry.intent is :shortcut(task) { task } else { (old self).focus() }
 
   if entry.intent is :shortcut(task) { @move_focus(task.slot) }
@@ -332,7 +338,7 @@ inline fn pair_up(
   action: Action,
 ) {
   control.receiver = if action is :press { slot } else { none }
-  if action is :press { task.expected += 1 } else { task.expected -= 1 }
+  if action is :press { task.releases_owed += 1 } else { task.releases_owed -= 1 }
 }
 
 // Opens a question if the event that was just routed calls for one.

@@ -24,8 +24,11 @@ type TaskRecord {
   since: Duration = 0s,
 
   // How many releases and shortcuts are meant for it, but haven't been routed yet.
-  expected: Size = 0,
+  releases_owed: Size = 0,
+  shortcuts_ahead: Size = 0,
 }
+
+fn TaskRecord.expected(self) -> Int { Int(@releases_owed) + @shortcuts_ahead }
 
 // Adds a task. A higher priority is more urgent. The first task starts with the focus.
 pub fn Dispatcher.add_task(edit self, priority: u8 = 0) -> Task fails Refusal {
@@ -50,7 +53,9 @@ fn Dispatcher.free_slot(self) -> TaskSlot? {
   for index, record in @tasks {
     slot = u16(index)
     if record.state is not :ended or record.generation == u32.max_value() { continue }
-    if @pool.is_empty(slot) and record.expected == 0 and @focus() != @task_in(slot) { return slot }
+    if @pool.is_empty(slot) and record.expected() == 0 and @focus() != @task_in(slot) {
+      return slot
+    }
   }
 
   none

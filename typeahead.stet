@@ -166,9 +166,11 @@ pub unique type Dispatcher {
   }
   // A task's slot isn't reused while it's expecting something, so these counts have to be exact.
   claim every slot, record in @tasks {
-    record.expected
-      == @controls.count(control => control.receiver is some(to) and to == slot)
-        + @pool.items[@tasks.size].count(entry => entry.intent is :shortcut(to) and to.slot == slot)
+    record.releases_owed == @controls.count(control => control.receiver is some(to) and to == slot)
+  }
+  claim every slot, record in @tasks {
+    record.shortcuts_ahead
+      == @pool.items[@tasks.size].count(entry => entry.intent is :shortcut(to) and to.slot == slot)
   }
   claim @shortcuts_ahead == @pool.items[@tasks.size].count(entry => entry.intent is :shortcut(_))
   // Only the user's own focus event opens a question, and only for the task that has the focus.

@@ -65,10 +65,13 @@ fn Model.give_focus(edit self, task: Task) {
   @focus = task
 }
 
+fn Model.has_shortcut_away(self) -> Bool {
+  @items.any(item => item.owner is none and item.intent is :shortcut(task) and task != @focus)
+}
+
 fn Model.route(edit self, has_tried_to_leave: Bool = false) {
   loop {
-    is_leaving =
-      has_tried_to_leave or @items.any(item => item.owner is none and item.intent is :shortcut(_))
+    is_leaving = has_tried_to_leave or @has_shortcut_away()
     state = @tasks[@focus].state
     if state is :ended or (state is :hung and is_leaving) { @question = none }
     if @question is not none { return }
