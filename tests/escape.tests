@@ -88,6 +88,24 @@ test "a shortcut that finds no room frees the releases that are stuck behind a h
   expect read_all(edit input, editor, 5s) == "+a-a+b-b+E-E"
 }
 
+test "the user can leave a task that's restarted again and again, and never reads" {
+  var input = Dispatcher.new()
+  (editor, chat) = (input.add_task(), input.add_task())
+  tap(edit input, 'E', :may_move_focus)
+  input.restart(editor, 1s)
+  tap(edit input, 'T', :shortcut(chat), 1s)
+
+  // It still gets the full time from the restart before the shortcut.
+  for second in 2..=6 {
+    expect input.focus() == editor
+    input.restart(editor, second * 1s)
+    _ = input.tick(second * 1s)
+  }
+
+  expect input.focus() == chat
+  expect read_all(edit input, editor, 6s) == "+E-E"
+}
+
 // Has a task read its next event, if it has one.
 fn run_once(edit input: Dispatcher, task: Task, next: Task, now: Duration) {
   delivery = input.read(task, now) else return
