@@ -189,6 +189,8 @@ inline fn Dispatcher.accept(edit self, entry: Entry) {
     @is_asking and @routed == old @routed
   }
 
+  claim if @routed.size == old @routed.size { @tasks[@focused].since == old @tasks[@focused].since }
+
   @log(:accepted(entry.event.number))
   if @must_wait() {
     @log(:typed_ahead(entry.event.number))
@@ -265,6 +267,12 @@ fn Dispatcher.route_ahead(edit self, is_leaving: Bool = false) {
   }
 
   claim if (old self).is_user_waiting() and not is_leaving { @is_asking and @routed == old @routed }
+
+  claim if @routed.size == old @routed.size {
+    @focused == old @focused and identical(@tasks, old @tasks)
+  }
+
+  claim if not old @is_asking and old @routed.size < @typed.size { @routed.size > old @routed.size }
 
   loop {
     decreases @pool.size(@ahead())

@@ -209,6 +209,14 @@ pub unique type Dispatcher {
   claim every pub method except [press, answer, restart, end_task] {
     if (old self).is_user_waiting() { @is_asking and @routed == old @routed }
   }
+  // Once the user has tried to leave a task, it gets no more time unless their input moves along.
+  claim every pub method {
+    if (old self).is_settled() and (old self).has_asked_to_leave() {
+      @routed.size > old @routed.size
+        or @delivered > old @delivered
+        or @tasks[@focused].since == old @tasks[@focused].since
+    }
+  }
   // Input doesn't wait for anything else.
   claim every pub method {
     if (old self).is_settled() { @is_settled() }
