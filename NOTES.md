@@ -36,7 +36,8 @@
 - A second press of a key that's down is refused. Auto-repeat is up to the task that reads it.
 - Key codes are below 1,024, and switches below 256.
 - A task is hung after 5 s with input to read or an answer to give, and no progress. Reading an
-  event, answering, being restarted or gaining the focus gives it the full time again.
+  event, answering, being restarted or gaining the focus gives it the full time again. A restart
+  doesn't while a shortcut away from it is waiting.
 - A shortcut waits behind a task that owes an answer until that task answers or is hung. A shortcut
   to that same task isn't a way of leaving it, so it waits for the answer even then.
 - A hung or ended task keeps the focus, and collects what's typed, until the user leaves it or

@@ -41,7 +41,9 @@ pub fn Dispatcher.restart(edit self, task: Task, now: Duration) fails Refusal {
 
   slot = @slot_of(task)
   @set_clock(now)
-  @note_progress(slot)
+
+  // A program that keeps crashing would otherwise never hang, and a shortcut would wait for ever.
+  if slot != @focused or not @is_user_leaving() { @note_progress(slot) }
   if @owes_answer(slot) {
     @give_up()
     @route_ahead()

@@ -183,7 +183,7 @@ fn Model.call(edit self, step: Step, driver: Driver) -> Outcome {
     :restart(pick) => {
       @check_alive(driver.task(pick))
       @clock = max(@clock, now)
-      @wake(driver.task(pick))
+      if driver.task(pick) != @focus or not @has_shortcut_away() { @wake(driver.task(pick)) }
       if @owes_answer(driver.task(pick)) { @question = none }
     }
     :end(pick) => {
