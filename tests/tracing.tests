@@ -56,6 +56,20 @@ test "the trace follows input that's salvaged" {
   ]
 }
 
+test "the trace doesn't say that input was set aside when it went on to another task" {
+  var input = Dispatcher.new()
+  (editor, chat) = (input.add_task(), input.add_task())
+  _ = input.press(key('E'), 0s, :may_move_focus)
+  _ = input.press(key('T'), 0s, :shortcut(chat))
+  type_text(edit input, "hello")
+  _ = trace_lines(edit input)
+
+  what = each("hung", "ended")
+  if what == "hung" { _ = input.tick(5s) } else { input.end_task(editor, 5s) }
+  expect input.counts().held == 1
+  expect trace_lines(edit input)[0] == "5s A {what}, with 1 event set aside"
+}
+
 test "the trace shows a hung task getting another chance" {
   var input = Dispatcher.new()
   (editor, chat) = (input.add_task(), input.add_task())
