@@ -120,10 +120,23 @@ fn Replay.note(edit self, step: TraceStep) {
   }
 }
 
+// When a task hangs or ends, the trace accounts once for each event that's then held for it.
+fn check_set_aside(driver: Driver, steps: [TraceStep]) {
+  for step in steps {
+    if step is :hung(task, count) | :ended(task, count) and not steps.has(:retried(task)) {
+      joined = steps.count(other => other is :held(_, owner) and owner == task)
+      expect count + joined == held_count(driver, task)
+    }
+  }
+}
+
 // The trace, by itself, says who has the focus, what state each task is in and where each event
 // went.
 fn follow_trace(edit driver: Driver, edit replay: Replay, ledger: Ledger) {
-  while driver.input.next_trace() is some(record) { replay.note(record.step) }
+  var steps = List<TraceStep>()
+  while driver.input.next_trace() is some(record) { steps.push(record.step) }
+  for step in steps { replay.note(step) }
+  check_set_aside(driver, steps)
   expect replay.focus == driver.input.focus()
   expect driver.tasks.all(task => replay.states[task] == driver.input.state(task))
   expect replay.receivers == ledger.receivers
