@@ -22,7 +22,7 @@ pub fn Dispatcher.tick(edit self, now: Duration) -> Duration {
     deadline = @tasks[slot].since + @settings.patience
     if deadline <= @clock {
       @tasks[slot].state = :hung
-      @log(:hung(@task_in(u16(slot)), @backlog(u16(slot))))
+      @log(:hung(@task_in(u16(slot)), @set_aside_count(u16(slot))))
     } else {
       @next_check = min(@next_check, deadline)
     }
@@ -60,8 +60,16 @@ pub fn Dispatcher.end_task(edit self, task: Task, now: Duration) fails Refusal {
   slot = @slot_of(task)
   @set_clock(now)
   @tasks[slot].state = :ended
-  @log(:ended(task, @backlog(slot)))
+  @log(:ended(task, @set_aside_count(slot)))
   @route_ahead()
+}
+
+// How many events are set aside with a task that has just hung or ended. If the wait for its answer
+// is over, those that waited are about to be routed, perhaps elsewhere, and are traced then.
+fn Dispatcher.set_aside_count(self, slot: TaskSlot) -> Size {
+  proved require slot < @tasks.size
+
+  if @should_give_up(false) { @pool.size(slot) } else { @backlog(slot) }
 }
 
 // Hands the input of tasks that have ended to `keep`, each task's in order, and frees its room in

@@ -23,7 +23,8 @@ pub type TraceStep =
   | gave_up(Task)
   | focused(Task)
   | focus_refused(Task)
-  // A task's life. The number is how many events were set aside.
+  // A task's life. The number is how many events were set aside. Any that are routed to it
+  // afterward have a `held` record each.
   | added(Task)
   | hung(Task, Size)
   | recovered(Task)

@@ -48,7 +48,7 @@ test "the trace follows input that's salvaged" {
   input.end_task(editor, 1s)
   _ = salvage_all(edit input, editor, 2s)
   expect trace_lines(edit input) == [
-    "1s A ended, with 2 events set aside",
+    "1s A ended, with 1 event set aside",
     "1s gave up on an answer from A",
     "1s #1 held for A",
     "2s #0 salvaged from A",
