@@ -38,6 +38,9 @@ pub fn Dispatcher.tick(edit self, now: Duration) -> Duration {
 pub fn Dispatcher.restart(edit self, task: Task, now: Duration) fails Refusal {
   claim never allocates
   claim terminates
+  claim if (old self).is_user_waiting() and (old self).focus() != task {
+    @is_asking and @routed == old @routed
+  }
 
   slot = @slot_of(task)
   @set_clock(now)
@@ -56,6 +59,9 @@ pub fn Dispatcher.restart(edit self, task: Task, now: Duration) fails Refusal {
 pub fn Dispatcher.end_task(edit self, task: Task, now: Duration) fails Refusal {
   claim never allocates
   claim terminates
+  claim if (old self).is_user_waiting() and (old self).focus() != task {
+    @is_asking and @routed == old @routed
+  }
 
   slot = @slot_of(task)
   @set_clock(now)

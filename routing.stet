@@ -110,6 +110,8 @@ pub fn Dispatcher.is_down(self, control: Control) -> Bool {
 // Whether `read` has an event for this task. A scheduler uses this to wake it.
 pub fn Dispatcher.has_input(self, task: Task) -> Bool {
   claim never allocates
+  claim result
+    == (@state(task) is not :ended and events_for(@came_out, task) != events_for(@routed, task))
 
   @state(task) is not :ended and not @pool.is_empty(task.slot)
 }

@@ -205,7 +205,8 @@ pub unique type Dispatcher {
       @is_asking and @routed == old @routed
     }
   }
-  // A hang doesn't end that wait unless the user tries to leave. `press` says so for itself.
+  // A hang doesn't end that wait unless the user tries to leave. The calls that are left out say
+  // when they may end it.
   claim every pub method except [press, answer, restart, end_task] {
     if (old self).is_user_waiting() { @is_asking and @routed == old @routed }
   }
