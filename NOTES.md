@@ -14,7 +14,24 @@
 - **May a shortcut that's refused have an effect?** In one case. If the pool has under four slots to
   spare, a shortcut away from a hung task ends the wait for its answer even so. Releases for other
   tasks may be stuck behind that wait, and once they're read, the next try is accepted. Otherwise
-  they could trap the user.
+  they could trap the user. The wait ends even if no release is stuck, and then the task has lost
+  its say for nothing.
+- **May a release wait behind another task's hang?** It does, with no limit. If a key is down in the
+  editor when a shortcut goes to a task that hangs, the editor sees it down, and may repeat it, until
+  that task answers or the user leaves. Letting the release go first would break rule 2 or 3.
+- **Must the user be able to leave when two tasks aren't reading?** They can't if those two fill the
+  pool, until the host restarts or ends one. With the defaults that takes about 2,000 unread letters,
+  but in a pool of under 60 slots, one release held for a starved task can use up the reserve.
+  Keeping the last two slots for shortcuts would mend that, and leave a small pool no room to type.
+- **Should a shortcut wait for a task that's slow, but never hung?** Behind a focus event it does,
+  which keeps rule 3. Behind 60 letters, at 4 s an event, that was 5 minutes.
+- **Should a hung task keep any boost?** It has none. So one that needs 6 s to answer, beside a more
+  urgent task that's always busy, never finishes until the user leaves it and comes back. If its
+  backlog is full, the shortcut back is refused too.
+- **Should an answer name its question?** It doesn't. If the user leaves a hung task and comes back,
+  and it reads the new focus event before it gives its old answer, that's taken as the new one.
+- **Can the host's time be trusted?** It is. After one time far in the future, no task is marked as
+  hung until the real time catches up, so a shortcut could wait that long.
 
 ## Rules that must always hold
 1. Nothing I type is lost or doubled. Every accepted event has been delivered once, is still

@@ -49,14 +49,15 @@ editor: release key(35)
 
 The dispatcher never waits or reads a clock. Pass it the time since boot, and make one call at a
 time. A call that's refused fails with a `Refusal`. The sizes and times are in `Settings`, at the top
-of typeahead.stet.
+of typeahead.stet. Keep track of chords in the driver, and not by `is_down`: when a hung task has all
+the input that it may, Alt is refused, but the Tab after it is still accepted as a shortcut.
 
 | Caller | Call | What it does |
 |-|-|-|
 | Driver | `press(control, now, intent)` | Accepts a press. Its intent is `:typing`, `:may_move_focus` or `:shortcut(task)`. If there's no room it's refused, and nothing older is dropped. |
 | | `release(control, now)` | Accepts a release. Add `may_move_focus: true` for a switch that acts when it's let go. |
 | Task | `read(task, now)` | Delivers its next event. |
-| | `answer(task, next, now)` | Says who has the focus now. It's due after each delivery with `must_answer`. |
+| | `answer(task, next, now)` | Says who has the focus now. It's due after each delivery with `must_answer`. If the task hung and the user has left it, it's refused with `not_asked`, and the task should carry on. |
 | | `request_focus(task, now)` | Asks for the focus, as a pop-up does. |
 | Scheduler | `has_input(task)`, `priority(task)`, `boosted()` | Say whom to wake and whom to run. |
 | | `tick(now)` | Marks tasks as hung. |
@@ -74,11 +75,11 @@ processor. The demo uses it to follow one message through a slow launch, a pop-u
 
 ## Speed
 Each event takes constant time to accept, route and read: about 25 to 50 ns in all where it
-was written, with the trace on, and with up to 20 million events waiting. An `answer` routes all
-that was typed ahead up to the next focus event. `add_task`, `request_focus`, `is_input_pending`,
-`salvage`, `counts` and a `tick` that's due look at every slot in the task table, and so does a
-typed-ahead press when the pool has under four slots to spare. The default settings take about
-560 KB, most of it for the trace.
+was written, with the trace on, and with up to 20 million events waiting. An `answer`, or a call that
+gives up on one, routes all that was typed ahead up to the next focus event. `add_task`,
+`request_focus`, `is_input_pending`, `salvage`, `counts` and a `tick` that's due look at every slot
+in the task table, and so does a typed-ahead press when the pool has under four slots to spare. The
+default settings take about 560 KB, most of it for the trace.
 
     stet build bench/main.stet -o tmp/bench && tmp/bench
 
@@ -86,8 +87,9 @@ typed-ahead press when the pool has under four slots to spare. The default setti
 NOTES.md lists the rules. These are **proved**, for any settings and any sequence of calls:
 - **Nothing is lost, doubled, changed or reordered.** Each accepted event has come out once, by
   `read` or `salvage`, or is still in the pool. It comes out as it went in, at the task that it was
-  routed to, after that task's earlier events. `read` returns none only if its task has had all that
-  was routed to it. The counts add up: accepted = delivered + salvaged + waiting + held.
+  routed to, after that task's earlier events. `read` returns none, and `has_input` false, only if
+  a task has had all that was routed to it, or has ended. The counts add up: accepted = delivered +
+  salvaged + waiting + held.
 - **A release goes to the task that got its press,** even if that task has ended. It's refused only
   if its key isn't down, however full the pool is.
 - **A background task can't take the focus.**
@@ -98,11 +100,15 @@ NOTES.md lists the rules. These are **proved**, for any settings and any sequenc
     refused one changes nothing.
   - No other call moves the focus, except to where a shortcut of the user's says, at its place in
     the input, and to the first task that's added. A press goes to the task that has the focus then.
-- **Input waits for an answer, and for nothing else.** While a responsive task owes one, no press,
-  release, read, request or salvage routes anything.
-- **One hung task can't trap the user,** unless `reserve_percent` is 0. A shortcut from it to a live
-  task is accepted, and moves the focus at once, if every key is up and no other task has input
-  coming to it. Any press that makes sense is accepted while it leaves the pool's reserve free.
+- **Input waits for an answer, and for nothing else.** While a task owes one, nothing is routed
+  until it answers, is restarted or ends, or the user presses a shortcut to another task.
+- **The user can leave one task that's marked as hung,** unless `reserve_percent` is 0. A shortcut
+  from it to another live task is accepted, and moves the focus at once, if every key is up and no
+  other task has input coming to it. Any press that makes sense is accepted while it leaves the
+  pool's reserve free.
+- **A task can't stall a shortcut by polling or being restarted.** While a shortcut away from it is
+  waiting, its deadline is only put off when an event is read or routed. That `tick` marks it as
+  hung at that deadline is only tested.
 - **No call of the dispatcher panics or loops for ever, and none allocates after `new`.**
 
 **Where the proofs stop.**
