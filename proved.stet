@@ -34,6 +34,12 @@ pub fn list_held(input: Dispatcher, task: Task) -> List<Event> {
   claim result == input.held_for(task)
 
   var shown = List<Event>()
-  input.each_held(task, event => shown.push(event))
+  input.each_held(task, event => {
+    // An importer's `stet add` needs this, since it gets no saved proofs.
+    invariant shown.is_prefix_of(input.held_for(task))
+
+    shown.push(event)
+  })
+
   shown
 }
