@@ -29,6 +29,33 @@ test "without the boost the launcher starves, and the input is held" {
   expect launch_under_load(0) == ("", "+E-E+h-h+i-i")
 }
 
+test "a launcher that needs more than its patience still opens the editor, beside a busy task" {
+  (answer_time, opens_at) = each((6s, 11s), (12s, 22s))
+  var machine = Machine.new()
+  launcher = machine.start(Program { name: "launcher", answer_time })
+  editor = machine.start(Program { name: "editor" })
+  _ = machine.start(Program { name: "backup", priority: 1, is_busy: true })
+  machine.link(launcher, key('E'), editor)
+  machine.tap(key('E'), 500ms, :may_move_focus)
+  machine.tap(key('h'), 500ms)
+  machine.tap(key('i'), 500ms)
+
+  machine.run_for(opens_at - 100ms - machine.now)
+  expect machine.input.state(launcher) == :hung and received(machine, editor) == ""
+  machine.run_for(200ms)
+  expect machine.input.focus() == editor and received(machine, editor) == "+h-h+i-i"
+}
+
+test "an editor that needs more than its patience for each event still reads them all" {
+  var machine = Machine.new()
+  editor = machine.start(Program { name: "editor", event_time: 6s })
+  _ = machine.start(Program { name: "backup", priority: 1, is_busy: true })
+  machine.tap(key('h'), 500ms)
+  machine.tap(key('i'), 500ms)
+  machine.run_for(39s)
+  expect received(machine, editor) == "+h-h+i-i"
+}
+
 test "a spinning task loses its boost, so that the others run again" {
   var machine = Machine.new()
   editor = machine.start(Program { name: "editor" })
