@@ -12,6 +12,11 @@ pub fn Dispatcher.tick(edit self, now: Duration) -> Duration {
   claim never allocates
   claim terminates
 
+  // The harm: while I wait for a task, it's starved for good, or it keeps the processor for good.
+  claim if (old self).is_waiting_for_focus() and now >= old @clock + @settings.patience {
+    (@boosted() is none) != ((old self).boosted() is none)
+  }
+
   @set_clock(now)
   if @clock < @next_check { return @next_check }
 

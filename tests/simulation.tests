@@ -56,6 +56,28 @@ test "an editor that needs more than its patience for each event still reads the
   expect received(machine, editor) == "+h-h+i-i"
 }
 
+type Tenths = Int where 1 <= it <= 150
+type Letters = Int where 1 <= it <= 3
+
+test "however slow the tasks are, my text arrives in twice the time that they need" (
+  patience: Tenths,
+  answer: Tenths,
+  event: Tenths,
+  letters: Letters,
+  priority: u8,
+) {
+  (answer_time, event_time) = (answer * 100ms, event * 100ms)
+  var machine = Machine.new(Settings { patience: patience * 100ms, trace_size: 1 })
+  launcher = machine.start(Program { name: "launcher", answer_time })
+  editor = machine.start(Program { name: "editor", event_time })
+  _ = machine.start(Program { name: "backup", priority, is_busy: true })
+  machine.link(launcher, key('E'), editor)
+  machine.tap(key('E'), 0s, :may_move_focus)
+  for _ in 0..letters { machine.tap(key('a'), 0s) }
+  machine.run_for(2 * (answer_time + 2 * letters * event_time))
+  expect received(machine, editor) == "+a-a".repeat(letters)
+}
+
 test "a spinning task loses its boost, so that the others run again" {
   var machine = Machine.new()
   editor = machine.start(Program { name: "editor" })
