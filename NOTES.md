@@ -25,9 +25,6 @@
   Keeping the last two slots for shortcuts would mend that, and leave a small pool no room to type.
 - **Should a shortcut wait for a task that's slow, but never hung?** Behind a focus event it does,
   which keeps rule 3. Behind 60 letters, at 4 s an event, that was 5 minutes.
-- **Should a hung task keep any boost?** It has none. So one that needs 6 s to answer, beside a more
-  urgent task that's always busy, never finishes until the user leaves it and comes back. If its
-  backlog is full, the shortcut back is refused too.
 - **Should an answer name its question?** It doesn't. If the user leaves a hung task and comes back,
   and it reads the new focus event before it gives its old answer, that's taken as the new one.
 - **Can the host's time be trusted?** It is. After one time far in the future, no task is marked as
@@ -43,6 +40,8 @@
 5. A key never sticks. Its release is always accepted, and goes to the task that got its press.
 6. A hung task can't trap me. I can switch away, and what I typed is still there when it's back.
 7. The dispatcher takes all of its memory at the start, and never allocates again.
+8. The task that I'm typing to is never starved for good, and a frozen one never keeps its boost for
+   good.
 
 ## Other rules
 - The host says which events may move the focus. A shortcut is the user's own move, so it changes
@@ -59,7 +58,11 @@
   to that same task isn't a way of leaving it, so it waits for the answer even then.
 - A hung or ended task keeps the focus, and collects what's typed, until the user leaves it or
   another task's request is granted.
-- Only the focused task is boosted, while it has input to read or an answer to give and isn't hung.
+- Only the focused task is boosted, while it has input to read or an answer to give and hasn't
+  ended.
+- A hung task with the focus gets the boost in turns. The `tick` that marks it as hung begins a turn
+  without it, and the first `tick` at least `patience` into a turn begins the opposite kind. `tick`
+  never returns a time later than that. The task is hung throughout, and the turns end with the hang.
 - A request for the focus is also refused for 10 s after any event. It isn't remembered.
 - A press is refused if its task's unread input would reach into the reserve, which is 5% of the
   pool and at least two slots. That leaves room to get away from one hung task. If several fill the

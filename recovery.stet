@@ -6,8 +6,13 @@
 
 part of typeahead
 
-// Marks the tasks that have run out of time as hung, and returns the time by which it should be
-// called again. Before that time it does no work, so it can also be called on every timer tick.
+// A hung task with the focus gets the boost in turns. It may only be slow, and would starve without
+// the boost. Or it may be spinning, and would starve all the others with it.
+type Turn { has_boost: Bool, end: Duration }
+
+// Marks the tasks that have run out of time as hung, and changes the focused one's turn if that's
+// due. It returns the time by which it should be called again. Before that time it does no work, so
+// it can also be called on every timer tick.
 pub fn Dispatcher.tick(edit self, now: Duration) -> Duration {
   claim never allocates
   claim terminates
@@ -22,11 +27,26 @@ pub fn Dispatcher.tick(edit self, now: Duration) -> Duration {
 
   // The clock never goes back, so work that's handed out from now on isn't due before this.
   @next_check = @clock + @settings.patience
+  if @tasks[@focused].state is :hung {
+    if @turn.end <= @clock { @begin_turn(has_boost: not @turn.has_boost) }
+    @next_check = min(@next_check, @turn.end)
+  }
+
+  spec before = self
   for slot in 0..@tasks.size {
+    invariant if @focused < slot and before.is_overdue() {
+      @tasks[@focused].state is :hung and not @turn.has_boost
+    } else {
+      @tasks[@focused].state == before.tasks[@focused].state and @turn == before.turn
+    }
+
+    invariant @tasks[@focused].since == before.tasks[@focused].since
+
     if @tasks[slot].state is not :responsive or not @has_work(u16(slot)) { continue }
     deadline = @tasks[slot].since + @settings.patience
     if deadline <= @clock {
       @tasks[slot].state = :hung
+      if slot == @focused { @begin_turn(has_boost: false) }
       @log(:hung(@task_in(u16(slot)), @set_aside_count(u16(slot))))
     } else {
       @next_check = min(@next_check, deadline)
@@ -35,6 +55,17 @@ pub fn Dispatcher.tick(edit self, now: Duration) -> Duration {
 
   @route_ahead()
   @next_check
+}
+
+// Whether the focused task has run out of time, and isn't marked as hung yet.
+spec fn Dispatcher.is_overdue(self) -> Bool {
+  @tasks[@focused].state is :responsive
+    and @has_work(@focused)
+    and @tasks[@focused].since + @settings.patience <= @clock
+}
+
+fn Dispatcher.begin_turn(edit self, has_boost: Bool) {
+  @turn = Turn { has_boost, end: @clock + @settings.patience }
 }
 
 // Reports that the host has started a task's program again. It's still the same task, and the new

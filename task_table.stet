@@ -77,15 +77,17 @@ pub fn Dispatcher.state(self, task: Task) -> TaskState {
 
 // The task that the user is waiting for: the focused one, while it has input to read or an answer
 // to give. So the boost passes on with the focus, and lasts until what was typed ahead is read.
-// A hung task has no boost, since one that's spinning would starve all the others.
+// A hung task only has it in every other turn, since one that's spinning would starve the others.
 pub fn Dispatcher.boosted(self) -> Task? {
   claim never allocates
 
-  if @tasks[@focused].state is :responsive and @has_work(@focused) {
-    @task_in(@focused)
-  } else {
-    none
+  may_have_boost = match @tasks[@focused].state {
+    :responsive => true
+    :hung => @turn.has_boost
+    :ended => false
   }
+
+  if may_have_boost and @has_work(@focused) { @task_in(@focused) } else { none }
 }
 
 // The priority that the host's scheduler should run a task at now, or none if it has ended.

@@ -25,6 +25,7 @@ pub data Settings {
   boost: u16 = 256,
 
   // How long a task may go without reading or answering, while it has input, before it's hung.
+  // It's also the length of a hung task's turns with and without the boost.
   patience: Patience = 5s,
 
   // How long after the latest event a task still can't take the focus. A slow typist has nothing
@@ -104,8 +105,12 @@ pub unique type Dispatcher {
   clock: Duration = 0s,
   quiet_at: Duration = 0s,
 
-  // No task can become hung before this.
+  // No task can become hung before this, and no turn can end.
   next_check: Duration = 0s,
+
+  // This only means something while the focused task is hung. A task isn't hung when it gains the
+  // focus, so it never inherits another's turn.
+  turn: Turn = Turn { has_boost: false, end: 0s },
 
   accepted: Size = 0,
   delivered: Size = 0,
@@ -185,6 +190,9 @@ pub unique type Dispatcher {
   // The quiet time covers every event, whatever order their times came in.
   claim @quiet_at <= @clock + @settings.quiet_time
   claim every entry in @typed { entry.event.time + @settings.quiet_time <= @quiet_at }
+  // Nothing that `tick` has to do is ever more than `patience` away.
+  claim @clock >= 0s and every record in @tasks { record.since <= @clock }
+  claim @next_check <= @clock + @settings.patience and @turn.end <= @clock + @settings.patience
   // Whichever task hangs, the others can give back enough of the pool for a shortcut.
   claim @max_backlog == @settings.pool_size - @settings.reserve()
   claim @pool.capacity() == @settings.pool_size

@@ -42,7 +42,12 @@ pub type Outcome =
   | delivered(Task, Delivery)
   | salvaged(List<(Task, Event)>)
 
-pub data Driver { input: Dispatcher, tasks: List<Task>, now: Duration = 0s }
+pub data Driver {
+  input: Dispatcher,
+  tasks: List<Task>,
+  now: Duration = 0s,
+  next_tick: Duration = 0s,
+}
 
 pub fn Driver.new() -> Driver {
   var input = Dispatcher.new(small)
@@ -86,7 +91,7 @@ fn Driver.call(edit self, step: Step) -> Outcome {
       return :salvaged(found.sorted_by(((task, _)) => @tasks.find(task) else panic("it was added")))
     }
     :wait(seconds) => @now += seconds * 1s
-    :tick => _ = @input.tick(@now)
+    :tick => @next_tick = @input.tick(@now)
   }
 
   :done

@@ -6,7 +6,14 @@ import ./driver { Driver, Outcome, Step, controls, long_run, small }
 
 // An event has no owner until it's routed.
 data Item { event: Event, intent: Intent, owner: Task? = none, is_out: Bool = false }
-data Process { priority: Int, state: TaskState = :responsive, since: Duration = 0s }
+
+// `turns` has the time at which each turn of its present hang began.
+data Process {
+  priority: Int,
+  state: TaskState = :responsive,
+  since: Duration = 0s,
+  turns: List<Duration> = [],
+}
 
 data Model {
   items: List<Item> = [],
@@ -63,6 +70,18 @@ fn Model.wake(edit self, task: Task) {
 fn Model.give_focus(edit self, task: Task) {
   if task != @focus and @tasks[task].state is not :ended { @wake(task) }
   @focus = task
+}
+
+fn Model.turn_due(self) -> Duration? {
+  if @tasks[@focus].state is not :hung { return none }
+  @tasks[@focus].turns.last().map(began => began + small.patience)
+}
+
+// A hung task has the boost in its second turn, its fourth and so on.
+fn Model.boosted(self) -> Task? {
+  process = @tasks[@focus]
+  if process.state is :ended or not @has_work(@focus) { return none }
+  if process.state is :responsive or process.turns.size % 2 == 0 { @focus } else { none }
 }
 
 fn Model.has_shortcut_away(self) -> Bool {
@@ -200,7 +219,12 @@ fn Model.call(edit self, step: Step, driver: Driver) -> Outcome {
       @clock = max(@clock, now)
       for task, process in copy @tasks {
         is_late = @has_work(task) and @clock - process.since >= small.patience
-        if process.state is :responsive and is_late { @tasks[task].state = :hung }
+        if process.state is :responsive and is_late {
+          @tasks[task].state = :hung
+          @tasks[task].turns = [@clock]
+        } else if task == @focus and @turn_due() is some(due) and @clock >= due {
+          @tasks[task].turns.push(@clock)
+        }
       }
     }
   }
@@ -238,12 +262,17 @@ fn compare(steps: [Step]) {
 
     expect driver.input.focus() == model.focus
     expect driver.input.counts() == model.counts()
+    expect driver.input.boosted() == model.boosted()
+    if step is :tick and model.turn_due() is some(due) {
+      expect model.clock < driver.next_tick <= due
+    }
+
     for task, process in model.tasks {
       expect driver.input.state(task) == process.state
       is_ready = model.items.any(item => item.owner == task and not item.is_out)
       expect driver.input.has_input(task) == (is_ready and process.state is not :ended)
       if process.state is :ended { continue }
-      is_boosted = task == model.focus and process.state is :responsive and model.has_work(task)
+      is_boosted = model.boosted() == task
       expect driver.input.priority(task) == process.priority + if is_boosted { 256 } else { 0 }
     }
   }
@@ -253,4 +282,14 @@ test "it agrees with the plain version on any calls" (steps: List<Step>) { compa
 
 test "it agrees with the plain version through long runs" (seed: u64) {
   compare(long_run(seed, 300))
+}
+
+test "it agrees with the plain version through long hangs" (seed: u64) {
+  // Time passes where the focused task would have read.
+  var steps = List<Step>()
+  for step in long_run(seed, 200) {
+    if step is :read(0) { steps.extend([Step.wait(2), Step.tick]) } else { steps.push(step) }
+  }
+
+  compare(steps)
 }
