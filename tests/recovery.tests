@@ -86,6 +86,28 @@ test "a shortcut to the hung task itself doesn't take away its say" {
   expect read_all(edit input, launcher, 6s) == "-E+L"
 }
 
+test "an old answer isn't taken for the one that my input is waiting on" {
+  var input = Dispatcher.new()
+  (launcher, editor, chat) = (input.add_task(), input.add_task(), input.add_task())
+  tap(edit input, 'E', :may_move_focus)
+  expect read_all(edit input, launcher) == "+E"
+  _ = input.tick(5s)
+  tap(edit input, 'T', :shortcut(chat), 5s)
+  expect read_all(edit input, chat, 5s) == "+T"
+  input.answer(chat, chat, 5s)
+  expect read_all(edit input, chat, 5s) == "-T"
+  tap(edit input, 'L', :shortcut(launcher), 6s)
+  type_text(edit input, "h", 6s)
+  expect read_all(edit input, launcher, 7s) == "-E+L"
+
+  // It answers for Enter, and then for the shortcut.
+  expect input.answer(launcher, editor, 7s) fails :not_asked
+  expect input.focus() == launcher and input.counts().waiting == 3
+  input.answer(launcher, launcher, 7s)
+  expect read_all(edit input, launcher, 7s) == "-L+h-h"
+  expect read_all(edit input, editor, 7s) == ""
+}
+
 test "a restarted task reads what its old run didn't" {
   var input = Dispatcher.new()
   editor = input.add_task()
