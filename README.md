@@ -31,12 +31,13 @@ fn main() {
   editor = input.add_task()
   while input.read(launcher, 4s) is some(delivery) {
     Console.print("launcher: {delivery.event.action} {delivery.event.control}")
-    if delivery.must_answer { input.answer(launcher, editor, 4s) }
+    if delivery.must_answer { input.answer(launcher, delivery.event.number, editor, 4s) }
   }
 
   while input.read(editor, 4s) is some(delivery) {
     Console.print("editor: {delivery.event.action} {delivery.event.control}")
-    if delivery.must_answer { input.answer(editor, editor, 4s) }  // It keeps the focus.
+    // It keeps the focus.
+    if delivery.must_answer { input.answer(editor, delivery.event.number, editor, 4s) }
   }
 }
 ```
@@ -57,7 +58,7 @@ the input that it may, Alt is refused, but the Tab after it is still accepted as
 | Driver | `press(control, now, intent)` | Accepts a press. Its intent is `:typing`, `:may_move_focus` or `:shortcut(task)`. If there's no room it's refused, and nothing older is dropped. |
 | | `release(control, now)` | Accepts a release. Add `may_move_focus: true` for a switch that acts when it's let go. |
 | Task | `read(task, now)` | Delivers its next event. |
-| | `answer(task, next, now)` | Says who has the focus now. It's due after each delivery with `must_answer`. If the task hung and the user has left it, it's refused with `not_asked`, and the task should carry on. |
+| | `answer(task, number, next, now)` | Says who has the focus now. It's due after each delivery with `must_answer`. If the task hung and the user has left it, it's refused with `not_asked`, and the task should carry on. |
 | | `request_focus(task, now)` | Asks for the focus, as a pop-up does. |
 | Scheduler | `has_input(task)`, `priority(task)`, `boosted()` | Say whom to wake and whom to run. |
 | | `tick(now)` | Marks tasks as hung. |

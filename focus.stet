@@ -2,20 +2,30 @@
 
 part of typeahead
 
-// Reports the outcome of the focus event that `task` has just read. `next` is the task that has the
-// focus now, which may be `task` itself. What was typed ahead is then routed from there.
-pub fn Dispatcher.answer(edit self, task: Task, next: Task, now: Duration) fails Refusal {
+// Reports the outcome of the focus event with this number, which `task` has read. `next` is the
+// task that has the focus now, which may be `task` itself. What was typed ahead is then routed from
+// there. The number comes from a task, so it may be anything.
+pub fn Dispatcher.answer(edit self, task: Task, number: Int, next: Task, now: Duration)
+    fails Refusal {
   claim never allocates
   claim terminates
   claim if fails { identical(self, old self) }
   claim succeeds
     == ((old self).state(task) is not :ended
       and (old self).state(next) is not :ended
-      and (old self).has_read_question(task))
+      and (old self).has_read_question(task)
+      and number == old @routed.size - 1)
   claim if succeeds { @follows_shortcuts(next, old @routed.size) }
 
   // The harm: a background task takes the focus by answering.
   claim if (old self).focus() != task { fails }
+
+  // The harm: an answer for one event decides where the input behind another goes.
+  claim if succeeds {
+    0 <= number < @typed.size
+      and @typed[number].intent is not :typing
+      and old @pool.items[@ahead()] == @typed[number + 1..]
+  }
 
   slot = @slot_of(task)
   next_slot = @slot_of(next)

@@ -128,9 +128,7 @@ fn Machine.run(edit self, task: Task, until: Duration) {
       none
     }
 
-    if process.job is none and job.delivery.must_answer {
-      @answer(task, job.delivery.event.control)
-    }
+    if process.job is none and job.delivery.must_answer { @answer(task, job.delivery.event) }
   } else {
     @now = until
   }
@@ -142,10 +140,10 @@ fn Process.begin(edit self, delivery: Delivery) {
   @job = Job { delivery, time_left }
 }
 
-fn Machine.answer(edit self, task: Task, control: Control) {
-  linked = @processes[task].links.get(control) else task
+fn Machine.answer(edit self, task: Task, event: Event) {
+  linked = @processes[task].links.get(event.control) else task
   next = if @input.state(linked) is :ended { task } else { linked }
-  @input.answer(task, next, @now) catch reason {
+  @input.answer(task, event.number, next, @now) catch reason {
     // An answer comes too late if the user left while the task was hung.
     if reason is not :not_asked { panic("both tasks are alive") }
   }

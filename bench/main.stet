@@ -23,15 +23,16 @@ fn measure(label: Str, settings: Settings, rounds: Int, burst: Int, is_ahead: Bo
   var (front, back) = (input.add_task(), input.add_task())
   start = Clock.monotonic()
   for _ in 0..rounds {
+    var question: Size? = none
     if is_ahead {
-      _ = input.press(:switch(0), 0s, :may_move_focus)
+      question = input.press(:switch(0), 0s, :may_move_focus)
       _ = input.release(:switch(0), 0s)
     }
 
     type_keys(edit input, burst)
     read_all(edit input, front)
-    if is_ahead {
-      input.answer(front, back, 0s)
+    if question is some(number) {
+      input.answer(front, number, back, 0s)
       read_all(edit input, front)
       read_all(edit input, back)
       (front, back) = (back, front)

@@ -25,7 +25,7 @@ fn main() {
 
   check(typed == pool_size * 95 / 100 - 2, "a task may have all but the reserve")
   while input.read(launcher, 0s) is not none {}
-  input.answer(launcher, editor, 0s)
+  input.answer(launcher, 1, editor, 0s)
   _ = input.tick(5s)
   check(input.counts().held == typed, "all that was typed ahead is held")
   _ = input.press(:switch(0), 5s, :shortcut(launcher))

@@ -12,7 +12,7 @@ test "the boost lasts until the answer, and then passes to the task that reads t
   expect read_all(edit input, launcher) == "+E"
   expect input.boosted() == launcher
 
-  input.answer(launcher, editor, 0s)
+  input.answer(launcher, 0, editor, 0s)
   expect input.priority(launcher) == 0 and input.priority(editor) == 259
   expect read_all(edit input, editor) == "+h-h+i-i"
   expect input.boosted() is none and input.priority(editor) == 3
@@ -104,7 +104,7 @@ test "a hung task with nothing to do isn't boosted, but its turns go on" {
   type_text(edit input, "a")
   tap(edit input, 'T', :shortcut(chat))
   expect read_all(edit input, chat) == "+T"
-  input.answer(chat, chat, 0s)
+  input.answer(chat, 2, chat, 0s)
   expect read_all(edit input, chat) == "-T"
   _ = input.press(:switch(1), 0s)
   _ = input.release(:switch(1), 0s, may_move_focus: true)

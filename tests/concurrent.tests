@@ -31,8 +31,8 @@ fn Kernel.read(edit self, task: Task) -> (Event, Bool)? {
   (delivery.event, delivery.must_answer)
 }
 
-fn Kernel.answer(edit self, task: Task, next: Task) -> Bool {
-  @input.answer(task, next, @now()) catch _ { return false }
+fn Kernel.answer(edit self, task: Task, number: Size, next: Task) -> Bool {
+  @input.answer(task, number, next, @now()) catch _ { return false }
   true
 }
 
@@ -66,7 +66,7 @@ fn reader(task: Task, next: Task, expected: Str) {
     text.add(spell(event))
     if must_answer {
       pause(8000)
-      expect Syscalls.answer(task, next)
+      expect Syscalls.answer(task, event.number, next)
     }
   }
 

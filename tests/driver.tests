@@ -20,6 +20,9 @@ pub type Seconds = Int where -1 <= it <= 6
 // A task is picked by counting back from the newest, or is the focused one if the pick is 0.
 pub type Pick = Int where 0 <= it <= 5
 
+// An answer is for the latest event that a task was told to answer, or for one this much older.
+pub type Age = Int where -2 <= it <= 12
+
 pub type Step =
   | add(u8)
   | press(Which)
@@ -28,6 +31,7 @@ pub type Step =
   | release(Which, Bool)
   | read(Pick)
   | answer(Pick, Pick)
+  | answer_other(Age, Pick)
   | request(Pick)
   | restart(Pick)
   | end(Pick)
@@ -47,6 +51,7 @@ pub data Driver {
   tasks: List<Task>,
   now: Duration = 0s,
   next_tick: Duration = 0s,
+  last_question: Size = 0,
 }
 
 pub fn Driver.new() -> Driver {
@@ -79,9 +84,13 @@ fn Driver.call(edit self, step: Step) -> Outcome {
     }
     :read(pick) => {
       task = @task(pick)
-      if @input.read(task, @now) is some(delivery) { return :delivered(task, delivery) }
+      if @input.read(task, @now) is some(delivery) {
+        if delivery.must_answer { @last_question = delivery.event.number }
+        return :delivered(task, delivery)
+      }
     }
-    :answer(pick, next) => @input.answer(@task(pick), @task(next), @now)
+    :answer(pick, next) => @input.answer(@task(pick), @last_question, @task(next), @now)
+    :answer_other(age, next) => @input.answer(@task(0), @last_question - age, @task(next), @now)
     :request(pick) => @input.request_focus(@task(pick), @now)
     :restart(pick) => @input.restart(@task(pick), @now)
     :end(pick) => @input.end_task(@task(pick), @now)
@@ -108,7 +117,7 @@ pub fn long_run(seed: u64, size: Size) -> List<Step> {
   var rng = random.new(seed), steps = List<Step>()
   for _ in 0..size {
     (which, pick) = (rng.below(3), rng.below(6))
-    steps.push(match rng.below(100) {
+    steps.push(match rng.below(104) {
       0..=11 => :press(which)
       12..=16 => :press_enter(which)
       17..=20 => :press_shortcut(which, pick)
@@ -123,7 +132,8 @@ pub fn long_run(seed: u64, size: Size) -> List<Step> {
       94..=96 => :add(u8(rng.below(256)))
       97 => :answer(pick, 0)
       98 => :restart(pick)
-      else => :end(pick)
+      99 => :end(pick)
+      else => :answer_other(rng.below(15) - 2, pick)
     })
   }
 

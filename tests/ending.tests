@@ -46,7 +46,7 @@ test "a new task never inherits an old one's release, or its name" {
   (dialog, editor) = (input.add_task(), input.add_task())
   _ = input.press(key('E'), 0s, :may_move_focus)
   expect read_all(edit input, dialog) == "+E"
-  input.answer(dialog, editor, 0s)
+  input.answer(dialog, 0, editor, 0s)
   input.end_task(dialog, 0s)
   expect input.add_task() fails :too_many_tasks
   _ = input.release(key('E'), 0s)
@@ -77,8 +77,8 @@ test "if a shortcut's task ends while the shortcut waits, what followed it is he
   input.end_task(chat, 0s)
   expect input.add_task() fails :too_many_tasks
   expect read_all(edit input, shell) == "+E"
-  expect input.answer(shell, chat, 0s) fails :no_such_task
-  input.answer(shell, shell, 0s)
+  expect input.answer(shell, 0, chat, 0s) fails :no_such_task
+  input.answer(shell, 0, shell, 0s)
   expect read_all(edit input, shell) == "-E"
   expect salvage_all(edit input, chat) == "+T-T+a-a"
 }

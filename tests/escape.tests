@@ -16,9 +16,10 @@ fn fill(edit input: Dispatcher, intent: Intent, now: Duration) -> Text {
 
 // Leaves for a task that reads each event as it comes, and types a letter there.
 fn escape_to(edit input: Dispatcher, chat: Task, now: Duration) {
-  tap(edit input, 'T', :shortcut(chat), now)
+  shortcut = input.press(key('T'), now, :shortcut(chat))
+  _ = input.release(key('T'), now)
   expect read_all(edit input, chat, now) == "+T"
-  input.answer(chat, chat, now)
+  input.answer(chat, shortcut, chat, now)
   expect read_all(edit input, chat, now) == "-T"
   tap(edit input, 'x', :typing, now)
   expect read_all(edit input, chat, now) == "+x-x"
@@ -37,11 +38,12 @@ test "the user can leave a task that hung with all the input it could take" {
 }
 
 // Has a task read a switch that acts when it's let go. It then owes an answer, and has nothing in
-// the pool.
-fn ask(edit input: Dispatcher, task: Task, now: Duration) {
+// the pool. This returns the number that it has to answer for.
+fn ask(edit input: Dispatcher, task: Task, now: Duration) -> Size {
   _ = input.press(:switch(1), now)
-  _ = input.release(:switch(1), now, may_move_focus: true)
+  question = input.release(:switch(1), now, may_move_focus: true)
   expect read_all(edit input, task, now) == "+1-1"
+  question
 }
 
 test "what's typed ahead can't give the reserve to a task that then hangs" {
@@ -52,9 +54,9 @@ test "what's typed ahead can't give the reserve to a task that then hangs" {
   escape_to(edit input, chat, 5s)
 
   // The user types on, and the answer sends it all back to the editor.
-  ask(edit input, chat, 5s)
+  question = ask(edit input, chat, 5s)
   _ = fill(edit input, :typing, 5s)
-  input.answer(chat, editor, 5s)
+  input.answer(chat, question, editor, 5s)
   _ = input.tick(10s)
   escape_to(edit input, chat, 10s)
 }
@@ -62,9 +64,9 @@ test "what's typed ahead can't give the reserve to a task that then hangs" {
 test "shortcuts that wait can't give the reserve to a task that then hangs" {
   var input = Dispatcher.new(Settings { pool_size: each(16, 4096) })
   (chat, editor) = (input.add_task(), input.add_task())
-  ask(edit input, chat, 0s)
+  question = ask(edit input, chat, 0s)
   expect fill(edit input, :shortcut(editor), 0s) != ""
-  input.answer(chat, chat, 0s)
+  input.answer(chat, question, chat, 0s)
   _ = input.tick(5s)
   escape_to(edit input, chat, 5s)
 }
@@ -78,7 +80,7 @@ test "a shortcut that finds no room frees the releases that are stuck behind a h
   expect read_all(edit input, chat) == "+T"
   tap(edit input, 'E', :may_move_focus)
   _ = input.release(key('T'), 0s)
-  input.answer(chat, editor, 0s)
+  input.answer(chat, 4, editor, 0s)
   _ = input.tick(5s)
   expect held_for(input, editor) == "+a-a+b-b+E-E-T"
 
@@ -109,7 +111,7 @@ test "the user can leave a task that's restarted again and again, and never read
 // Has a task read its next event, if it has one.
 fn run_once(edit input: Dispatcher, task: Task, next: Task, now: Duration) {
   delivery = input.read(task, now) else return
-  if delivery.must_answer { input.answer(task, next, now) }
+  if delivery.must_answer { input.answer(task, delivery.event.number, next, now) }
 }
 
 fn catch_up(edit input: Dispatcher, tasks: [Task], next: Task, now: Duration) {

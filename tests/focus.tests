@@ -11,7 +11,7 @@ test "what's typed ahead waits for the answer, and follows the focus" {
   expect input.counts() == Counts { accepted: 6, delivered: 1, salvaged: 0, waiting: 5, held: 0 }
 
   editor = input.add_task()  // It didn't even exist when the user typed.
-  input.answer(launcher, editor, 0s)
+  input.answer(launcher, 0, editor, 0s)
   expect input.focus() == editor
   expect read_all(edit input, editor) == "+h-h+i-i"
   expect read_all(edit input, launcher) == "-E"
@@ -23,7 +23,7 @@ test "a task may keep the focus" {
   tap(edit input, 'E', :may_move_focus)
   type_text(edit input, "a")
   expect read_all(edit input, editor) == "+E"
-  input.answer(editor, editor, 0s)
+  input.answer(editor, 0, editor, 0s)
   expect read_all(edit input, editor) == "-E+a-a"
 }
 
@@ -35,10 +35,10 @@ test "each of several focus events waits its turn" {
   tap(edit input, 'E', :may_move_focus)
   type_text(edit input, "x")
   expect read_all(edit input, editor) == "+S"
-  input.answer(editor, dialog, 0s)
+  input.answer(editor, 0, dialog, 0s)
   expect read_all(edit input, editor) == "-S"
   expect read_all(edit input, dialog) == "+n-n+E"
-  input.answer(dialog, editor, 0s)
+  input.answer(dialog, 4, editor, 0s)
   expect read_all(edit input, editor) == "+x-x"
   expect read_all(edit input, dialog) == "-E"
 }
@@ -49,11 +49,11 @@ test "only the task that has read the focus event can answer, and only once" {
   _ = input.press(key('a'), 0s)
   _ = input.press(key('E'), 0s, :may_move_focus)
   expect input.read(editor, 0s)?.must_answer == false
-  expect input.answer(editor, other, 0s) fails :not_asked
+  expect input.answer(editor, 1, other, 0s) fails :not_asked
   expect input.read(editor, 0s)?.must_answer == true
-  expect input.answer(other, other, 0s) fails :not_asked
-  input.answer(editor, editor, 0s)
-  expect input.answer(editor, other, 0s) fails :not_asked
+  expect input.answer(other, 1, other, 0s) fails :not_asked
+  input.answer(editor, 1, editor, 0s)
+  expect input.answer(editor, 1, other, 0s) fails :not_asked
 }
 
 test "a shortcut moves the focus at its place in the input" {
@@ -64,7 +64,7 @@ test "a shortcut moves the focus at its place in the input" {
   _ = input.release(key('A'), 0s)
   type_text(edit input, "x")
   expect read_all(edit input, switcher) == "+T"
-  input.answer(switcher, chat, 0s)
+  input.answer(switcher, 1, chat, 0s)
   expect read_all(edit input, editor) == "+A-A"
   expect read_all(edit input, switcher) == "-T"
   expect read_all(edit input, chat) == "+x-x"
@@ -77,7 +77,7 @@ test "a switch that acts when it's let go holds later input" {
   _ = input.release(:switch(1), 0s, may_move_focus: true)
   type_text(edit input, "a")
   expect read_all(edit input, menu) == "+1-1"
-  input.answer(menu, editor, 0s)
+  input.answer(menu, 1, editor, 0s)
   expect read_all(edit input, editor) == "+a-a"
 }
 
@@ -86,11 +86,11 @@ test "a release doesn't let a background task decide the focus" {
   (menu, editor) = (input.add_task(), input.add_task())
   _ = input.press(:switch(1), 0s, :may_move_focus)
   expect read_all(edit input, menu) == "+1"
-  input.answer(menu, editor, 0s)
+  input.answer(menu, 0, editor, 0s)
   _ = input.release(:switch(1), 0s, may_move_focus: true)
   type_text(edit input, "a")
   expect input.read(menu, 0s)?.must_answer == false
-  expect input.answer(menu, menu, 0s) fails :not_asked
+  expect input.answer(menu, 1, menu, 0s) fails :not_asked
   expect read_all(edit input, editor) == "+a-a"
 }
 
@@ -105,7 +105,7 @@ test "a background task can't take the focus at any stage of pending input" {
   expect read_all(edit input, editor) == "-a"
   expect input.request_focus(pop_up, 3h) fails :input_pending  // It has no answer.
   input.request_focus(editor, 3h)
-  input.answer(editor, editor, 3h)
+  input.answer(editor, 1, editor, 3h)
   expect input.focus() == editor
 
   input.request_focus(pop_up, 3h)
@@ -138,7 +138,7 @@ test "input that's waiting for a background task is pending too" {
   (launcher, editor, pop_up) = (input.add_task(), input.add_task(), input.add_task())
   tap(edit input, 'E', :may_move_focus)
   expect read_all(edit input, launcher) == "+E"
-  input.answer(launcher, editor, 0s)
+  input.answer(launcher, 0, editor, 0s)
   expect input.request_focus(pop_up, 1h) fails :input_pending
   expect read_all(edit input, launcher, 1h) == "-E"
   input.request_focus(pop_up, 1h)

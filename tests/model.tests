@@ -146,6 +146,16 @@ fn Model.read(edit self, task: Task, now: Duration) -> Outcome {
   :delivered(task, Delivery { event: @items[number].event, must_answer: @question == number })
 }
 
+fn Model.answer(edit self, task: Task, number: Int, next: Task, now: Duration) {
+  @check_alive(task)
+  @check_alive(next)
+  if not @owes_answer(task) or @question != number { fail Refusal.not_asked }
+  @clock = max(@clock, now)
+  @wake(task)
+  @question = none
+  @give_focus(next)
+}
+
 fn Model.request(edit self, task: Task, now: Duration) {
   @check_alive(task)
   @clock = max(@clock, now)
@@ -171,7 +181,7 @@ fn Model.salvage(edit self) -> Outcome {
   :salvaged(found)
 }
 
-// The driver is only asked for the time, and for which task a pick means.
+// The driver is only asked for the time, and for which task or event a step means.
 fn Model.call(edit self, step: Step, driver: Driver) -> Outcome {
   now = driver.now
   match step {
@@ -189,15 +199,8 @@ fn Model.call(edit self, step: Step, driver: Driver) -> Outcome {
       return @accept(event, if may_move_focus { :may_move_focus } else { :typing })
     }
     :read(pick) => return @read(driver.task(pick), now)
-    :answer(pick, next) => {
-      @check_alive(driver.task(pick))
-      @check_alive(driver.task(next))
-      if not @owes_answer(driver.task(pick)) { fail Refusal.not_asked }
-      @clock = max(@clock, now)
-      @wake(driver.task(pick))
-      @question = none
-      @give_focus(driver.task(next))
-    }
+    :answer(pick, next) => @answer(driver.task(pick), driver.last_question, driver.task(next), now)
+    :answer_other(age, next) => @answer(@focus, driver.last_question - age, driver.task(next), now)
     :request(pick) => @request(driver.task(pick), now)
     :restart(pick) => {
       @check_alive(driver.task(pick))

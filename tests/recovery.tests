@@ -41,7 +41,7 @@ test "a late answer still decides where the sentence goes" {
   type_text(edit input, "hi", 60s)
   expect held_for(input, launcher) == "-E+h-h+i-i"
 
-  input.answer(launcher, editor, 90s)
+  input.answer(launcher, 0, editor, 90s)
   expect input.state(launcher) == :responsive
   expect read_all(edit input, editor, 90s) == "+h-h+i-i"
 }
@@ -63,7 +63,7 @@ test "a shortcut gets the user away from a task that hangs before it answers" {
   expect read_all(edit input, chat, 5s) == "+T"
 
   // The editor has lost its say.
-  expect input.answer(editor, editor, 6s) fails :not_asked
+  expect input.answer(editor, 0, editor, 6s) fails :not_asked
   while input.read(editor, 6s) is some(delivery) { expect not delivery.must_answer }
   expect input.focus() == chat
 }
@@ -81,7 +81,7 @@ test "a shortcut to the hung task itself doesn't take away its say" {
   if is_early { _ = input.tick(5s) }
   expect input.state(launcher) == :hung
 
-  expect input.answer(launcher, editor, 6s) succeeds
+  expect input.answer(launcher, 0, editor, 6s) succeeds
   expect read_all(edit input, editor, 6s) == "+h-h+i-i"
   expect read_all(edit input, launcher, 6s) == "-E+L"
 }
@@ -94,16 +94,16 @@ test "an old answer isn't taken for the one that my input is waiting on" {
   _ = input.tick(5s)
   tap(edit input, 'T', :shortcut(chat), 5s)
   expect read_all(edit input, chat, 5s) == "+T"
-  input.answer(chat, chat, 5s)
+  input.answer(chat, 2, chat, 5s)
   expect read_all(edit input, chat, 5s) == "-T"
   tap(edit input, 'L', :shortcut(launcher), 6s)
   type_text(edit input, "h", 6s)
   expect read_all(edit input, launcher, 7s) == "-E+L"
 
   // It answers for Enter, and then for the shortcut.
-  expect input.answer(launcher, editor, 7s) fails :not_asked
+  expect input.answer(launcher, 0, editor, 7s) fails :not_asked
   expect input.focus() == launcher and input.counts().waiting == 3
-  input.answer(launcher, launcher, 7s)
+  input.answer(launcher, 4, launcher, 7s)
   expect read_all(edit input, launcher, 7s) == "-L+h-h"
   expect read_all(edit input, editor, 7s) == ""
 }
@@ -130,7 +130,7 @@ test "held input guards the focus until the user leaves the hung task" {
 
   tap(edit input, 'T', :shortcut(chat), 1h)
   expect read_all(edit input, chat, 1h) == "+T"
-  input.answer(chat, chat, 1h)
+  input.answer(chat, 2, chat, 1h)
   expect read_all(edit input, chat, 1h) == "-T"
   input.request_focus(pop_up, 2h)
   expect held_for(input, editor) == "+a-a"
@@ -157,7 +157,7 @@ test "typing at a hung task leaves room to switch away and work" {
   tap(edit input, 'T', :shortcut(chat), 5s)
   type_text(edit input, "x", 5s)
   expect read_all(edit input, chat, 5s) == "+T"
-  input.answer(chat, chat, 5s)
+  input.answer(chat, 6, chat, 5s)
   expect read_all(edit input, chat, 5s) == "-T+x-x"
   expect held_for(input, editor) == "+a-a+b-b+c-c"
 }

@@ -44,7 +44,7 @@ test "every key and switch has its own state and its own receiver" {
     expect not input.is_down(control)
     _ = input.press(control, 0s, :shortcut(tasks[at]))
     expect input.read(tasks[at], 0s)?.event.control == control
-    input.answer(tasks[at], tasks[at], 0s)
+    input.answer(tasks[at], at, tasks[at], 0s)
   }
 
   for at, control in controls {

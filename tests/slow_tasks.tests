@@ -54,7 +54,7 @@ fn run_once(
   delivery = input.read(tasks[which], now) else return
   seen.push(delivery.event.number)
   if delivery.must_answer {
-    input.answer(tasks[which], tasks[delivery.event.number % 3], now)
+    input.answer(tasks[which], delivery.event.number, tasks[delivery.event.number % 3], now)
   }
 }
 

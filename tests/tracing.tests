@@ -22,7 +22,7 @@ test "the trace follows input through a hang and a change of focus" {
   expect input.request_focus(editor, 3s) fails :input_pending
   _ = input.tick(6s)
   _ = input.read(launcher, 7s)
-  input.answer(launcher, editor, 8s)
+  input.answer(launcher, 0, editor, 8s)
   expect trace_lines(edit input) == [
     "1s #0 accepted",
     "1s #0 routed to A",
@@ -78,7 +78,7 @@ test "the trace shows a hung task getting another chance" {
   _ = input.press(key('T'), 5s, :shortcut(chat))
   _ = input.read(chat, 5s)
   _ = trace_lines(edit input)
-  input.answer(chat, editor, 6s)
+  input.answer(chat, 2, editor, 6s)
   expect trace_lines(edit input)
     == ["6s B answered", "6s A has the focus", "6s A gets another chance"]
 }
