@@ -25,8 +25,6 @@
   Keeping the last two slots for shortcuts would mend that, and leave a small pool no room to type.
 - **Should a shortcut wait for a task that's slow, but never hung?** Behind a focus event it does,
   which keeps rule 3. Behind 60 letters, at 4 s an event, that was 5 minutes.
-- **Should an answer name its question?** It doesn't. If the user leaves a hung task and comes back,
-  and it reads the new focus event before it gives its old answer, that's taken as the new one.
 - **Can the host's time be trusted?** It is. After one time far in the future, no task is marked as
   hung until the real time catches up, so a shortcut could wait that long.
 
@@ -42,6 +40,7 @@
 7. The dispatcher takes all of its memory at the start, and never allocates again.
 8. The task that I'm typing to is never starved for good, and a frozen one never keeps its boost for
    good.
+9. Only the answer to the event that my input is waiting on decides where that input goes.
 
 ## Other rules
 - The host says which events may move the focus. A shortcut is the user's own move, so it changes

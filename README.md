@@ -58,7 +58,7 @@ the input that it may, Alt is refused, but the Tab after it is still accepted as
 | Driver | `press(control, now, intent)` | Accepts a press. Its intent is `:typing`, `:may_move_focus` or `:shortcut(task)`. If there's no room it's refused, and nothing older is dropped. |
 | | `release(control, now)` | Accepts a release. Add `may_move_focus: true` for a switch that acts when it's let go. |
 | Task | `read(task, now)` | Delivers its next event. |
-| | `answer(task, number, next, now)` | Says who has the focus now. It's due after each delivery with `must_answer`. If the task hung and the user has left it, it's refused with `not_asked`, and the task should carry on. |
+| | `answer(task, number, next, now)` | Says who has the focus now. It's due after each delivery with `must_answer`, and gives that event's number. If input isn't waiting on that event, as when the task hung and the user left it, it's refused with `not_asked`, and the task should carry on. |
 | | `request_focus(task, now)` | Asks for the focus, as a pop-up does. |
 | Scheduler | `has_input(task)`, `priority(task)`, `boosted()` | Say whom to wake and whom to run. |
 | | `tick(now)` | Marks tasks as hung. |

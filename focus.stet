@@ -29,7 +29,7 @@ pub fn Dispatcher.answer(edit self, task: Task, number: Int, next: Task, now: Du
 
   slot = @slot_of(task)
   next_slot = @slot_of(next)
-  if not @owes_answer(slot) { fail :not_asked }
+  if not @owes_answer(slot) or number != @last_routed() { fail :not_asked }
   @set_clock(now)
   @note_progress(slot)
   @is_asking = false
@@ -126,6 +126,10 @@ fn Dispatcher.move_focus(edit self, slot: TaskSlot) {
 fn Dispatcher.owes_answer(self, slot: TaskSlot) -> Bool {
   @is_asking and slot == @focused and @pool.is_empty(slot)
 }
+
+// The number of the newest event that has been routed, or -1. While a question is open, that's the
+// event that later input is waiting on.
+fn Dispatcher.last_routed(self) -> Int { Int(@accepted) - @pool.size(@ahead()) - 1 }
 
 // What the claims mean by pending input.
 pub spec fn Dispatcher.has_pending_input(self) -> Bool {

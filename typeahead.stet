@@ -74,7 +74,7 @@ Refusal is Shown {
       :not_down => "that key or switch isn't down"
       :too_many_tasks => "there's no room for another task (see max_tasks)"
       :no_such_task => "there's no such task, or it has ended"
-      :not_asked => "that task doesn't owe an answer"
+      :not_asked => "that task doesn't owe an answer for that event"
       :input_pending => "the focus can't move while input is pending"
       :user_is_typing => "the focus can't move so soon after input (see quiet_time)"
     }

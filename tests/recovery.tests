@@ -100,12 +100,29 @@ test "an old answer isn't taken for the one that my input is waiting on" {
   type_text(edit input, "h", 6s)
   expect read_all(edit input, launcher, 7s) == "-E+L"
 
-  // It answers for Enter, and then for the shortcut.
+  // It answers for Enter, which was event 0, and then for the shortcut.
   expect input.answer(launcher, 0, editor, 7s) fails :not_asked
   expect input.focus() == launcher and input.counts().waiting == 3
   input.answer(launcher, 4, launcher, 7s)
   expect read_all(edit input, launcher, 7s) == "-L+h-h"
   expect read_all(edit input, editor, 7s) == ""
+}
+
+test "an answer for the wrong event doesn't end a hang, or use up the task's say" {
+  var input = Dispatcher.new()
+  (launcher, editor) = (input.add_task(), input.add_task())
+  tap(edit input, 'E', :may_move_focus)
+  type_text(edit input, "h")
+  expect read_all(edit input, launcher) == "+E"
+  _ = input.tick(5s)
+  for number in [1, 99, -1, Int.max_value()] {
+    expect input.answer(launcher, number, editor, 60s) fails :not_asked
+  }
+
+  expect input.state(launcher) == :hung
+  input.answer(launcher, 0, editor, 60s)
+  expect read_all(edit input, editor, 60s) == "+h-h"
+  expect input.answer(launcher, 0, editor, 60s) fails :not_asked
 }
 
 test "a restarted task reads what its old run didn't" {
