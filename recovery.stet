@@ -17,6 +17,16 @@ pub fn Dispatcher.tick(edit self, now: Duration) -> Duration {
   claim never allocates
   claim terminates
 
+  // The boost comes or goes just when that's due, and the host is told to call again in time.
+  claim if (old self).is_waiting_for_focus() and (old self).is_check_in_time() {
+    result <= @boost_due()
+      and if @clock >= (old self).boost_due() {
+        @boosted() != (old self).boosted() and @boost_due() == @clock + @settings.patience
+      } else {
+        @boosted() == (old self).boosted() and @boost_due() == (old self).boost_due()
+      }
+  }
+
   // The harm: while I wait for a task, it's starved for good, or it keeps the processor for good.
   claim if (old self).is_waiting_for_focus() and now >= old @clock + @settings.patience {
     (@boosted() is none) != ((old self).boosted() is none)
@@ -35,12 +45,16 @@ pub fn Dispatcher.tick(edit self, now: Duration) -> Duration {
   spec before = self
   for slot in 0..@tasks.size {
     invariant if @focused < slot and before.is_overdue() {
-      @tasks[@focused].state is :hung and not @turn.has_boost
+      @tasks[@focused].state is :hung
+        and @turn == Turn { has_boost: false, end: @clock + @settings.patience }
     } else {
       @tasks[@focused].state == before.tasks[@focused].state and @turn == before.turn
     }
 
     invariant @tasks[@focused].since == before.tasks[@focused].since
+
+    invariant @next_check <= before.next_check
+    invariant if @focused < slot { @is_check_in_time() }
 
     if @tasks[slot].state is not :responsive or not @has_work(u16(slot)) { continue }
     deadline = @tasks[slot].since + @settings.patience
@@ -55,6 +69,21 @@ pub fn Dispatcher.tick(edit self, now: Duration) -> Duration {
 
   @route_ahead()
   @next_check
+}
+
+// When the focused task next loses or gains the boost, if it has work and makes no progress.
+spec fn Dispatcher.boost_due(self) -> Duration {
+  record = @tasks[@focused]
+  if record.state is :hung { @turn.end } else { record.since + @settings.patience }
+}
+
+// Whether `tick` will look at the focused task again by that time.
+spec fn Dispatcher.is_check_in_time(self) -> Bool {
+  match @tasks[@focused].state {
+    :responsive => not @has_work(@focused) or @next_check <= @boost_due()
+    :hung => @next_check <= @boost_due()
+    :ended => true
+  }
 }
 
 // Whether the focused task has run out of time, and isn't marked as hung yet.

@@ -175,6 +175,7 @@ inline fn Dispatcher.accept(edit self, entry: Entry) {
     or @can_spare_a_tap(if @must_wait() { none } else { target(entry.intent, @focused) })
   claim @typed == old @typed + [entry]
   claim if (old self).is_settled() { @is_settled() }
+  claim if (old self).is_check_in_time() { @is_check_in_time() }
   claim if entry.intent is :shortcut(task)
       and (old self).is_settled()
       and (not old @is_asking or old @tasks[@focused].state is :hung) {
@@ -192,6 +193,10 @@ inline fn Dispatcher.accept(edit self, entry: Entry) {
   }
 
   claim if @routed.size == old @routed.size { @tasks[@focused].since == old @tasks[@focused].since }
+  claim if (old self).is_settled() and @focused == old @focused {
+    @tasks[@focused].state == old @tasks[@focused].state
+      and if (old self).has_work(@focused) { @boost_due() == (old self).boost_due() }
+  }
 
   @log(:accepted(entry.event.number))
   if @must_wait() {
@@ -251,6 +256,7 @@ inline fn Dispatcher.store(edit self, entry: Entry, receiver: TaskSlot?) {
 // Routes what was typed ahead, up to the next question that's worth waiting for.
 fn Dispatcher.route_ahead(edit self, is_leaving: Bool = false) {
   claim @is_settled()
+  claim if (old self).is_check_in_time() { @is_check_in_time() }
   claim every task: Task {
     (@state(task) is :ended) == ((old self).state(task) is :ended)
   }
@@ -271,13 +277,18 @@ fn Dispatcher.route_ahead(edit self, is_leaving: Bool = false) {
   claim if (old self).is_user_waiting() and not is_leaving { @is_asking and @routed == old @routed }
 
   claim if @routed.size == old @routed.size {
-    @focused == old @focused and identical(@tasks, old @tasks)
+    @focused == old @focused and identical(@tasks, old @tasks) and @pool.items == old @pool.items
+  }
+
+  claim if old @tasks[@focused].state is :hung and not (old self).is_user_leaving() {
+    @focused == old @focused and @tasks[@focused].state is :hung
   }
 
   claim if not old @is_asking and old @routed.size < @typed.size { @routed.size > old @routed.size }
 
   loop {
     decreases @pool.size(@ahead())
+    invariant if (old self).is_check_in_time() { @is_check_in_time() }
     invariant if (old self).is_leaving_by_last() {
       @is_leaving_by_last() or @routed.size == @typed.size
     }

@@ -80,6 +80,7 @@ pub fn Dispatcher.state(self, task: Task) -> TaskState {
 // A hung task only has it in every other turn, since one that's spinning would starve the others.
 pub fn Dispatcher.boosted(self) -> Task? {
   claim never allocates
+  claim if result is some(task) { @focus() == task and @state(task) is not :ended }
 
   may_have_boost = match @tasks[@focused].state {
     :responsive => true

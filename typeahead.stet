@@ -226,6 +226,16 @@ pub unique type Dispatcher {
         or @tasks[@focused].since == old @tasks[@focused].since
     }
   }
+  // A `tick` is never skipped while the focused task's boost is due to change.
+  claim every pub method {
+    if (old self).is_check_in_time() { @is_check_in_time() }
+  }
+  // Typing neither changes the boost of the task that the user waits for, nor puts a change off.
+  claim every pub method except [tick, read, answer, restart] {
+    if (old self).is_waiting_for_focus() and @is_waiting_for_focus() and @focused == old @focused {
+      @boosted() == (old self).boosted() and @boost_due() == (old self).boost_due()
+    }
+  }
   // Input doesn't wait for anything else.
   claim every pub method {
     if (old self).is_settled() { @is_settled() }
@@ -237,7 +247,7 @@ pub unique type Dispatcher {
 
 // Takes all the memory that the dispatcher will ever use.
 pub fn Dispatcher.new(settings: Settings = Settings {}) -> Dispatcher {
-  claim result.is_settled() and result.settings == settings
+  claim result.is_settled() and result.is_check_in_time() and result.settings == settings
   claim result.typed.size == 0 and result.came_out.size == 0
 
   blank = Event { number: 0, time: 0s, control: :key(0), action: :press }
