@@ -1,32 +1,7 @@
 # Notes
 
 ## Open questions about the spec
-- **Does input that's held for recovery count as "pending"?** It does while its task has the focus,
-  since the user may be in the middle of a sentence. It doesn't once the user has switched away, or
-  one dead task would block every request for good.
-- **Who gets a release if the task that read the press has ended?** It's held for that task, and
-  the host salvages it. No other task ever reads it.
-- **Who gets what was typed after a focus event, if the task hangs before it answers?** If the task
-  comes back, its answer still decides. If the user leaves by a shortcut first, or the task ends,
-  that input stays with that task, since nobody knows where else it was meant to go.
-- **Is a restarted program the same task?** It is, so it may read the release of a key whose press
-  its old run read. An event that the old run had read counts as delivered, and isn't repeated.
-- **May a shortcut that's refused have an effect?** In one case. If the pool has under four slots to
-  spare, a shortcut away from a hung task ends the wait for its answer even so. Releases for other
-  tasks may be stuck behind that wait, and once they're read, the next try is accepted. Otherwise
-  they could trap the user. The wait ends even if no release is stuck, and then the task has lost
-  its say for nothing.
-- **May a release wait behind another task's hang?** It does, with no limit. If a key is down in the
-  editor when a shortcut goes to a task that hangs, the editor sees it down, and may repeat it, until
-  that task answers or the user leaves. Letting the release go first would break rule 2 or 3.
-- **Must the user be able to leave when two tasks aren't reading?** They can't if those two fill the
-  pool, until the host restarts or ends one. With the defaults that takes about 2,000 unread letters,
-  but in a pool of under 60 slots, one release held for a starved task can use up the reserve.
-  Keeping the last two slots for shortcuts would mend that, and leave a small pool no room to type.
-- **Should a shortcut wait for a task that's slow, but never hung?** Behind a focus event it does,
-  which keeps rule 3. Behind 60 letters, at 4 s an event, that was 5 minutes.
-- **Can the host's time be trusted?** It is. After one time far in the future, no task is marked as
-  hung until the real time catches up, so a shortcut could wait that long.
+None.
 
 ## Rules that must always hold
 1. Nothing I type is lost or doubled. Every accepted event has been delivered once, is still
@@ -47,14 +22,24 @@
   the focus even with input pending, at its place in the input.
 - A release waits its turn like any other event. So a task has to answer for a press without seeing
   its release, and a control that acts when it's let go should mark the release instead.
+- A release can wait without limit behind another task's hang, until that task answers or the user
+  leaves it.
+- The release of a key whose task has ended is held for that task, and the host salvages it.
 - A release that's marked `may_move_focus` is an ordinary one if its task has lost the focus.
 - A second press of a key that's down is refused. Auto-repeat is up to the task that reads it.
 - Key codes are below 1,024, and switches below 256.
 - A task is hung after 5 s with input to read or an answer to give, and no progress. Reading an
   event, answering, being restarted or gaining the focus gives it the full time again. A restart
   doesn't while a shortcut away from it is waiting.
-- A shortcut waits behind a task that owes an answer until that task answers or is hung. A shortcut
-  to that same task isn't a way of leaving it, so it waits for the answer even then.
+- A restarted program is the same task. It may read the release of a key whose press its old run
+  read, and no event that the old run read is repeated.
+- A shortcut waits behind a task that owes an answer until that task answers or is hung, however
+  slow it is. A shortcut to that same task isn't a way of leaving it, so it waits for the answer even
+  then.
+- If a task hangs before it answers, its answer still decides where the input behind it goes. If the
+  user leaves by a shortcut first, or the task ends, that input stays with that task.
+- If the pool has under four slots to spare, a shortcut away from a hung task ends the wait for its
+  answer even if the shortcut is refused, and even if that frees no release for another task.
 - A hung or ended task keeps the focus, and collects what's typed, until the user leaves it or
   another task's request is granted.
 - Only the focused task is boosted, while it has input to read or an answer to give and hasn't
@@ -62,15 +47,19 @@
 - A hung task with the focus gets the boost in turns. The `tick` that marks it as hung begins a turn
   without it, and the first `tick` at least `patience` into a turn begins the opposite kind. `tick`
   never returns a time later than that. The task is hung throughout, and the turns end with the hang.
+- Held input counts as pending only while its task has the focus.
 - A request for the focus is also refused for 10 s after any event. It isn't remembered.
 - A press is refused if its task's unread input would reach into the reserve, which is 5% of the
-  pool and at least two slots. That leaves room to get away from one hung task. If several fill the
-  pool, the host has to restart or end one.
+  pool and at least two slots. That goes for a shortcut back to it too. It leaves room to get away
+  from one hung task. If two that aren't reading fill the pool, the user can't leave until the host
+  restarts or ends one.
 - A press that has to wait for an answer is refused if, should all that's typed ahead go to one
   task, there would be no room left for a shortcut.
 - A pool with a reserve needs at least four slots. A `reserve_percent` of 0 gives up rule 6.
 - An ended task counts toward `max_tasks` until it has lost the focus, its keys are up, no shortcut
   to it is waiting and its input is salvaged.
+- The host's time is trusted. After one time far in the future, no task is marked as hung and no
+  turn ends until the real time catches up.
 - A time that's earlier than one already seen is kept on its event, but doesn't turn the clock back.
 - A full trace overwrites its oldest records, and says how many, up to about 2^56. It never records
   which key it was.

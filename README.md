@@ -67,6 +67,15 @@ the input that it may, Alt is refused, but the Tab after it is still accepted as
 | | `salvage(now, keep)` | Takes the input of tasks that have ended. Call it regularly, since that input takes up the pool until you do. |
 | | `focus()`, `state(task)`, `counts()`, `next_trace()` | Say what's going on. |
 
+## Limits that a host should know
+- A release can wait behind another task's hang, so a task should auto-repeat a key only while it
+  has the focus.
+- A shortcut waits its turn behind a task that's slow but not hung.
+- Two tasks that aren't reading can fill the pool, and a shortcut back to a task with a full backlog
+  is refused, until the host restarts or ends one.
+- The host's time is trusted, so one time far in the future stops hang detection, and a hung task's
+  turns with it.
+
 ## Simulated tasks and the demo
 `you/typeahead/simulation` has a `Machine` that runs slow, busy and frozen tasks on one simulated
 processor. The demo uses it to follow one message through a slow launch, a pop-up and a hang:
