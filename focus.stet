@@ -111,6 +111,7 @@ fn Dispatcher.focus_refusal(self) -> Refusal? {
 fn Dispatcher.move_focus(edit self, slot: TaskSlot) {
   proved require slot < @tasks.size and @tasks[slot].generation > 0 and not @is_asking
   claim @focused == slot
+  claim if (old self).is_check_in_time() { @is_check_in_time() }
 
   if slot == @focused { return }
   @focused = slot

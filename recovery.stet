@@ -80,7 +80,8 @@ spec fn Dispatcher.boost_due(self) -> Duration {
 // Whether `tick` will look at the focused task again by that time.
 spec fn Dispatcher.is_check_in_time(self) -> Bool {
   match @tasks[@focused].state {
-    :responsive => not @has_work(@focused) or @next_check <= @boost_due()
+    :responsive =>
+      (not @is_asking and @pool.items[@focused].size == 0) or @next_check <= @boost_due()
     :hung => @next_check <= @boost_due()
     :ended => true
   }

@@ -287,8 +287,14 @@ fn Dispatcher.route_ahead(edit self, is_leaving: Bool = false) {
   claim if not old @is_asking and old @routed.size < @typed.size { @routed.size > old @routed.size }
 
   loop {
-    decreases @pool.size(@ahead())
+    decreases @pool.items[@tasks.size].size
     invariant if (old self).is_check_in_time() { @is_check_in_time() }
+
+    // The prover can find this one by itself, but only by a long search.
+    invariant every task: Task {
+      (@state(task) is :ended) == ((old self).state(task) is :ended)
+    }
+
     invariant if (old self).is_leaving_by_last() {
       @is_leaving_by_last() or @routed.size == @typed.size
     }
@@ -338,6 +344,12 @@ inline fn Dispatcher.route(edit self, entry: Entry) -> TaskSlot {
   claim @is_receiver(entry, result)
   claim @tasks.map(task => task.expected()) == (old @tasks).map(task => task.expected())
   claim @focus() == if entry.intent is :shortcut(task) { task } else { (old self).focus() }
+  claim if (old self).is_check_in_time() {
+    @is_check_in_time()
+      and (result != @focused or @tasks[result].state is :ended or @next_check <= @boost_due())
+  }
+
+  claim if @focused == old @focused { @tasks[@focused].state == old @tasks[@focused].state }
 
   if entry.intent is :shortcut(task) { @move_focus(task.slot) }
   slot = match entry.event.action {
