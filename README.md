@@ -8,6 +8,8 @@ switch events among tasks, through one fixed pool.
 - **Nothing steals the focus** while input is pending, or between one slow letter and the next.
 - **A hung task's input is held.** It gets it all back if it wakes or is restarted, and the host can
   salvage it if the task ends. Meanwhile a shortcut takes the user elsewhere.
+- **A slow task still finishes.** A hung task with the focus gets the boost in turns, so it isn't
+  starved if it's only slow, and doesn't keep the processor if it's frozen.
 - **A trace** shows where each event went.
 
 ## Using it
@@ -61,7 +63,7 @@ the input that it may, Alt is refused, but the Tab after it is still accepted as
 | | `answer(task, number, next, now)` | Says who has the focus now. It's due after each delivery with `must_answer`, and gives that event's number. If input isn't waiting on that event, as when the task hung and the user left it, it's refused with `not_asked`, and the task should carry on. |
 | | `request_focus(task, now)` | Asks for the focus, as a pop-up does. |
 | Scheduler | `has_input(task)`, `priority(task)`, `boosted()` | Say whom to wake and whom to run. |
-| | `tick(now)` | Marks tasks as hung. |
+| | `tick(now)` | Marks tasks as hung, and changes a hung task's turn with or without the boost. |
 | Host | `add_task(priority)`, `restart(task, now)`, `end_task(task, now)` | Report a task's start, restart and end. |
 | | `each_held(task, visit)` | Shows held input, and leaves it there. |
 | | `salvage(now, keep)` | Takes the input of tasks that have ended. Call it regularly, since that input takes up the pool until you do. |
@@ -106,8 +108,8 @@ NOTES.md lists the rules. These are **proved**, for any settings and any sequenc
   - `request_focus` never moves it while an event is waiting, input is held for the focused task, a
     key is down, an answer is due or the quiet time after any event's own time is still running.
     With nothing pending, it's granted to any live task once the quiet time is over.
-  - `answer` is accepted only from the focused task, once it has read the user's focus event. A
-    refused one changes nothing.
+  - `answer` is accepted only from the focused task, once it has read the user's focus event, and
+    only with the number of the event that input is waiting on. A refused one changes nothing.
   - No other call moves the focus, except to where a shortcut of the user's says, at its place in
     the input, and to the first task that's added. A press goes to the task that has the focus then.
 - **Input waits for an answer, and for nothing else.** While a task owes one, nothing is routed
@@ -117,8 +119,14 @@ NOTES.md lists the rules. These are **proved**, for any settings and any sequenc
   other task has input coming to it. Any press that makes sense is accepted while it leaves the
   pool's reserve free.
 - **A task can't stall a shortcut by polling or being restarted.** While a shortcut away from it is
-  waiting, its deadline is only put off when an event is read or routed. That `tick` marks it as
-  hung at that deadline is only tested.
+  waiting, its deadline is only put off when an event is read or routed. That `tick` then marks it
+  as hung at that deadline is only tested.
+- **The task that the user is waiting for gets the boost, and loses it, in turns.** That's a live
+  task with the focus and with input to read or an answer to give, which the user hasn't tried to
+  leave. The first `tick` that's due takes its boost away or gives it back, and the next change is
+  due `patience` later. `tick` never returns a time past that, and typing doesn't put it off.
+  `boosted` never names a task that's in the background or has ended. What `read`, `answer` and
+  `restart` do to the turns is only tested.
 - **No call of the dispatcher panics or loops for ever, and none allocates after `new`.**
 
 **Where the proofs stop.**
@@ -133,7 +141,8 @@ NOTES.md lists the rules. These are **proved**, for any settings and any sequenc
 
 These are **only tested**: that typed-ahead input goes to the same task however slow the tasks are,
 and so that each focus event opens a question; when a task counts as hung, and so which input counts
-as waiting and which as held; the boost; the size of the reserve; how long the quiet time lasts at
+as waiting and which as held; that a task starts with the boost, and what `priority` adds for it; that
+a slow task's text then arrives; the size of the reserve; how long the quiet time lasts at
 most; that a refused shortcut frees the releases behind a hung task; the trace; and the simulation.
 The tests check the rules from outside on generated calls, and compare the dispatcher with a plain
 version (tests/model.tests).
