@@ -288,7 +288,6 @@ fn Dispatcher.route_ahead(edit self, is_leaving: Bool = false) {
 
   loop {
     decreases @pool.items[@tasks.size].size
-    invariant if (old self).is_check_in_time() { @is_check_in_time() }
 
     // The prover can find this one by itself, but only by a long search.
     invariant every task: Task {
