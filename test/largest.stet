@@ -28,13 +28,15 @@ fn main() {
   input.answer(launcher, 1, editor, 0s)
   _ = input.tick(5s)
   check(input.counts().held == typed, "all that was typed ahead is held")
-  _ = input.press(:switch(0), 5s, :shortcut(launcher))
+  check(input.boosted() is none and input.tick(10s) == 15s, "its first turn has no boost")
+  check(input.boosted() == editor and input.counts().held == typed, "its second turn has it")
+  _ = input.press(:switch(0), 10s, :shortcut(launcher))
   check(input.focus() == launcher, "the shortcut moves the focus")
 
   for at in 0..typed {
-    event = input.read(editor, 5s)?.event else panic("an event was lost")
+    event = input.read(editor, 10s)?.event else panic("an event was lost")
     check(event.number == at + 2 and event.control == :key(u16(at / 2 % 1024)), "it's in order")
   }
 
-  check(input.read(editor, 5s) is none, "nothing is doubled")
+  check(input.read(editor, 10s) is none, "nothing is doubled")
 }
