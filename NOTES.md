@@ -34,8 +34,8 @@ None.
 - A restarted program is the same task. It may read the release of a key whose press its old run
   read, and no event that the old run read is repeated.
 - A shortcut waits behind a task that owes an answer until that task answers or is hung, however
-  slow it is. A shortcut to that same task isn't a way of leaving it, so it waits for the answer even
-  then.
+  slow it is. A shortcut to that same task isn't a way of leaving it, so it waits for the answer
+  even then.
 - If a task hangs before it answers, its answer still decides where the input behind it goes. If the
   user leaves by a shortcut first, or the task ends, that input stays with that task.
 - If the pool has under four slots to spare, a shortcut away from a hung task ends the wait for its
@@ -43,10 +43,12 @@ None.
 - A hung or ended task keeps the focus, and collects what's typed, until the user leaves it or
   another task's request is granted.
 - Only the focused task is boosted, while it has input to read or an answer to give and hasn't
-  ended.
+  ended. So it isn't boosted while it works on the last event that it read, unless it owes an
+  answer.
 - A hung task with the focus gets the boost in turns. The `tick` that marks it as hung begins a turn
   without it, and the first `tick` at least `patience` into a turn begins the opposite kind. `tick`
-  never returns a time later than that. The task is hung throughout, and the turns end with the hang.
+  never returns a time later than that. The task is hung throughout, and the turns end with the
+  hang.
 - Held input counts as pending only while its task has the focus.
 - A request for the focus is also refused for 10 s after any event. It isn't remembered.
 - A press is refused if its task's unread input would reach into the reserve, which is 5% of the

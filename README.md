@@ -8,8 +8,8 @@ switch events among tasks, through one fixed pool.
 - **Nothing steals the focus** while input is pending, or between one slow letter and the next.
 - **A hung task's input is held.** It gets it all back if it wakes or is restarted, and the host can
   salvage it if the task ends. Meanwhile a shortcut takes the user elsewhere.
-- **A slow task still finishes.** A hung task with the focus gets the boost in turns, so it isn't
-  starved if it's only slow, and doesn't keep the processor if it's frozen.
+- **A slow task still gets its input.** A hung task with the focus gets the boost in turns, so it
+  isn't starved if it's only slow, and doesn't keep the processor if it's frozen.
 - **A trace** shows where each event went.
 
 ## Using it
@@ -141,8 +141,8 @@ NOTES.md lists the rules. These are **proved**, for any settings and any sequenc
 
 These are **only tested**: that typed-ahead input goes to the same task however slow the tasks are,
 and so that each focus event opens a question; when a task counts as hung, and so which input counts
-as waiting and which as held; that a task starts with the boost, and what `priority` adds for it; that
-a slow task's text then arrives; the size of the reserve; how long the quiet time lasts at
+as waiting and which as held; that a task starts with the boost, and what `priority` adds for it;
+that a slow task's text then arrives; the size of the reserve; how long the quiet time lasts at
 most; that a refused shortcut frees the releases behind a hung task; the trace; and the simulation.
 The tests check the rules from outside on generated calls, and compare the dispatcher with a plain
 version (tests/model.tests).
