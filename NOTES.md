@@ -16,6 +16,9 @@ None.
 8. The task that I'm typing to is never starved for good, and a frozen one never keeps its boost for
    good.
 9. Only the answer to the event that my input is waiting on decides where that input goes.
+10. After a restart, a task gets back all that it read and hadn't saved, up to its limit, once and
+    in order, before anything new. Nothing that it saved comes back, and no other task ever gets its
+    copies. A replay isn't a second delivery, so rules 1 and 2 leave replays out.
 
 ## Other rules
 - The host says which events may move the focus. A shortcut is the user's own move, so it changes
@@ -29,10 +32,10 @@ None.
 - A second press of a key that's down is refused. Auto-repeat is up to the task that reads it.
 - Key codes are below 1,024, and switches below 256.
 - A task is hung after 5 s with input to read or an answer to give, and no progress. Reading an
-  event, answering, being restarted or gaining the focus gives it the full time again. A restart
-  doesn't while a shortcut away from it is waiting.
+  event, answering, being restarted or gaining the focus gives it the full time again. A restart or
+  a replay doesn't while a shortcut away from it is waiting, and a save never does.
 - A restarted program is the same task. It may read the release of a key whose press its old run
-  read, and no event that the old run read is repeated.
+  read. Of the events that the old run read, only its copies are repeated.
 - A shortcut waits behind a task that owes an answer until that task answers or is hung, however
   slow it is. A shortcut to that same task isn't a way of leaving it, so it waits for the answer
   even then.
@@ -59,9 +62,24 @@ None.
   task, there would be no room left for a shortcut.
 - A pool with a reserve needs at least four slots. A `reserve_percent` of 0 gives up rule 6.
 - An ended task counts toward `max_tasks` until it has lost the focus, its keys are up, no shortcut
-  to it is waiting and its input is salvaged.
+  to it is waiting and its copies and input are salvaged.
 - The host's time is trusted. After one time far in the future, no task is marked as hung and no
   turn ends until the real time catches up.
 - A time that's earlier than one already seen is kept on its event, but doesn't turn the clock back.
 - A full trace overwrites its oldest records, and says how many, up to about 2^56. It never records
-  which key it was.
+  which key it was. It has each replay, save and salvaged copy.
+- Each event that's delivered to a task leaves a copy. Past the task's limit its oldest copy is
+  pushed out, or with the default limit of 0, the new one. Copies never cause a press to be refused.
+- The limits share `max_copies`. A task whose limit doesn't fit in what's left is refused, but too
+  many tasks is reported first. A limit is free again once its task has ended and has no copies.
+- A task's copies have a gap if one was pushed out and no save since has reached its number. That
+  goes for a limit of 0 too. An ended task's gap outlasts its salvage, until its slot is reused.
+- A save drops the task's copies through its number, even those due for replay. Any number is
+  accepted, and it never affects unread input or later copies. Only an ended task's is refused.
+- A restart makes all of a task's copies due, from the oldest, even in the middle of a replay. A
+  task that wakes by itself gets no new replay, and one that has ended has none due.
+- A replay stays a copy until it's saved or pushed out. It never asks for an answer or moves the
+  focus.
+- Replays that are due count like unread input for waking, the boost, hanging, turns and requests
+  for the focus. The counts, the backlog and held input leave copies out.
+- Salvage hands over a task's copies, marked as replays, and then its unread input.
