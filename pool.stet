@@ -6,7 +6,7 @@
 must only panic explicitly
 
 // Slots are linked by a u32.
-pub type Capacity = Int where 1 <= it <= 0xffff_ffff
+pub type Capacity = Int where 0 <= it <= 0xffff_ffff
 
 type Slot<T: Plain> { item: T, next: u32 }
 

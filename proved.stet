@@ -12,7 +12,7 @@ pub fn visit_held(edit input: Dispatcher, task: Task, now: Duration, limit: Int)
 
   var last = -1
   input.each_held(task, event => { last = event.number })
-  input.salvage(now, (_, event) => if event.number > limit { fail NoRoom {} })
+  input.salvage(now, (_, event, _) => if event.number > limit { fail NoRoom {} })
   last
 }
 
@@ -21,9 +21,9 @@ pub fn keep_some(edit input: Dispatcher, now: Duration, room: Size) -> List<Rece
   claim input.came_out == old input.came_out + result
 
   var kept = List<Receipt>()
-  input.salvage(now, (task, event) => {
+  input.salvage(now, (task, event, is_replay) => {
     if kept.size == room { fail NoRoom {} }
-    kept.push(Receipt { task, event })
+    if not is_replay { kept.push(Receipt { task, event }) }
   }) catch _ {}
 
   kept

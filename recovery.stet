@@ -132,6 +132,7 @@ pub fn Dispatcher.end_task(edit self, task: Task, now: Duration) fails Refusal {
   slot = @slot_of(task)
   @set_clock(now)
   @tasks[slot].state = :ended
+  @copies.close(slot)
   @log(:ended(task, @set_aside_count(slot)))
   @route_ahead()
 }
@@ -145,8 +146,10 @@ fn Dispatcher.set_aside_count(self, slot: TaskSlot) -> Size {
 }
 
 // Hands the input of tasks that have ended to `keep`, each task's in order, and frees its room in
-// the pool. If `keep` fails, as it might on a full disk, that event and the rest stay held.
-pub fn Dispatcher.salvage<E>(edit self, now: Duration, keep: fn(Task, Event) fails E) fails E {
+// the pool. A task's copies come before its unread input, and `keep`'s last argument marks them as
+// replays. If `keep` fails, as it might on a full disk, that event and the rest stay.
+pub fn Dispatcher.salvage<E>(edit self, now: Duration, keep: fn(Task, Event, Bool) fails E)
+    fails E {
   claim @has_salvaged(old @pool.items, if succeeds { @tasks.size } else { 0 })
 
   @set_clock(now)
@@ -156,11 +159,16 @@ pub fn Dispatcher.salvage<E>(edit self, now: Duration, keep: fn(Task, Event) fai
 
     if @tasks[slot].state is not :ended { continue }
     task = @task_in(u16(slot))
+    while @first_copy(u16(slot)) is some(event) {
+      keep(task, event, true)
+      @drop_salvaged_copy(u16(slot))
+    }
+
     while @first_unread(u16(slot)) is some(event) {
       decreases @pool.items[slot].size
       invariant @has_salvaged(old @pool.items, slot)  // It needs this too.
 
-      keep(task, event)
+      keep(task, event, false)
       @drop_salvaged(u16(slot))
     }
   }
@@ -178,8 +186,21 @@ spec fn Dispatcher.has_salvaged(self, before: [[Entry]], count: Int) -> Bool {
   }
 }
 
-// These two are apart from `salvage`, since claims can't prove the guards that generic code
+// These four are apart from `salvage`, since claims can't prove the guards that generic code
 // reaches.
+fn Dispatcher.first_copy(self, slot: TaskSlot) -> Event? {
+  proved require slot < @tasks.size
+
+  @copies.oldest(slot)
+}
+
+fn Dispatcher.drop_salvaged_copy(edit self, slot: TaskSlot) {
+  proved require slot < @tasks.size
+
+  event = @copies.salvage(slot)
+  @log(:salvaged_copy(event.number, @task_in(slot)))
+}
+
 fn Dispatcher.first_unread(self, slot: TaskSlot) -> Event? {
   proved require slot < @tasks.size
 

@@ -141,6 +141,7 @@ pub fn Dispatcher.read(edit self, task: Task, now: Duration) -> Delivery? fails 
   @note_progress(slot)
   if @pool.is_empty(slot) { return none }
   entry = @pool.pop(slot)
+  @copies.keep(slot, entry.event)
   @delivered += 1
   @came_out = proof_only(@came_out + [Receipt { task, event: entry.event }])
   @log(:delivered(entry.event.number, task))

@@ -31,28 +31,34 @@ type TaskRecord {
 fn TaskRecord.expected(self) -> Int { Int(@releases_owed) + @shortcuts_ahead }
 
 // Adds a task. A higher priority is more urgent. The first task starts with the focus.
-pub fn Dispatcher.add_task(edit self, priority: u8 = 0) -> Task fails Refusal {
+// `copy_limit` is how many of the events that it has read are kept, in case it crashes. Leave it at
+// 0 for a task that reads secrets.
+pub fn Dispatcher.add_task(edit self, priority: u8 = 0, copy_limit: Size = 0) -> Task
+    fails Refusal {
   claim never allocates
   claim terminates
   claim @routed == old @routed
   claim if (old self).focus() is not none { @focus() == (old self).focus() }
 
   slot = @free_slot() else fail :too_many_tasks
+  if copy_limit > @copies.spare { fail :too_many_copies }
   is_first = @focus() is none
   generation = @tasks[slot].generation + 1
   @tasks[slot] = TaskRecord { generation, state: :responsive, base_priority: priority }
+  @copies.open(slot, copy_limit)
   task = @task_in(slot)
   @log(:added(task))
   if is_first { @log(:focused(task)) }
   task
 }
 
-// A task that has ended keeps its slot for as long as any input could reach it, since the slot's
-// next task would get that input. A slot that has run out of generations is never used again.
+// A task that has ended keeps its slot while it has copies or any input could reach it, since the
+// slot's next task would get those. A slot that has run out of generations is never used again.
 fn Dispatcher.free_slot(self) -> TaskSlot? {
   for index, record in @tasks {
     slot = u16(index)
     if record.state is not :ended or record.generation == u32.max_value() { continue }
+    if @copies.count(slot) > 0 { continue }
     if @pool.is_empty(slot) and record.expected() == 0 and @focus() != @task_in(slot) {
       return slot
     }

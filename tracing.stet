@@ -17,6 +17,8 @@ pub type TraceStep =
   | delivered(Size, Task)
   | salvaged(Size, Task)
   | press_refused(Refusal)
+  // What happened to the copy of the event with this number.
+  | salvaged_copy(Size, Task)
   // The focus, and the question of where it goes next.
   | asked(Task)
   | answered(Task)
@@ -50,6 +52,7 @@ pub fn TraceStep.describe(self, name: fn(Task) -> Text) -> Text {
     :delivered(number, task) => "#{number} read by {name(task)}"
     :salvaged(number, task) => "#{number} salvaged from {name(task)}"
     :press_refused(reason) => "press refused: {reason}"
+    :salvaged_copy(number, task) => "copy of #{number} salvaged from {name(task)}"
     :asked(task) => "later input waits for {name(task)} to answer"
     :answered(task) => "{name(task)} answered"
     :gave_up(task) => "gave up on an answer from {name(task)}"

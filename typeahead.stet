@@ -8,8 +8,9 @@ pub module
 // In a kernel, a panic would lose all that was typed. Nothing here calls `panic` either.
 must only panic explicitly
 
-part events, task_table, routing, focus, recovery, escape, tracing, history, releases
+part events, task_table, routing, focus, recovery, replay, escape, tracing, history, releases
 
+import ./copies { Copies }
 import ./pool { Pool }
 
 pub data Settings {
@@ -34,6 +35,9 @@ pub data Settings {
 
   // How many trace records are kept. An event makes three, or four if it's typed ahead.
   trace_size: TraceSize = 16_384,
+
+  // The total that the tasks' limits on copies share. Copies take no room in the pool.
+  max_copies: CopyCount = 4096,
 } where reserve_percent == 0 or pool_size >= 2 * tap_size, "a pool with a reserve needs 4 slots"
 
 // The slots that a press and its release take.
@@ -52,6 +56,7 @@ pub type PoolSize = Int where 2 <= it <= 0xffff_ffff
 pub type ReservePercent = Int where 0 <= it < 50
 pub type TaskCount = Int where 1 <= it <= 1 << 16
 pub type TraceSize = Size where it >= 1
+pub type CopyCount = Int where 0 <= it <= 0xffff_ffff
 
 // Why a call was refused.
 pub type Refusal =
@@ -64,6 +69,7 @@ pub type Refusal =
   | not_asked
   | input_pending
   | user_is_typing
+  | too_many_copies
 
 Refusal is Shown {
   fn text(self) -> Text {
@@ -77,6 +83,7 @@ Refusal is Shown {
       :not_asked => "that task doesn't owe an answer for that event"
       :input_pending => "the focus can't move while input is pending"
       :user_is_typing => "the focus can't move so soon after input (see quiet_time)"
+      :too_many_copies => "there's no room for that many copies (see max_copies)"
     }
   }
 }
@@ -89,6 +96,7 @@ pub unique type Dispatcher {
   pool: Pool<Entry>,
   max_backlog: Size,
   tasks: List<TaskRecord>,
+  copies: Copies,
   controls: [ControlState; control_count] = [ControlState {}; control_count],
   trace_ring: TraceRing,
   focused: TaskSlot = 0,
@@ -259,6 +267,7 @@ pub fn Dispatcher.new(settings: Settings = Settings {}) -> Dispatcher {
     }),
     max_backlog: settings.pool_size - settings.reserve(),
     tasks: List.filled(settings.max_tasks, TaskRecord {}),
+    copies: Copies.new(settings.max_copies, settings.max_tasks, blank),
     trace_ring: TraceRing.new(settings.trace_size),
   }
 }

@@ -10,11 +10,13 @@ pub const small = Settings {
   max_tasks: 3,
   patience: 5s,
   quiet_time: 2s,
+  max_copies: 8,
 }
 
 pub const controls: List<Control> = [:key(0), :key(1023), :switch(0)]
 
 pub type Which = Int where 0 <= it < 3
+pub type Limit = Int where 0 <= it <= 4
 pub type Seconds = Int where -1 <= it <= 6
 
 // A task is picked by counting back from the newest, or is the focused one if the pick is 0.
@@ -24,7 +26,7 @@ pub type Pick = Int where 0 <= it <= 5
 pub type Age = Int where -2 <= it <= 12
 
 pub type Step =
-  | add(u8)
+  | add(u8, Limit)
   | press(Which)
   | press_enter(Which)
   | press_shortcut(Which, Pick)
@@ -44,7 +46,7 @@ pub type Outcome =
   | refused(Refusal)
   | accepted(Event)
   | delivered(Task, Delivery)
-  | salvaged(List<(Task, Event)>)
+  | salvaged(List<(Task, Event, Bool)>)
 
 pub data Driver {
   input: Dispatcher,
@@ -54,9 +56,10 @@ pub data Driver {
   last_question: Size = 0,
 }
 
-pub fn Driver.new() -> Driver {
+// It starts with two tasks, which have these limits on their copies.
+pub fn Driver.new(limits: [Limit; 2]) -> Driver {
   var input = Dispatcher.new(small)
-  tasks: List<Task> = [input.add_task(), input.add_task()]
+  tasks: List<Task> = [input.add_task(0, limits[0]), input.add_task(0, limits[1])]
   Driver { input, tasks }
 }
 
@@ -74,7 +77,7 @@ pub fn Driver.apply(edit self, step: Step) -> Outcome {
 
 fn Driver.call(edit self, step: Step) -> Outcome {
   match step {
-    :add(priority) => @tasks.push(@input.add_task(priority))
+    :add(priority, limit) => @tasks.push(@input.add_task(priority, limit))
     :press(which) => return @press(which, :typing)
     :press_enter(which) => return @press(which, :may_move_focus)
     :press_shortcut(which, pick) => return @press(which, :shortcut(@task(pick)))
@@ -95,9 +98,11 @@ fn Driver.call(edit self, step: Step) -> Outcome {
     :restart(pick) => @input.restart(@task(pick), @now)
     :end(pick) => @input.end_task(@task(pick), @now)
     :salvage => {
-      var found = List<(Task, Event)>()
-      @input.salvage(@now, (task, event) => found.push((task, event)))
-      return :salvaged(found.sorted_by(((task, _)) => @tasks.find(task) else panic("it was added")))
+      var found = List<(Task, Event, Bool)>()
+      @input.salvage(@now, (task, event, is_replay) => found.push((task, event, is_replay)))
+      return :salvaged(
+        found.sorted_by(((task, _, _)) => @tasks.find(task) else panic("it was added"))
+      )
     }
     :wait(seconds) => @now += seconds * 1s
     :tick => @next_tick = @input.tick(@now)
@@ -129,7 +134,7 @@ pub fn long_run(seed: u64, size: Size) -> List<Step> {
       79..=85 => :wait(rng.below(8) - 1)
       86..=91 => :tick
       92..=93 => :salvage
-      94..=96 => :add(u8(rng.below(256)))
+      94..=96 => :add(u8(rng.below(256)), rng.below(5))
       97 => :answer(pick, 0)
       98 => :restart(pick)
       99 => :end(pick)

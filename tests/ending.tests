@@ -34,7 +34,7 @@ test "what couldn't be saved stays held" {
   editor = input.add_task()
   type_text(edit input, "ab")
   input.end_task(editor, 0s)
-  expect input.salvage(0s, (_, event) => if event.number == 2 {
+  expect input.salvage(0s, (_, event, _) => if event.number == 2 {
     fail DiskFull {}
   }) fails DiskFull {}
 

@@ -21,6 +21,11 @@ pub fn spell(event: Event) -> Text {
   }
 }
 
+// Writes a replay in parentheses.
+fn spell_marked(event: Event, is_replay: Bool) -> Text {
+  if is_replay { "({spell(event)})" } else { spell(event) }
+}
+
 // Reads all that's ready for a task.
 pub fn read_all(edit input: Dispatcher, task: Task, now: Duration = 0s) -> Text {
   var text = ""
@@ -34,12 +39,19 @@ pub fn held_for(input: Dispatcher, task: Task) -> Text {
   text
 }
 
+// The numbers of a task's copies.
+pub fn copies_of(input: Dispatcher, task: Task) -> List<Int> {
+  var numbers = List<Int>()
+  input.each_copy(task, event => numbers.push(event.number))
+  numbers
+}
+
 // Salvages everything, and expects that it was all held for this task.
 pub fn salvage_all(edit input: Dispatcher, task: Task, now: Duration = 0s) -> Text {
   var text = ""
-  input.salvage(now, (owner, event) => {
+  input.salvage(now, (owner, event, is_replay) => {
     expect owner == task
-    text.add(spell(event))
+    text.add(spell_marked(event, is_replay))
   })
 
   text

@@ -2,14 +2,24 @@
 // and works everything else out by searching them. It has no pool, queues, counters or key table.
 
 import typeahead { Control, Counts, Delivery, Event, Intent, Refusal, Task, TaskState }
-import ./driver { Driver, Outcome, Step, controls, long_run, small }
+import ./driver { Driver, Limit, Outcome, Step, controls, long_run, small }
 
 // An event has no owner until it's routed.
-data Item { event: Event, intent: Intent, owner: Task? = none, is_out: Bool = false }
+data Item {
+  event: Event,
+  intent: Intent,
+  owner: Task? = none,
+  is_out: Bool = false,
+  backup: Backup = :absent,
+}
+
+// What has become of an event's copy.
+type Backup = absent | kept | pushed_out
 
 // `turns` has the time at which each turn of its present hang began.
 data Process {
   priority: Int,
+  limit: Int,
   state: TaskState = :responsive,
   since: Duration = 0s,
   turns: List<Duration> = [],
@@ -29,6 +39,22 @@ fn Model.unread(self, task: Task) -> List<Item> {
   @items.filter(item => not item.is_out and (item.owner else @focus) == task)
 }
 
+fn Model.copies(self, task: Task) -> List<Event> {
+  @items.filter(item => item.owner == task and item.backup is :kept).map(item => item.event)
+}
+
+// The gap is forgotten when a later task takes the slot.
+fn Model.has_gap(self, task: Task) -> Bool {
+  @tasks.keys().last_where(other => other.slot == task.slot) == task
+    and @items.any(item => item.owner == task and item.backup is :pushed_out)
+}
+
+fn Model.limits_in_use(self) -> Int {
+  @tasks.keys()
+    .filter(task => @tasks[task].state is not :ended or not @copies(task).is_empty())
+    .sum(task => @tasks[task].limit)
+}
+
 fn Model.down(self) -> List<Control> {
   controls.filter(control => @items.count(item => item.event.control == control) % 2 == 1)
 }
@@ -41,11 +67,12 @@ fn Model.owes_answer(self, task: Task) -> Bool {
   @question is some(number) and @items[number].owner == task and @items[number].is_out
 }
 
-// Whether a task needs a slot: it's alive, or input may still reach it.
+// Whether a task needs a slot: it's alive, it has copies, or input may still reach it.
 fn Model.is_kept(self, task: Task) -> Bool {
   routed = @items.filter(item => item.owner == task)
   @tasks[task].state is not :ended
     or @focus == task
+    or not @copies(task).is_empty()
     or routed.any(item => not item.is_out)
     or routed.count(item => item.event.action is :press) * 2 > routed.size
     or @items.any(item => item.owner is none and item.intent == :shortcut(task))
@@ -64,7 +91,7 @@ fn Model.check_alive(self, task: Task) {
 }
 
 fn Model.wake(edit self, task: Task) {
-  @tasks[task] = Process { priority: @tasks[task].priority, since: @clock }
+  @tasks[task] = Process { ..@tasks[task], state: :responsive, since: @clock, turns: [] }
 }
 
 fn Model.give_focus(edit self, task: Task) {
@@ -143,6 +170,9 @@ fn Model.read(edit self, task: Task, now: Duration) -> Outcome {
   if not @owes_answer(task) { @wake(task) }
   number = @items.find_where(item => item.owner == task and not item.is_out) else return :done
   @items[number].is_out = true
+  @items[number].backup = :kept
+  copies = @copies(task)
+  if copies.size > @tasks[task].limit { @items[copies[0].number].backup = :pushed_out }
   :delivered(task, Delivery { event: @items[number].event, must_answer: @question == number })
 }
 
@@ -167,17 +197,22 @@ fn Model.request(edit self, task: Task, now: Duration) {
 }
 
 fn Model.salvage(edit self) -> Outcome {
-  var found = List<(Task, Event)>()
+  var found = List<(Task, Event, Bool)>()
   for task, process in @tasks {
     if process.state is not :ended { continue }
+    for event in @copies(task) {
+      @items[event.number].backup = :absent
+      found.push((task, event, true))
+    }
+
     for edit item in @items {
       if item.owner != task or item.is_out { continue }
       item.is_out = true
-      found.push((task, item.event))
+      found.push((task, item.event, false))
+      @salvaged += 1
     }
   }
 
-  @salvaged += found.size
   :salvaged(found)
 }
 
@@ -185,8 +220,12 @@ fn Model.salvage(edit self) -> Outcome {
 fn Model.call(edit self, step: Step, driver: Driver) -> Outcome {
   now = driver.now
   match step {
-    :add(_) => if @tasks.count((task, _) => @is_kept(task)) == small.max_tasks {
-      fail Refusal.too_many_tasks
+    :add(_, limit) => {
+      if @tasks.count((task, _) => @is_kept(task)) == small.max_tasks {
+        fail Refusal.too_many_tasks
+      }
+
+      if @limits_in_use() + limit > small.max_copies { fail Refusal.too_many_copies }
     }
     :press(which) => return @press(controls[which], :typing, now)
     :press_enter(which) => return @press(controls[which], :may_move_focus, now)
@@ -247,10 +286,10 @@ fn Model.counts(self) -> Counts {
   }
 }
 
-fn compare(steps: [Step]) {
-  var driver = Driver.new()
+fn compare(limits: [Limit; 2], steps: [Step]) {
+  var driver = Driver.new(limits)
   var model = Model {
-    tasks: Map.of(driver.tasks, task => (task, Process { priority: 0 })),
+    tasks: Map.of(driver.tasks, task => (task, Process { priority: 0, limit: limits[task.slot] })),
     focus: driver.tasks[0],
   }
 
@@ -258,9 +297,9 @@ fn compare(steps: [Step]) {
     expected: Outcome = model.call(step, driver) catch reason { :refused(reason) }
     model.route()
     expect driver.apply(step) == expected
-    if step is :add(priority) and expected is :done {
+    if step is :add(priority, limit) and expected is :done {
       expect not model.tasks.has(driver.task(1))
-      model.tasks[driver.task(1)] = Process { priority }
+      model.tasks[driver.task(1)] = Process { priority, limit }
     }
 
     expect driver.input.focus() == model.focus
@@ -272,6 +311,9 @@ fn compare(steps: [Step]) {
 
     for task, process in model.tasks {
       expect driver.input.state(task) == process.state
+      var copies = List<Event>()
+      driver.input.each_copy(task, event => copies.push(event))
+      expect copies == model.copies(task) and driver.input.has_gap(task) == model.has_gap(task)
       is_ready = model.items.any(item => item.owner == task and not item.is_out)
       expect driver.input.has_input(task) == (is_ready and process.state is not :ended)
       if process.state is :ended { continue }
@@ -281,18 +323,20 @@ fn compare(steps: [Step]) {
   }
 }
 
-test "it agrees with the plain version on any calls" (steps: List<Step>) { compare(steps) }
-
-test "it agrees with the plain version through long runs" (seed: u64) {
-  compare(long_run(seed, 300))
+test "it agrees with the plain version on any calls" (limits: [Limit; 2], steps: List<Step>) {
+  compare(limits, steps)
 }
 
-test "it agrees with the plain version through long hangs" (seed: u64) {
+test "it agrees with the plain version through long runs" (limits: [Limit; 2], seed: u64) {
+  compare(limits, long_run(seed, 300))
+}
+
+test "it agrees with the plain version through long hangs" (limits: [Limit; 2], seed: u64) {
   // Time passes where the focused task would have read.
   var steps = List<Step>()
   for step in long_run(seed, 200) {
     if step is :read(0) { steps.extend([Step.wait(2), Step.tick]) } else { steps.push(step) }
   }
 
-  compare(steps)
+  compare(limits, steps)
 }

@@ -1,7 +1,7 @@
 // Checks the rules in NOTES.md from outside, by what goes in and what comes out.
 
 import typeahead { Event, Task, TaskState, TraceStep }
-import ./driver { Driver, Outcome, Step, long_run }
+import ./driver { Driver, Limit, Outcome, Step, long_run }
 
 // Each accepted event, by its number, and the task that it came out at.
 data Ledger { events: List<Event> = [], receivers: List<Task?> = [] }
@@ -14,7 +14,9 @@ fn Ledger.note(edit self, outcome: Outcome) {
       @receivers.push(none)
     }
     :delivered(task, delivery) => @receive(task, delivery.event)
-    :salvaged(found) => for (task, event) in found { @receive(task, event) }
+    :salvaged(found) => for (task, event, is_replay) in found {
+      if is_replay { @check_copy(task, event) } else { @receive(task, event) }
+    }
     :done | :refused(_) => {}
   }
 }
@@ -28,6 +30,11 @@ fn Ledger.receive(edit self, task: Task, event: Event) {
     press = @events[..event.number].find_last_where(other => other.control == event.control)
     expect press is some(number) and @events[number].action == :press and @receivers[number] == task
   }
+}
+
+// A copy is of an event that the same task has read.
+fn Ledger.check_copy(self, task: Task, event: Event) {
+  expect event == @events[event.number] and @receivers[event.number] == task
 }
 
 fn Ledger.undelivered(self) -> Int { @receivers.count(receiver => receiver is none) }
@@ -105,6 +112,7 @@ fn Replay.note(edit self, step: TraceStep) {
       expect @states[task] == if step is :delivered(_, _) { :responsive } else { :ended }
       @receivers[number] = task
     }
+    :salvaged_copy(number, task) => expect @receivers[number] == task and @states[task] is :ended
     :asked(task) => {
       expect @asked is none and @focus == task
       @asked = task
@@ -142,8 +150,8 @@ fn follow_trace(edit driver: Driver, edit replay: Replay, ledger: Ledger) {
   expect replay.receivers == ledger.receivers
 }
 
-fn check_rules(steps: [Step]) {
-  var driver = Driver.new(), ledger = Ledger {}, replay = Replay {}
+fn check_rules(limits: [Limit; 2], steps: [Step]) {
+  var driver = Driver.new(limits), ledger = Ledger {}, replay = Replay {}
   for step in steps {
     take_step(edit driver, edit ledger, step)
     follow_trace(edit driver, edit replay, ledger)
@@ -155,16 +163,23 @@ fn check_rules(steps: [Step]) {
   expect replay.routes == replay.receivers
 }
 
-test "the rules hold for any calls" (steps: List<Step>) { check_rules(steps) }
+test "the rules hold for any calls" (limits: [Limit; 2], steps: List<Step>) {
+  check_rules(limits, steps)
+}
 
-test "the rules hold through long runs" (seed: u64) { check_rules(long_run(seed, 400)) }
+test "the rules hold through long runs" (limits: [Limit; 2], seed: u64) {
+  check_rules(limits, long_run(seed, 400))
+}
 
 test "the rules hold when shortcuts pass the focus back and forth" {
-  check_rules([
-    :press_shortcut(0, 1),
-    :press_shortcut(1, 2),
-    :release(0, false),
-    :press_shortcut(0, 0),
-    :release(0, true),
-  ])
+  check_rules(
+    [0, 0],
+    [
+      :press_shortcut(0, 1),
+      :press_shortcut(1, 2),
+      :release(0, false),
+      :press_shortcut(0, 0),
+      :release(0, true),
+    ],
+  )
 }

@@ -1,5 +1,5 @@
 import typeahead { Dispatcher, Settings }
-import ./helpers { key, salvage_all, tap, type_text }
+import ./helpers { key, read_all, salvage_all, tap, type_text }
 
 // Takes the whole trace, and names the tasks A, B and so on.
 fn trace_lines(edit input: Dispatcher) -> List<Text> {
@@ -53,6 +53,21 @@ test "the trace follows input that's salvaged" {
     "1s #1 held for A",
     "2s #0 salvaged from A",
     "2s #1 salvaged from A",
+  ]
+}
+
+test "the trace follows copies, by their numbers" {
+  var input = Dispatcher.new()
+  editor = input.add_task(copy_limit: 100)
+  type_text(edit input, "a")
+  _ = read_all(edit input, editor)
+  _ = trace_lines(edit input)
+  input.end_task(editor, 4s)
+  _ = salvage_all(edit input, editor, 5s)
+  expect trace_lines(edit input) == [
+    "4s A ended, with 0 events set aside",
+    "5s copy of #0 salvaged from A",
+    "5s copy of #1 salvaged from A",
   ]
 }
 
