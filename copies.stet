@@ -11,7 +11,7 @@ type Account {
   limit: Size = 0,
   has_ended: Bool = true,
 
-  // The number of the newest copy that was pushed out.
+  // The number of the newest copy that was pushed out, until a save reaches it.
   gap_end: Size? = none,
 }
 
@@ -57,6 +57,12 @@ pub fn Copies.keep(edit self, slot: Size, event: Event) {
 
   if @pool.size(slot) == limit { @accounts[slot].gap_end = @pool.pop(slot).number }
   @pool.push(slot, event)
+}
+
+// Drops a task's copies with this number or a lower one.
+pub fn Copies.save(edit self, slot: Size, through: Int) {
+  if @accounts[slot].gap_end is some(end) and end <= through { @accounts[slot].gap_end = none }
+  while @pool.first(slot) is some(event) and event.number <= through { _ = @pool.pop(slot) }
 }
 
 // Notes that a task has ended. Its copies stay until they're salvaged.

@@ -2,6 +2,19 @@
 
 part of typeahead
 
+// Reports that a task has saved all that it has read through the event with this number, and drops
+// its copies of those. The number comes from a task, so it may be anything. It isn't remembered, so
+// it has no effect on what the task reads later. A save isn't progress.
+pub fn Dispatcher.save(edit self, task: Task, through: Int, now: Duration) fails Refusal {
+  claim never allocates
+  claim terminates
+
+  slot = @slot_of(task)
+  @set_clock(now)
+  @copies.save(slot, through)
+  @log(:saved(through, task))
+}
+
 // Visits a task's copies, oldest first, and leaves them there.
 pub fn Dispatcher.each_copy(self, task: Task, visit: fn(Event)) {
   if @is_in_table(task) { @copies.each(task.slot, visit) }

@@ -14,6 +14,36 @@ test "past its limit, a task's oldest copy is pushed out and leaves a gap" {
   expect copies_of(input, editor) == [2, 3, 4, 5] and input.has_gap(editor)
 }
 
+test "a save closes the gap once it reaches it, and leaves later input alone" {
+  var input = Dispatcher.new()
+  editor = input.add_task(copy_limit: 3)
+  type_text(edit input, "abc")
+  _ = read_all(edit input, editor)
+  expect copies_of(input, editor) == [3, 4, 5] and input.has_gap(editor)
+  input.save(editor, 1, 0s)
+  expect copies_of(input, editor) == [3, 4, 5] and input.has_gap(editor)
+  input.save(editor, 2, 0s)
+  expect copies_of(input, editor) == [3, 4, 5] and not input.has_gap(editor)
+
+  type_text(edit input, "d")
+  input.save(editor, 99, 0s)
+  expect copies_of(input, editor) == []
+  expect read_all(edit input, editor) == "+d-d"
+  expect copies_of(input, editor) == [6, 7] and not input.has_gap(editor)
+}
+
+test "any number can be saved, and only the task's own copies go" {
+  var input = Dispatcher.new()
+  (editor, chat) = (input.add_task(copy_limit: 100), input.add_task(copy_limit: 100))
+  type_text(edit input, "a")
+  _ = read_all(edit input, editor)
+  input.save(chat, Int.max_value(), 0s)
+  input.save(editor, Int.min_value(), 0s)
+  expect copies_of(input, editor) == [0, 1]
+  input.save(editor, Int.max_value(), 0s)
+  expect copies_of(input, editor) == []
+}
+
 test "a password prompt has no copies, and needs none of the total" {
   var input = Dispatcher.new(Settings { max_copies: each(0, 4096) })
   prompt = input.add_task()
@@ -62,6 +92,7 @@ test "salvage hands over the copies and then the unread input, and what fails st
   _ = read_all(edit input, editor)
   type_text(edit input, "b")
   input.end_task(editor, 0s)
+  expect input.save(editor, 1, 0s) fails :no_such_task
   expect held_for(input, editor) == "+b-b"
 
   var kept = List<(Int, Bool)>()

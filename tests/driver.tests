@@ -25,6 +25,7 @@ pub type Pick = Int where 0 <= it <= 5
 // An answer is for the latest event that a task was told to answer, or for one this much older.
 pub type Age = Int where -2 <= it <= 12
 
+// A save is for the latest event that any task has read, or for one that's an Age older.
 pub type Step =
   | add(u8, Limit)
   | press(Which)
@@ -34,6 +35,7 @@ pub type Step =
   | read(Pick)
   | answer(Pick, Pick)
   | answer_other(Age, Pick)
+  | save(Pick, Age)
   | request(Pick)
   | restart(Pick)
   | end(Pick)
@@ -54,6 +56,7 @@ pub data Driver {
   now: Duration = 0s,
   next_tick: Duration = 0s,
   last_question: Size = 0,
+  last_read: Size = 0,
 }
 
 // It starts with two tasks, which have these limits on their copies.
@@ -89,11 +92,13 @@ fn Driver.call(edit self, step: Step) -> Outcome {
       task = @task(pick)
       if @input.read(task, @now) is some(delivery) {
         if delivery.must_answer { @last_question = delivery.event.number }
+        @last_read = delivery.event.number
         return :delivered(task, delivery)
       }
     }
     :answer(pick, next) => @input.answer(@task(pick), @last_question, @task(next), @now)
     :answer_other(age, next) => @input.answer(@task(0), @last_question - age, @task(next), @now)
+    :save(pick, age) => @input.save(@task(pick), @last_read - age, @now)
     :request(pick) => @input.request_focus(@task(pick), @now)
     :restart(pick) => @input.restart(@task(pick), @now)
     :end(pick) => @input.end_task(@task(pick), @now)
@@ -122,7 +127,7 @@ pub fn long_run(seed: u64, size: Size) -> List<Step> {
   var rng = random.new(seed), steps = List<Step>()
   for _ in 0..size {
     (which, pick) = (rng.below(3), rng.below(6))
-    steps.push(match rng.below(104) {
+    steps.push(match rng.below(108) {
       0..=11 => :press(which)
       12..=16 => :press_enter(which)
       17..=20 => :press_shortcut(which, pick)
@@ -138,6 +143,7 @@ pub fn long_run(seed: u64, size: Size) -> List<Step> {
       97 => :answer(pick, 0)
       98 => :restart(pick)
       99 => :end(pick)
+      100..=103 => :save(pick, rng.below(8) - 2)
       else => :answer_other(rng.below(15) - 2, pick)
     })
   }

@@ -186,6 +186,14 @@ fn Model.answer(edit self, task: Task, number: Int, next: Task, now: Duration) {
   @give_focus(next)
 }
 
+fn Model.save(edit self, task: Task, through: Int, now: Duration) {
+  @check_alive(task)
+  @clock = max(@clock, now)
+  for edit item in @items {
+    if item.owner == task and item.event.number <= through { item.backup = :absent }
+  }
+}
+
 fn Model.request(edit self, task: Task, now: Duration) {
   @check_alive(task)
   @clock = max(@clock, now)
@@ -240,6 +248,7 @@ fn Model.call(edit self, step: Step, driver: Driver) -> Outcome {
     :read(pick) => return @read(driver.task(pick), now)
     :answer(pick, next) => @answer(driver.task(pick), driver.last_question, driver.task(next), now)
     :answer_other(age, next) => @answer(@focus, driver.last_question - age, driver.task(next), now)
+    :save(pick, age) => @save(driver.task(pick), driver.last_read - age, now)
     :request(pick) => @request(driver.task(pick), now)
     :restart(pick) => {
       @check_alive(driver.task(pick))

@@ -112,6 +112,7 @@ fn Replay.note(edit self, step: TraceStep) {
       expect @states[task] == if step is :delivered(_, _) { :responsive } else { :ended }
       @receivers[number] = task
     }
+    :saved(_, task) => expect @states[task] is not :ended
     :salvaged_copy(number, task) => expect @receivers[number] == task and @states[task] is :ended
     :asked(task) => {
       expect @asked is none and @focus == task
