@@ -25,8 +25,9 @@ pub data Event { number: Size, time: Duration, control: Control, action: Action 
 // We call the last two *focus events*.
 pub type Intent = typing | may_move_focus | shortcut(Task)
 
-// If `must_answer` is true, later input is waiting until the task calls `answer`.
-pub data Delivery { event: Event, must_answer: Bool }
+// If `must_answer` is true, later input is waiting until the task calls `answer`. A replay is an
+// event that an earlier run of the task read and didn't save. It never has to be answered.
+pub data Delivery { event: Event, must_answer: Bool, is_replay: Bool = false }
 
 // A control's place in the dispatcher's table.
 fn Control.index(self) -> ControlIndex {

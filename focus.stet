@@ -89,7 +89,8 @@ pub fn Dispatcher.request_focus(edit self, task: Task, now: Duration) fails Refu
 }
 
 // Whether any event is waiting, any key or switch is down, or a focus event has no answer yet.
-// Input that's held for recovery only counts while its task has the focus.
+// Input that's held for recovery only counts while its task has the focus. Replays that are due
+// count like unread input.
 pub fn Dispatcher.is_input_pending(self) -> Bool {
   claim never allocates
   claim terminates
@@ -97,8 +98,8 @@ pub fn Dispatcher.is_input_pending(self) -> Bool {
   @is_asking
     or not @pool.is_empty(@ahead())
     or @controls_down > 0
-    or not @pool.is_empty(@focused)
-    or any slot, record in @tasks { record.state is :responsive and not @pool.is_empty(slot) }
+    or @has_unread(@focused)
+    or any slot, record in @tasks { record.state is :responsive and @has_unread(slot) }
 }
 
 fn Dispatcher.focus_refusal(self) -> Refusal? {

@@ -144,6 +144,28 @@ pub spec fn with_first_moved<T: Exact>(lists: [[T]], from: Size, to: Size) -> [[
   lists.with_item_at(from, lists[from][1..]).with_item_at(to, lists[to] + [lists[from][0]])
 }
 
+// Moves all of one queue's items to the end of another, in constant time.
+pub fn Pool.move_all(edit self, from: Size, to: Size) {
+  proved require from < @items.size and to < @items.size and from != to
+  claim identical(@items, with_all_moved(old @items, from, to))
+  claim @free == old @free and @capacity() == (old self).capacity()
+
+  moved = @queues[from]
+  if moved.size == 0 { return }
+  @queues[from].size = 0
+  @queues[to].link(edit @slots, moved.first)
+  @queues[to].last = moved.last
+  @queues[to].size += moved.size - 1
+  @chains = proof_only(with_all_moved(@chains, from, to))
+  @items = proof_only(with_all_moved(@items, from, to))
+}
+
+pub spec fn with_all_moved<T: Exact>(lists: [[T]], from: Size, to: Size) -> [[T]] {
+  require from < lists.size and to < lists.size
+
+  lists.with_item_at(from, []).with_item_at(to, lists[to] + lists[from])
+}
+
 // Visits a queue's items, oldest first.
 pub fn Pool.each(self, queue: Size, visit: fn(T)) {
   proved require queue < @items.size

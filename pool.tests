@@ -1,5 +1,5 @@
 type Which = Int where 0 <= it < 3
-type Step = push(Which) | pop(Which) | move(Which)
+type Step = push(Which) | pop(Which) | move(Which) | move_all(Which)
 
 fn items(pool: Pool<Int>, queue: Which) -> List<Int> {
   var found = List<Int>()
@@ -23,6 +23,12 @@ test "queues that share a pool behave like separate lists" (steps: List<Step>) {
         pool.move_first(at, next)
         moved = lists[at].remove(0)
         lists[next].push(moved)
+      }
+      :move_all(at) => {
+        next = (at + 1) % 3
+        pool.move_all(at, next)
+        moved = replace(edit lists[at], [])
+        lists[next].append(moved)
       }
     }
 

@@ -99,8 +99,8 @@ fn Dispatcher.begin_turn(edit self, has_boost: Bool) {
 }
 
 // Reports that the host has started a task's program again. It's still the same task, and the new
-// run reads all the input that the old one hadn't. If the old run owed an answer, which the new one
-// can't know, the task keeps the focus.
+// run reads all of its copies as replays, and then the input that the old one hadn't read. If the
+// old run owed an answer, which the new one can't know, the task keeps the focus.
 pub fn Dispatcher.restart(edit self, task: Task, now: Duration) fails Refusal {
   claim never allocates
   claim terminates
@@ -110,9 +110,8 @@ pub fn Dispatcher.restart(edit self, task: Task, now: Duration) fails Refusal {
 
   slot = @slot_of(task)
   @set_clock(now)
-
-  // A program that keeps crashing would otherwise never hang, and a shortcut would wait for ever.
-  if slot != @focused or not @is_user_leaving() { @note_progress(slot) }
+  @copies.rewind(slot)
+  if not @is_being_left(slot) { @note_progress(slot) }
   if @owes_answer(slot) {
     @give_up()
     @route_ahead()
@@ -234,6 +233,12 @@ fn Dispatcher.note_progress(edit self, slot: TaskSlot) {
   if @tasks[slot].state is :hung { @log(:recovered(@task_in(slot))) }
   @tasks[slot].state = :responsive
   @tasks[slot].since = @clock
+}
+
+// Whether the user is trying to leave this task. A restart or a replay isn't progress then, or a
+// program that keeps crashing would never hang, and a shortcut would wait for ever.
+fn Dispatcher.is_being_left(self, slot: TaskSlot) -> Bool {
+  slot == @focused and @is_user_leaving()
 }
 
 // Whether to stop waiting for the answer to the open question. A hang isn't reason enough, as the

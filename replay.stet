@@ -15,6 +15,14 @@ pub fn Dispatcher.save(edit self, task: Task, through: Int, now: Duration) fails
   @log(:saved(through, task))
 }
 
+// Gives a task the next of its copies that's due.
+fn Dispatcher.replay(edit self, slot: TaskSlot) -> Delivery {
+  if not @is_being_left(slot) { @note_progress(slot) }
+  event = @copies.replay(slot)
+  @log(:replayed(event.number, @task_in(slot)))
+  Delivery { event, must_answer: false, is_replay: true }
+}
+
 // Visits a task's copies, oldest first, and leaves them there.
 pub fn Dispatcher.each_copy(self, task: Task, visit: fn(Event)) {
   if @is_in_table(task) { @copies.each(task.slot, visit) }

@@ -113,11 +113,12 @@ pub fn Dispatcher.has_input(self, task: Task) -> Bool {
   claim result
     == (@state(task) is not :ended and events_for(@came_out, task) != events_for(@routed, task))
 
-  @state(task) is not :ended and not @pool.is_empty(task.slot)
+  @state(task) is not :ended and @has_unread(task.slot)
 }
 
 // Delivers the oldest event that's ready for this task, if there is one. A hung task that reads is
-// responsive again, and starts with the input that was held for it.
+// responsive again, and starts with the input that was held for it. Replays that are due come
+// before any other input.
 pub fn Dispatcher.read(edit self, task: Task, now: Duration) -> Delivery? fails Refusal {
   claim never allocates
   claim fails == ((old self).state(task) is :ended)
@@ -135,6 +136,7 @@ pub fn Dispatcher.read(edit self, task: Task, now: Duration) -> Delivery? fails 
 
   slot = @slot_of(task)
   @set_clock(now)
+  if @copies.has_due(slot) { return @replay(slot) }
 
   // Polling isn't progress while an answer is due, or a task could hold up the input for ever.
   if @owes_answer(slot) { return none }

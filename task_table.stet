@@ -109,7 +109,14 @@ pub fn Dispatcher.priority(self, task: Task) -> Int? {
 fn Dispatcher.has_work(self, slot: TaskSlot) -> Bool {
   proved require slot < @tasks.size
 
-  not @pool.is_empty(slot) or (@is_asking and slot == @focused)
+  @has_unread(slot) or (@is_asking and slot == @focused)
+}
+
+// Whether a task has an event in its mailbox, or a replay that's due.
+fn Dispatcher.has_unread(self, slot: Size) -> Bool {
+  proved require slot < @tasks.size
+
+  not @pool.is_empty(slot) or @copies.has_due(slot)
 }
 
 // How many events can't be delivered until this task reads or answers.

@@ -19,6 +19,7 @@ pub type TraceStep =
   | press_refused(Refusal)
   // What happened to the copy of the event with this number. A save has the number that the task
   // gave, and drops the earlier copies too.
+  | replayed(Size, Task)
   | saved(Int, Task)
   | salvaged_copy(Size, Task)
   // The focus, and the question of where it goes next.
@@ -54,6 +55,7 @@ pub fn TraceStep.describe(self, name: fn(Task) -> Text) -> Text {
     :delivered(number, task) => "#{number} read by {name(task)}"
     :salvaged(number, task) => "#{number} salvaged from {name(task)}"
     :press_refused(reason) => "press refused: {reason}"
+    :replayed(number, task) => "#{number} replayed to {name(task)}"
     :saved(number, task) => "{name(task)} saved through #{number}"
     :salvaged_copy(number, task) => "copy of #{number} salvaged from {name(task)}"
     :asked(task) => "later input waits for {name(task)} to answer"

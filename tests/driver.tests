@@ -150,3 +150,12 @@ pub fn long_run(seed: u64, size: Size) -> List<Step> {
 
   steps
 }
+
+// A long run in which some task is restarted before each request for the focus.
+pub fn run_with_crashes(seed: u64, size: Size) -> List<Step> {
+  long_run(seed, size).flat_map(step => if step is :request(pick) {
+    [Step.restart(pick), Step.request(1)]
+  } else {
+    [step]
+  })
+}

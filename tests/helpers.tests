@@ -26,10 +26,18 @@ fn spell_marked(event: Event, is_replay: Bool) -> Text {
   if is_replay { "({spell(event)})" } else { spell(event) }
 }
 
+pub fn read_one(edit input: Dispatcher, task: Task, now: Duration = 0s) -> Text {
+  delivery = input.read(task, now) else return ""
+  spell_marked(delivery.event, delivery.is_replay)
+}
+
 // Reads all that's ready for a task.
 pub fn read_all(edit input: Dispatcher, task: Task, now: Duration = 0s) -> Text {
   var text = ""
-  while input.read(task, now) is some(delivery) { text.add(spell(delivery.event)) }
+  while input.read(task, now) is some(delivery) {
+    text.add(spell_marked(delivery.event, delivery.is_replay))
+  }
+
   text
 }
 

@@ -2,7 +2,7 @@
 // and works everything else out by searching them. It has no pool, queues, counters or key table.
 
 import typeahead { Control, Counts, Delivery, Event, Intent, Refusal, Task, TaskState }
-import ./driver { Driver, Limit, Outcome, Step, controls, long_run, small }
+import ./driver { Driver, Limit, Outcome, Step, controls, long_run, run_with_crashes, small }
 
 // An event has no owner until it's routed.
 data Item {
@@ -14,7 +14,7 @@ data Item {
 }
 
 // What has become of an event's copy.
-type Backup = absent | kept | pushed_out
+type Backup = absent | kept | due | pushed_out
 
 // `turns` has the time at which each turn of its present hang began.
 data Process {
@@ -40,7 +40,12 @@ fn Model.unread(self, task: Task) -> List<Item> {
 }
 
 fn Model.copies(self, task: Task) -> List<Event> {
-  @items.filter(item => item.owner == task and item.backup is :kept).map(item => item.event)
+  @items.filter(item => item.owner == task and item.backup is :kept | :due).map(item => item.event)
+}
+
+fn Model.next_replay(self, task: Task) -> Int? {
+  if @tasks[task].state is :ended { return none }
+  @items.find_where(item => item.owner == task and item.backup is :due)
 }
 
 // The gap is forgotten when a later task takes the slot.
@@ -60,7 +65,10 @@ fn Model.down(self) -> List<Control> {
 }
 
 fn Model.has_work(self, task: Task) -> Bool {
-  @items.any(item => item.owner == task and (not item.is_out or @question == item.event.number))
+  @next_replay(task) is not none
+    or @items.any(
+      item => item.owner == task and (not item.is_out or @question == item.event.number)
+    )
 }
 
 fn Model.owes_answer(self, task: Task) -> Bool {
@@ -115,6 +123,8 @@ fn Model.has_shortcut_away(self) -> Bool {
   @items.any(item => item.owner is none and item.intent is :shortcut(task) and task != @focus)
 }
 
+fn Model.is_being_left(self, task: Task) -> Bool { task == @focus and @has_shortcut_away() }
+
 fn Model.route(edit self, has_tried_to_leave: Bool = false) {
   loop {
     is_leaving = has_tried_to_leave or @has_shortcut_away()
@@ -167,6 +177,16 @@ fn Model.press(edit self, control: Control, intent: Intent, now: Duration) -> Ou
 fn Model.read(edit self, task: Task, now: Duration) -> Outcome {
   @check_alive(task)
   @clock = max(@clock, now)
+  if @next_replay(task) is some(number) {
+    if not @is_being_left(task) { @wake(task) }
+    @items[number].backup = :kept
+    return :delivered(task, Delivery {
+      event: @items[number].event,
+      must_answer: false,
+      is_replay: true,
+    })
+  }
+
   if not @owes_answer(task) { @wake(task) }
   number = @items.find_where(item => item.owner == task and not item.is_out) else return :done
   @items[number].is_out = true
@@ -199,6 +219,11 @@ fn Model.request(edit self, task: Task, now: Duration) {
   @clock = max(@clock, now)
   if task == @focus { return }
   is_unread = @counts().waiting > 0 or not @unread(@focus).is_empty()
+  is_replaying = @tasks.any(
+    (other, process) => @next_replay(other) is not none
+      and (process.state is :responsive or other == @focus)
+  )
+  if is_replaying { fail Refusal.input_pending }
   if is_unread or @question is not none or not @down().is_empty() { fail Refusal.input_pending }
   if @last_input is some(time) and @clock - time < small.quiet_time { fail Refusal.user_is_typing }
   @give_focus(task)
@@ -253,7 +278,8 @@ fn Model.call(edit self, step: Step, driver: Driver) -> Outcome {
     :restart(pick) => {
       @check_alive(driver.task(pick))
       @clock = max(@clock, now)
-      if driver.task(pick) != @focus or not @has_shortcut_away() { @wake(driver.task(pick)) }
+      for event in @copies(driver.task(pick)) { @items[event.number].backup = :due }
+      if not @is_being_left(driver.task(pick)) { @wake(driver.task(pick)) }
       if @owes_answer(driver.task(pick)) { @question = none }
     }
     :end(pick) => {
@@ -323,7 +349,8 @@ fn compare(limits: [Limit; 2], steps: [Step]) {
       var copies = List<Event>()
       driver.input.each_copy(task, event => copies.push(event))
       expect copies == model.copies(task) and driver.input.has_gap(task) == model.has_gap(task)
-      is_ready = model.items.any(item => item.owner == task and not item.is_out)
+      is_ready = model.next_replay(task) is not none
+        or model.items.any(item => item.owner == task and not item.is_out)
       expect driver.input.has_input(task) == (is_ready and process.state is not :ended)
       if process.state is :ended { continue }
       is_boosted = model.boosted() == task
@@ -348,4 +375,8 @@ test "it agrees with the plain version through long hangs" (limits: [Limit; 2], 
   }
 
   compare(limits, steps)
+}
+
+test "it agrees with the plain version through many crashes" (limits: [Limit; 2], seed: u64) {
+  compare(limits, run_with_crashes(seed, 300))
 }

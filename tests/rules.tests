@@ -1,7 +1,7 @@
 // Checks the rules in NOTES.md from outside, by what goes in and what comes out.
 
 import typeahead { Event, Task, TaskState, TraceStep }
-import ./driver { Driver, Limit, Outcome, Step, long_run }
+import ./driver { Driver, Limit, Outcome, Step, long_run, run_with_crashes }
 
 // Each accepted event, by its number, and the task that it came out at.
 data Ledger { events: List<Event> = [], receivers: List<Task?> = [] }
@@ -12,6 +12,10 @@ fn Ledger.note(edit self, outcome: Outcome) {
       expect event.number == @events.size
       @events.push(event)
       @receivers.push(none)
+    }
+    :delivered(task, delivery) if delivery.is_replay => {
+      @check_copy(task, delivery.event)
+      expect not delivery.must_answer
     }
     :delivered(task, delivery) => @receive(task, delivery.event)
     :salvaged(found) => for (task, event, is_replay) in found {
@@ -72,8 +76,9 @@ fn wind_down(edit driver: Driver, edit ledger: Ledger) {
     for task in copy driver.tasks {
       if driver.input.state(task) is :ended { continue }
       driver.input.restart(task, driver.now)
-      if driver.input.read(task, driver.now) is some(delivery) {
-        ledger.receive(task, delivery.event)
+      while driver.input.read(task, driver.now) is some(delivery) {
+        ledger.note(:delivered(task, delivery))
+        if not delivery.is_replay { break }
       }
     }
   }
@@ -112,6 +117,7 @@ fn Replay.note(edit self, step: TraceStep) {
       expect @states[task] == if step is :delivered(_, _) { :responsive } else { :ended }
       @receivers[number] = task
     }
+    :replayed(number, task) => expect @receivers[number] == task and @states[task] is not :ended
     :saved(_, task) => expect @states[task] is not :ended
     :salvaged_copy(number, task) => expect @receivers[number] == task and @states[task] is :ended
     :asked(task) => {
@@ -170,6 +176,10 @@ test "the rules hold for any calls" (limits: [Limit; 2], steps: List<Step>) {
 
 test "the rules hold through long runs" (limits: [Limit; 2], seed: u64) {
   check_rules(limits, long_run(seed, 400))
+}
+
+test "the rules hold through many crashes" (limits: [Limit; 2], seed: u64) {
+  check_rules(limits, run_with_crashes(seed, 400))
 }
 
 test "the rules hold when shortcuts pass the focus back and forth" {

@@ -62,10 +62,13 @@ test "the trace follows copies, by their numbers" {
   type_text(edit input, "a")
   _ = read_all(edit input, editor)
   _ = trace_lines(edit input)
+  input.restart(editor, 1s)
+  _ = input.read(editor, 2s)
   input.save(editor, 0, 3s)
   input.end_task(editor, 4s)
   _ = salvage_all(edit input, editor, 5s)
   expect trace_lines(edit input) == [
+    "2s #0 replayed to A",
     "3s A saved through #0",
     "4s A ended, with 0 events set aside",
     "5s copy of #1 salvaged from A",
