@@ -17,6 +17,8 @@ pub fn Dispatcher.save(edit self, task: Task, through: Int, now: Duration) fails
 
 // Gives a task the next of its copies that's due.
 fn Dispatcher.replay(edit self, slot: TaskSlot) -> Delivery {
+  hint.no_inline()  // Replays are rare, and this code would slow down every caller of `read`.
+
   if not @is_being_left(slot) { @note_progress(slot) }
   event = @copies.replay(slot)
   @log(:replayed(event.number, @task_in(slot)))

@@ -10,6 +10,7 @@ must only panic explicitly
 
 part events, task_table, routing, focus, recovery, replay, escape, tracing, history, releases
 
+import hint
 import ./copies { Copies }
 import ./pool { Pool }
 
