@@ -1,7 +1,11 @@
 # Notes
 
 ## Open questions about the spec
-None.
+- Should a shortcut that's refused for lack of room count as waiting, for a task in its replay? The
+  ticket says that a replay is progress unless a shortcut away is waiting, and also that a program
+  which keeps crashing in its replay mustn't trap me. They clash when the pool is too full for the
+  shortcut to wait, as with a full backlog and a reserve under four slots. For now it does count, so
+  the task hangs, and my next try gets away.
 
 ## Rules that must always hold
 1. Nothing I type is lost or doubled. Every accepted event has been delivered once, is still
@@ -43,6 +47,9 @@ None.
   user leaves by a shortcut first, or the task ends, that input stays with that task.
 - If the pool has under four slots to spare, a shortcut away from a hung task ends the wait for its
   answer even if the shortcut is refused, and even if that frees no release for another task.
+- A shortcut away that's refused with so little room, while input waits for an answer, counts as
+  waiting until that wait is over. That's only for whether a replay, or a restart that makes replays
+  due, is progress.
 - A hung or ended task keeps the focus, and collects what's typed, until the user leaves it or
   another task's request is granted.
 - Only the focused task is boosted, while it has input to read or an answer to give and hasn't

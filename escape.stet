@@ -45,13 +45,20 @@ fn Dispatcher.share(self, slot: Size) -> Int {
 // say at once, even if the press is refused. That settles where the typed-ahead input goes, and
 // lets other tasks read any releases that were stuck in it, which makes room for the next try.
 fn Dispatcher.is_tight_escape(self, control: Control, intent: Intent) -> Bool {
+  @is_tight_exit(control, intent) and @tasks[@focused].state is :hung
+}
+
+// Whether this press is a try at leaving the focused task, and may find no room.
+fn Dispatcher.is_tight_exit(self, control: Control, intent: Intent) -> Bool {
   intent is :shortcut(task)
     and @is_nearly_full()
-    and @tasks[@focused].state is :hung
     and not @is_down(control)
     and @state(task) is not :ended
     and task.slot != @focused
 }
+
+// Whether such a try has been refused since the open question was asked.
+fn Dispatcher.was_exit_refused(self) -> Bool { @is_asking and @refused_exit == @last_routed() }
 
 // How many slots would be free for new presses if every task but this one read all that's sure to
 // go to it.

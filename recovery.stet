@@ -236,9 +236,10 @@ fn Dispatcher.note_progress(edit self, slot: TaskSlot) {
 }
 
 // Whether the user is trying to leave this task. A restart or a replay isn't progress then, or a
-// program that keeps crashing would never hang, and a shortcut would wait for ever.
+// program that keeps crashing would never hang, and a shortcut would wait for ever. One that
+// crashes in its replay never makes room for a shortcut either, so there a refused one counts too.
 fn Dispatcher.is_being_left(self, slot: TaskSlot) -> Bool {
-  slot == @focused and @is_user_leaving()
+  slot == @focused and (@is_user_leaving() or (@was_exit_refused() and @copies.has_due(slot)))
 }
 
 // Whether to stop waiting for the answer to the open question. A hang isn't reason enough, as the

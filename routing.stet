@@ -58,6 +58,7 @@ pub fn Dispatcher.press(
   }
 
   if @press_refusal(control, intent) is some(reason) {
+    if @is_tight_exit(control, intent) { @refused_exit = @last_routed() }
     @log(:press_refused(reason))
     fail reason
   }

@@ -107,6 +107,9 @@ pub unique type Dispatcher {
   is_asking: Bool = false,
   shortcuts_ahead: Size = 0,
 
+  // The latest question at which a shortcut away was refused for lack of room, by its event.
+  refused_exit: Int? = none,
+
   // The pool always has this many slots free, one for each release that's still to come.
   controls_down: Size = 0,
 

@@ -29,7 +29,8 @@ data Model {
   items: List<Item> = [],
   tasks: Map<Task, Process>,
   focus: Task,
-  question: Int? = none,  // The number of the focus event that later ones wait for.
+  question: Int? = none,          // The number of the focus event that later ones wait for.
+  refused_exits: List<Int> = [],  // The questions at which a shortcut away found no room.
   clock: Duration = 0s,
   last_input: Duration? = none,
   salvaged: Int = 0,
@@ -123,7 +124,10 @@ fn Model.has_shortcut_away(self) -> Bool {
   @items.any(item => item.owner is none and item.intent is :shortcut(task) and task != @focus)
 }
 
-fn Model.is_being_left(self, task: Task) -> Bool { task == @focus and @has_shortcut_away() }
+fn Model.is_being_left(self, task: Task) -> Bool {
+  was_refused = @question is some(number) and @refused_exits.has(number)
+  task == @focus and (@has_shortcut_away() or (was_refused and @next_replay(task) is not none))
+}
 
 fn Model.route(edit self, has_tried_to_leave: Bool = false) {
   loop {
@@ -162,6 +166,15 @@ fn Model.press(edit self, control: Control, intent: Intent, now: Duration) -> Ou
   needed = @down().size + 2
   taken = @items.count(item => not item.is_out) + needed
   if taken > 10 and target != @focus { @route(has_tried_to_leave: true) }
+  @check_room(target, needed, taken) catch reason {
+    if taken > 10 and target != @focus and @question is some(number) { @refused_exits.push(number) }
+    fail reason
+  }
+
+  @accept(Event { number: @items.size, time: now, control, action: :press }, intent)
+}
+
+fn Model.check_room(self, target: Task, needed: Int, taken: Int) {
   if taken > 12 { fail Refusal.pool_full }
   if @unread(target).size + needed > 9 { fail Refusal.backlog_full }
 
@@ -171,7 +184,6 @@ fn Model.press(edit self, control: Control, intent: Intent, now: Duration) -> Ou
     task => taken - tasks.sum(other => if other == task { 0 } else { @share(other) }) > 10
   )
   if @question is not none and could_trap { fail Refusal.backlog_full }
-  @accept(Event { number: @items.size, time: now, control, action: :press }, intent)
 }
 
 fn Model.read(edit self, task: Task, now: Duration) -> Outcome {

@@ -94,6 +94,45 @@ test "a program that keeps crashing in its replay can't trap me" {
   }
 }
 
+// An editor that has read "a" and has yet to read Enter, and a full backlog behind that.
+fn editor_with_backlog(pool_size: SmallPool, copy_limit: Size) -> (Dispatcher, Task) {
+  var input = Dispatcher.new(Settings { pool_size })
+  editor = input.add_task(copy_limit: copy_limit)
+  type_text(edit input, "a")
+  _ = read_all(edit input, editor)
+  tap(edit input, 'E', :may_move_focus)
+  type_text(edit input, "b".repeat(pool_size)) catch _ {}
+  (input, editor)
+}
+
+// The reserve of these pools is from two slots to five.
+type SmallPool = Int where 4 <= it <= 100
+
+test "nor can it trap me when there's no room for my shortcut to wait" {
+  var (input, editor) = editor_with_backlog(each(4..=100), 100)
+  chat = input.add_task()
+  reads_before_crash = each(0, 1, 2)
+  for second in 0..=5 {
+    input.restart(editor, second * 1s)
+    for _ in 0..reads_before_crash { _ = input.read(editor, second * 1s) }
+    _ = input.tick(second * 1s)
+    if second is 0 | 5 and input.focus() == editor {
+      tap(edit input, 'T', :shortcut(chat), second * 1s) catch _ { expect second == 0 }
+    }
+  }
+
+  expect input.focus() == chat
+}
+
+test "a refused shortcut doesn't take a restart's time from a task with no copies" {
+  var (input, editor) = editor_with_backlog(40, 0)
+  chat = input.add_task()
+  expect input.press(key('T'), 0s, :shortcut(chat)) fails :backlog_full
+  input.restart(editor, 4s)
+  _ = input.tick(5s)
+  expect input.state(editor) == :responsive
+}
+
 test "a task that wakes by itself gets no replay" {
   var (input, editor) = editor_after("a")
   type_text(edit input, "b")
