@@ -20,6 +20,9 @@ pub data Program {
 
   // Whether it has work of its own, and so uses all the time that it's given.
   is_busy: Bool = false,
+
+  // How many of the events that it has read are replayed after a restart. It never saves.
+  copy_limit: Size = 0,
 }
 
 // An event that a task has read, and is still working on.
@@ -32,6 +35,7 @@ type Process {
   is_frozen: Bool = false,
   last_turn: Size = 0,
   received: List<Event> = [],
+  memory: List<Event> = [],
 }
 
 pub unique type Machine {
@@ -47,7 +51,7 @@ pub fn Machine.new(settings: Settings = Settings {}) -> Machine {
 
 // The other methods take only tasks that this one has returned.
 pub fn Machine.start(edit self, take program: Program) -> Task fails Refusal {
-  task = @input.add_task(program.priority)
+  task = @input.add_task(program.priority, program.copy_limit)
   @processes[task] = Process { program }
   task
 }
@@ -61,17 +65,22 @@ pub fn Machine.link(edit self, task: Task, control: Control, next: Task) {
 pub fn Machine.freeze(edit self, task: Task) { @processes[task].is_frozen = true }
 pub fn Machine.thaw(edit self, task: Task) { @processes[task].is_frozen = false }
 
-// Kills a task's program and starts it again. An event that it was working on isn't read again.
+// Kills a task's program and starts it again, with nothing in its memory. An event that it was
+// working on is only read again if there's a copy of it.
 pub fn Machine.restart(edit self, task: Task) fails Refusal {
   @input.restart(task, @now)
   @processes[task].job = none
+  @processes[task].memory.clear()
   @thaw(task)
 }
 
 pub fn Machine.name(self, task: Task) -> Text { @processes[task].program.name }
 
-// All the events that a task has read.
+// All the events that have been delivered to a task, in any of its runs.
 pub fn Machine.received(self, task: Task) -> [Event] { @processes[task].received }
+
+// The events that a task has read since it was last started, replays included.
+pub fn Machine.memory(self, task: Task) -> [Event] { @processes[task].memory }
 
 // Presses a control, runs the machine while it's held down, and releases it.
 pub fn Machine.tap(edit self, control: Control, hold: Time, intent: Intent = :typing)
@@ -135,7 +144,8 @@ fn Machine.run(edit self, task: Task, until: Duration) {
 }
 
 fn Process.begin(edit self, delivery: Delivery) {
-  @received.push(delivery.event)
+  if not delivery.is_replay { @received.push(delivery.event) }
+  @memory.push(delivery.event)
   time_left = if delivery.must_answer { @program.answer_time } else { @program.event_time }
   @job = Job { delivery, time_left }
 }

@@ -16,8 +16,8 @@ fn Story.say(edit self, line: Str) {
 
 fn Story.print_trace(edit self) {
   while @machine.input.next_trace() is some(record) {
-    is_about_an_event =
-      record.step is :accepted(_) | :typed_ahead(_) | :routed(_, _) | :held(_, _) | :delivered(_, _)
+    is_about_an_event = record.step is :accepted(_) | :typed_ahead(_) | :routed(_, _) | :held(_, _)
+      or record.step is :delivered(_, _) | :replayed(_, _)
     if is_about_an_event and not @shows_events { continue }
     time = record.time.float_seconds().to_fixed(3).pad_start(9)
     Console.print("{time}s  {record.step.describe(task => @machine.name(task))}")
@@ -42,6 +42,8 @@ fn letters(events: [Event]) -> Text {
   text
 }
 
+fn Story.text_in(self, task: Task) -> Text { letters(@machine.memory(task)) }
+
 fn Story.held_letters(self, task: Task) -> Text {
   var events = List<Event>()
   @machine.input.each_held(task, event => events.push(event))
@@ -52,7 +54,7 @@ fn tell(shows_events: Bool) {
   var story = Story { machine: Machine.new(), shows_events }
   story.say("The computer starts.")
   launcher = story.machine.start(Program { name: "launcher", answer_time: 4s })
-  editor = story.machine.start(Program { name: "editor" })
+  editor = story.machine.start(Program { name: "editor", copy_limit: 100 })
   helper = story.machine.start(Program { name: "helper" })
   updater = story.machine.start(Program { name: "updater", is_busy: true })
   story.machine.link(launcher, enter, editor)
@@ -73,16 +75,20 @@ fn tell(shows_events: Bool) {
   story.machine.tap(head_switch, 1s, :shortcut(helper))
   story.machine.run_for(5s)
 
-  story.say("The helper restarts the editor, and Sam goes back to it.")
+  story.say(
+    "The helper restarts the editor, which had \"{story.text_in(editor)}\" and hadn't saved it."
+  )
   story.machine.restart(editor)
+  story.say("The new editor starts with \"{story.text_in(editor)}\".")
+  story.machine.run_for(1s)
+
+  story.say("A second later it has \"{story.text_in(editor)}\", and Sam goes back to it.")
   story.machine.tap(enter, 600ms, :may_move_focus)
   story.type_slowly("!")
 
-  story.say("What each task read:")
+  story.say("What each task has:")
   for task in [launcher, editor, helper, updater] {
-    Console.print(
-      "  {story.machine.name(task).pad_end(9)}\"{letters(story.machine.received(task))}\""
-    )
+    Console.print("  {story.machine.name(task).pad_end(9)}\"{story.text_in(task)}\"")
   }
 
   counts = story.machine.input.counts()

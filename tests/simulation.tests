@@ -144,3 +144,21 @@ test "a task that starved in the background is boosted when the user comes back 
   machine.run_for(10s)
   expect received(machine, launcher) == "+E-E+T-T"
 }
+
+test "an editor that freezes after 35 of my 40 letters gets them all back" {
+  (copy_limit, letters_back) = each((100, 40), (0, 5))
+  var machine = Machine.new()
+  editor = machine.start(Program { name: "editor", copy_limit })
+  _ = machine.start(Program { name: "backup", priority: 9, is_busy: true })
+  for letter in 0..40 {
+    if letter == 35 { machine.freeze(editor) }
+    machine.tap(:key(u16(letter)), 1s)
+    machine.run_for(2s)
+  }
+
+  machine.restart(editor)
+  expect machine.memory(editor).is_empty()
+  machine.run_for(1s)
+  expect machine.received(editor).size == 80
+  expect machine.memory(editor) == machine.received(editor).last_items(2 * letters_back)
+}
