@@ -8,6 +8,8 @@ switch events among tasks, through one fixed pool.
 - **Nothing steals the focus** while input is pending, or between one slow letter and the next.
 - **A hung task's input is held.** It gets it all back if it wakes or is restarted, and the host can
   salvage it if the task ends. Meanwhile a shortcut takes the user elsewhere.
+- **A crash doesn't lose what wasn't saved.** The dispatcher keeps copies of what a task reads until
+  it's saved, and replays them to the task's next run.
 - **A slow task still gets its input.** A hung task with the focus gets the boost in turns, so it
   isn't starved if it's only slow, and doesn't keep the processor if it's frozen.
 - **A trace** shows where each event went.
@@ -59,15 +61,82 @@ the input that it may, Alt is refused, but the Tab after it is still accepted as
 |-|-|-|
 | Driver | `press(control, now, intent)` | Accepts a press. Its intent is `:typing`, `:may_move_focus` or `:shortcut(task)`. If there's no room it's refused, and nothing older is dropped. |
 | | `release(control, now)` | Accepts a release. Add `may_move_focus: true` for a switch that acts when it's let go. |
-| Task | `read(task, now)` | Delivers its next event. |
+| Task | `read(task, now)` | Delivers its next event. After a restart its copies come first, marked `is_replay`. |
+| | `save(task, through, now)` | Says that it has saved everything through that event number, and drops those copies. |
 | | `answer(task, number, next, now)` | Says who has the focus now. It's due after each delivery with `must_answer`, and gives that event's number. If input isn't waiting on that event, as when the task hung and the user left it, it's refused with `not_asked`, and the task should carry on. |
 | | `request_focus(task, now)` | Asks for the focus, as a pop-up does. |
 | Scheduler | `has_input(task)`, `priority(task)`, `boosted()` | Say whom to wake and whom to run. |
 | | `tick(now)` | Marks tasks as hung, and changes a hung task's turn with or without the boost. |
-| Host | `add_task(priority)`, `restart(task, now)`, `end_task(task, now)` | Report a task's start, restart and end. |
+| Host | `add_task(priority, copy_limit)`, `restart(task, now)`, `end_task(task, now)` | Report a task's start, restart and end. `copy_limit` is how many copies to keep for it, out of `max_copies` for all tasks. Leave it at 0 for a password prompt. |
+| | `each_copy(task, visit)`, `has_gap(task)` | Show a task's copies, oldest first, and say whether something unsaved was pushed out by its limit. |
 | | `each_held(task, visit)` | Shows held input, and leaves it there. |
-| | `salvage(now, keep)` | Takes the input of tasks that have ended. Call it regularly, since that input takes up the pool until you do. |
+| | `salvage(now, keep)` | Takes the copies and then the unread input of tasks that have ended, by `keep(task, event, is_replay)`. Call it regularly, since they take up room until you do. |
 | | `focus()`, `state(task)`, `counts()`, `next_trace()` | Say what's going on. |
+
+## How a task saves
+A task writes its state and the number of the last event that's in it to disk, in one atomic write,
+and then calls `save`. Each run begins by calling `save` with the number that's on disk. It handles a
+replay like any other event.
+
+```stet
+import you/typeahead { Dispatcher, Task }
+
+const enter = 28
+
+data Chat { draft: Text = "", messages: List<Text> = [], through: Int = -1 }
+
+// One run of a chat program. `disk` stands for its file.
+fn run(edit input: Dispatcher, task: Task, edit disk: Chat, now: Duration) {
+  var chat = copy disk
+
+  // The last run may have crashed after it wrote and before it said so. This skips what's on disk.
+  input.save(task, chat.through, now)
+  while input.read(task, now) is some(delivery) {
+    event = delivery.event
+    chat.through = event.number
+    if event.action is :press and event.control == :key(enter) {
+      message = replace(edit chat.draft, "")
+      chat.messages.push(message)
+
+      // Write, save and only then send, or a replay of Enter could send it again.
+      disk = copy chat
+      input.save(task, chat.through, now)
+      Console.print("sent: {message}")
+    } else if event.action is :press and event.control is :key(code) and code < 128 {
+      chat.draft.push_char(Char(u8(code)))
+    }
+
+    if delivery.must_answer { input.answer(task, event.number, task, now) }
+  }
+
+  Console.print("draft: {chat.draft}")
+}
+
+fn main() {
+  var input = Dispatcher.new(), disk = Chat {}
+  task = input.add_task(copy_limit: 100)
+  for code in [u8('h'), 'i', enter, 'o', 'k'] {
+    _ = input.press(:key(code), 0s)
+    _ = input.release(:key(code), 0s)
+  }
+
+  run(edit input, task, edit disk, 1s)
+  input.restart(task, 2s)  // It crashed, with "ok" only in its memory.
+  run(edit input, task, edit disk, 2s)
+}
+```
+```text
+sent: hi
+draft: ok
+draft: ok
+```
+
+- A crash between the write and the send leaves the message on disk, unsent. To be sure that it
+  arrives, keep it there until it's confirmed, and give it an id by which the receiver drops repeats.
+- Each dispatcher numbers its events from 0. So set `through` on disk back to -1 when the task is
+  first added, as after a boot, or an old number would drop copies that were never saved.
+- A letter is two events. Save before the limit is reached, and after a restart tell the user if
+  `has_gap` is true, since the start of what wasn't saved is then missing.
 
 ## Limits that a host should know
 - A release can wait behind another task's hang, so a task should auto-repeat a key only while it
@@ -75,12 +144,16 @@ the input that it may, Alt is refused, but the Tab after it is still accepted as
 - A shortcut waits its turn behind a task that's slow but not hung.
 - Two tasks that aren't reading can fill the pool, and a shortcut back to a task with a full backlog
   is refused, until the host restarts or ends one.
+- A replay may crash the program again. The user can still leave it, but each restart gives it the
+  boost if it has the focus, and holds off requests for the focus. So after a few tries, end the
+  task and salvage its copies.
 - The host's time is trusted, so one time far in the future stops hang detection, and a hung task's
   turns with it.
 
 ## Simulated tasks and the demo
 `you/typeahead/simulation` has a `Machine` that runs slow, busy and frozen tasks on one simulated
-processor. The demo uses it to follow one message through a slow launch, a pop-up and a hang:
+processor. The demo uses it to follow one message through a slow launch, a pop-up, a hang and a
+restart:
 
     stet build demo/main.stet -o tmp/demo
     tmp/demo            # Add --trace to see every event.
