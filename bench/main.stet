@@ -18,9 +18,16 @@ fn read_all(edit input: Dispatcher, task: Task) {
 }
 
 // In each round, `burst` keys are typed and read. With `is_ahead`, they wait for a change of focus.
-fn measure(label: Str, settings: Settings, rounds: Int, burst: Int, is_ahead: Bool) {
+fn measure(
+  label: Str,
+  settings: Settings,
+  rounds: Int,
+  burst: Int,
+  is_ahead: Bool,
+  copy_limit: Size = 0,
+) {
   var input = Dispatcher.new(settings)
-  var (front, back) = (input.add_task(), input.add_task())
+  var (front, back) = (input.add_task(0, copy_limit), input.add_task(0, copy_limit))
   start = Clock.monotonic()
   for _ in 0..rounds {
     var question: Size? = none
@@ -52,6 +59,7 @@ fn measure(label: Str, settings: Settings, rounds: Int, burst: Int, is_ahead: Bo
 
 fn main() {
   measure("read as it's typed", Settings {}, 10_000_000, 1, false)
+  measure("the same, with 2,000 copies", Settings {}, 10_000_000, 1, false, copy_limit: 2000)
   measure("typed ahead, 100 keys at a time", Settings {}, 100_000, 99, true)
   measure(
     "typed ahead, 10 million at once",
