@@ -79,7 +79,7 @@ pub proof fn nothing_is_lost(input: Dispatcher, number: Size) {
   }
 }
 
-spec fn is_rising(events: [Event]) -> Bool {
+internal spec fn is_rising(events: [Event]) -> Bool {
   every j in 0..events.size {
     every i in 0..j { events[i].number < events[j].number }
   }

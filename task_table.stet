@@ -58,7 +58,7 @@ fn Dispatcher.free_slot(self) -> TaskSlot? {
   for index, record in @tasks {
     slot = u16(index)
     if record.state is not :ended or record.generation == u32.max_value() { continue }
-    if @copies.count(slot) > 0 { continue }
+    if @copies.oldest(slot) is not none { continue }
     if @pool.is_empty(slot) and record.expected() == 0 and @focus() != @task_in(slot) {
       return slot
     }
