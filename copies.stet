@@ -30,7 +30,9 @@ pub type Copies {
   claim @unsaved.size == @accounts.size and @pool.items.size == 2 * @accounts.size
   claim @spare + @accounts.sum(account => account.limit) == @pool.capacity() <= 0xffff_ffff
   claim every events in @unsaved { is_rising(events) }
-  claim every slot in 0..@accounts.size { is_sound(@view(slot), @unsaved[slot]) }
+  claim every slot in 0..@accounts.size {
+    is_sound(view_of(@accounts, @pool.items, slot), @unsaved[slot])
+  }
 
 fn seen(slot: Size) -> Int { 2 * slot }
 fn due(slot: Size) -> Int { 2 * slot + 1 }
@@ -39,10 +41,16 @@ fn due(slot: Size) -> Int { 2 * slot + 1 }
 pub spec data View { limit: Int, has_ended: Bool, gap_end: Size?, seen: [Event], due: [Event] }
 
 pub spec fn Copies.view(self, slot: Int) -> View {
-  require 0 <= slot < @accounts.size and @pool.items.size == 2 * @accounts.size
+  require 0 <= slot < @unsaved.size
 
-  Account { limit, has_ended, gap_end } = @accounts[slot]
-  View { limit, has_ended, gap_end, seen: @pool.items[2 * slot], due: @pool.items[2 * slot + 1] }
+  view_of(@accounts, @pool.items, slot)
+}
+
+spec fn view_of(accounts: [Account], queues: [[Event]], slot: Int) -> View {
+  require 0 <= slot < accounts.size and queues.size == 2 * accounts.size
+
+  Account { limit, has_ended, gap_end } = accounts[slot]
+  View { limit, has_ended, gap_end, seen: queues[2 * slot], due: queues[2 * slot + 1] }
 }
 
 pub spec fn View.all(self) -> [Event] { @seen + @due }

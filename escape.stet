@@ -57,9 +57,6 @@ fn Dispatcher.is_tight_exit(self, control: Control, intent: Intent) -> Bool {
     and task.slot != @focused
 }
 
-// Whether such a try has been refused since the open question was asked.
-fn Dispatcher.was_exit_refused(self) -> Bool { @is_asking and @refused_exit == @last_routed() }
-
 // How many slots would be free for new presses if every task but this one read all that's sure to
 // go to it.
 spec fn Dispatcher.room_without(self, slot: Int) -> Int {

@@ -72,7 +72,7 @@ pub fn Dispatcher.request_focus(edit self, task: Task, now: Duration) fails Refu
       })
       and every other: Task {
         if (old self).state(other) is :responsive or (old self).focus() == other {
-          events_for(@came_out, other) == events_for(@routed, other)
+          events_for(@came_out, other) == events_for(@routed, other) and @replays(other).size == 0
         }
       }
   }
@@ -136,7 +136,8 @@ fn Dispatcher.last_routed(self) -> Int { Int(@accepted) - @pool.size(@ahead()) -
 // What the claims mean by pending input.
 pub spec fn Dispatcher.has_pending_input(self) -> Bool {
   @is_asking or @pool.items[@ahead()].size > 0 or @controls_down > 0 or any slot, record in @tasks {
-    @pool.items[slot].size > 0 and (record.state is :responsive or slot == @focused)
+    (@pool.items[slot].size > 0 or @copies.view(slot).due.size > 0)
+      and (record.state is :responsive or slot == @focused)
   }
 }
 
@@ -166,7 +167,7 @@ spec fn Dispatcher.is_waiting_for_focus(self) -> Bool {
   @is_user_waiting()
     or (@routed.size == @typed.size
       and @tasks[@focused].state is not :ended
-      and @pool.items[@focused].size > 0)
+      and (@pool.items[@focused].size > 0 or @copies.view(@focused).due.size > 0))
 }
 
 // The task that the last shortcut among these events names, or else `start`.

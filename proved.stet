@@ -12,6 +12,7 @@ pub fn visit_held(edit input: Dispatcher, task: Task, now: Duration, limit: Int)
 
   var last = -1
   input.each_held(task, event => { last = event.number })
+  input.each_copy(task, event => { last = event.number })
   input.salvage(now, (_, event, _) => if event.number > limit { fail NoRoom {} })
   last
 }
@@ -22,8 +23,25 @@ pub fn keep_some(edit input: Dispatcher, now: Duration, room: Size) -> List<Rece
 
   var kept = List<Receipt>()
   input.salvage(now, (task, event, is_replay) => {
+    invariant input.came_out == old input.came_out + kept
+
     if kept.size == room { fail NoRoom {} }
     if not is_replay { kept.push(Receipt { task, event }) }
+  }) catch _ {}
+
+  kept
+}
+
+// The copies that salvage takes from a task are just those that the host has kept as its replays.
+pub fn keep_copies(edit input: Dispatcher, owner: Task, now: Duration, room: Size) -> List<Event> {
+  claim result + input.copies_of(owner) == (old input).copies_of(owner)
+
+  var kept = List<Event>()
+  input.salvage(now, (task, event, is_replay) => {
+    invariant kept + input.copies_of(owner) == (old input).copies_of(owner)
+
+    if kept.size == room { fail NoRoom {} }
+    if task == owner and is_replay { kept.push(event) }
   }) catch _ {}
 
   kept
@@ -37,6 +55,21 @@ pub fn list_held(input: Dispatcher, task: Task) -> List<Event> {
   input.each_held(task, event => {
     // An importer's `stet add` needs this, since it gets no saved proofs.
     invariant shown.is_prefix_of(input.held_for(task))
+
+    shown.push(event)
+  })
+
+  shown
+}
+
+// `each_copy` shows all of a task's copies, in order.
+pub fn list_copies(input: Dispatcher, task: Task) -> List<Event> {
+  claim result == input.copies_of(task)
+
+  var shown = List<Event>()
+  input.each_copy(task, event => {
+    // An importer's `stet add` needs this too.
+    invariant shown.is_prefix_of(input.copies_of(task))
 
     shown.push(event)
   })

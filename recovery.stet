@@ -80,8 +80,10 @@ spec fn Dispatcher.boost_due(self) -> Duration {
 // Whether `tick` will look at the focused task again by that time.
 spec fn Dispatcher.is_check_in_time(self) -> Bool {
   match @tasks[@focused].state {
-    :responsive =>
-      (not @is_asking and @pool.items[@focused].size == 0) or @next_check <= @boost_due()
+    :responsive => (not @is_asking
+        and @pool.items[@focused].size == 0
+        and @copies.view(@focused).due.size == 0)
+      or @next_check <= @boost_due()
     :hung => @next_check <= @boost_due()
     :ended => true
   }
@@ -108,6 +110,16 @@ pub fn Dispatcher.restart(edit self, task: Task, now: Duration) fails Refusal {
     @is_asking and @routed == old @routed
   }
 
+  // All that it read and hasn't saved is due, up to its limit.
+  spec unsaved = (old self).unsaved(task)
+  claim fails == ((old self).state(task) is :ended)
+  claim if fails { identical(self, old self) }
+  claim if succeeds {
+    @changed_only_copies_of(task, old @copies)
+      and @unsaved(task) == unsaved
+      and @replays(task) == unsaved[max(0, unsaved.size - @copy_limit(task))..]
+  }
+
   slot = @slot_of(task)
   @set_clock(now)
   @copies.rewind(slot)
@@ -126,6 +138,13 @@ pub fn Dispatcher.end_task(edit self, task: Task, now: Duration) fails Refusal {
   claim terminates
   claim if (old self).is_user_waiting() and (old self).focus() != task {
     @is_asking and @routed == old @routed
+  }
+
+  claim if fails { identical(self, old self) }
+  claim if succeeds {
+    @copies.differs_only_at(old @copies, task.slot)
+      and @copies_of(task) == (old self).copies_of(task)
+      and @replays(task).size == 0
   }
 
   slot = @slot_of(task)
@@ -149,23 +168,27 @@ fn Dispatcher.set_aside_count(self, slot: TaskSlot) -> Size {
 // replays. If `keep` fails, as it might on a full disk, that event and the rest stay.
 pub fn Dispatcher.salvage<E>(edit self, now: Duration, keep: fn(Task, Event, Bool) fails E)
     fails E {
-  claim @has_salvaged(old @pool.items, if succeeds { @tasks.size } else { 0 })
+  claim @has_salvaged(old @pool.items, old @copies, if succeeds { @tasks.size } else { 0 })
 
   @set_clock(now)
   for slot in 0..@tasks.size {
     // An importer's `stet add` needs this, since it tries any closure.
-    invariant @has_salvaged(old @pool.items, slot)
+    invariant @has_salvaged(old @pool.items, old @copies, slot)
 
     if @tasks[slot].state is not :ended { continue }
     task = @task_in(u16(slot))
     while @first_copy(u16(slot)) is some(event) {
+      decreases @copies.view(slot).all().size
+      invariant @has_salvaged(old @pool.items, old @copies, slot)  // It needs these too.
+
       keep(task, event, true)
       @drop_salvaged_copy(u16(slot))
     }
 
     while @first_unread(u16(slot)) is some(event) {
       decreases @pool.items[slot].size
-      invariant @has_salvaged(old @pool.items, slot)  // It needs this too.
+      invariant @has_salvaged(old @pool.items, old @copies, slot)
+      invariant @copies.view(slot).all().size == 0
 
       keep(task, event, false)
       @drop_salvaged(u16(slot))
@@ -173,28 +196,34 @@ pub fn Dispatcher.salvage<E>(edit self, now: Duration, keep: fn(Task, Event, Boo
   }
 }
 
-// Whether the ended tasks in the first `count` slots have no input left, and no live task has lost
-// any.
-spec fn Dispatcher.has_salvaged(self, before: [[Entry]], count: Int) -> Bool {
-  before.size == @pool.items.size and every slot, record in @tasks {
-    if record.state is :ended {
-      slot >= count or @pool.items[slot].size == 0
-    } else {
-      @pool.items[slot] == before[slot]
+// Whether the ended tasks in the first `count` slots have no input or copies left, and no live task
+// has lost any.
+spec fn Dispatcher.has_salvaged(self, before: [[Entry]], copies: Copies, count: Int) -> Bool {
+  before.size == @pool.items.size
+    and copies.unsaved == @copies.unsaved
+    and every slot, record in @tasks {
+      if record.state is :ended {
+        slot >= count or (@pool.items[slot].size == 0 and @copies.view(slot).all().size == 0)
+      } else {
+        @pool.items[slot] == before[slot] and @copies.view(slot) == copies.view(slot)
+      }
     }
-  }
 }
 
 // These four are apart from `salvage`, since claims can't prove the guards that generic code
 // reaches.
 fn Dispatcher.first_copy(self, slot: TaskSlot) -> Event? {
   proved require slot < @tasks.size
+  claim result == @copies.view(slot).all().first()
 
   @copies.oldest(slot)
 }
 
 fn Dispatcher.drop_salvaged_copy(edit self, slot: TaskSlot) {
-  proved require slot < @tasks.size
+  proved require slot < @tasks.size and @tasks[slot].state is :ended
+  proved require @copies.view(slot).all().size > 0
+  claim @copies.differs_only_at(old @copies, slot) and @copies.unsaved == old @copies.unsaved
+  claim @copies.view(slot).all() == (old @copies).view(slot).all()[1..]
 
   event = @copies.salvage(slot)
   @log(:salvaged_copy(event.number, @task_in(slot)))
@@ -239,7 +268,8 @@ fn Dispatcher.note_progress(edit self, slot: TaskSlot) {
 // program that keeps crashing would never hang, and a shortcut would wait for ever. One that
 // crashes in its replay never makes room for a shortcut either, so there a refused one counts too.
 fn Dispatcher.is_being_left(self, slot: TaskSlot) -> Bool {
-  slot == @focused and (@is_user_leaving() or (@was_exit_refused() and @copies.has_due(slot)))
+  if slot != @focused or not @is_asking { return false }
+  @is_user_leaving() or (@refused_exit == @last_routed() and @copies.has_due(slot))
 }
 
 // Whether to stop waiting for the answer to the open question. A hang isn't reason enough, as the

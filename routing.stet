@@ -112,7 +112,8 @@ pub fn Dispatcher.is_down(self, control: Control) -> Bool {
 pub fn Dispatcher.has_input(self, task: Task) -> Bool {
   claim never allocates
   claim result
-    == (@state(task) is not :ended and events_for(@came_out, task) != events_for(@routed, task))
+    == (@state(task) is not :ended
+      and (events_for(@came_out, task) != events_for(@routed, task) or @replays(task).size > 0))
 
   @state(task) is not :ended and @has_unread(task.slot)
 }
@@ -125,15 +126,33 @@ pub fn Dispatcher.read(edit self, task: Task, now: Duration) -> Delivery? fails 
   claim fails == ((old self).state(task) is :ended)
   claim if fails { identical(self, old self) }
 
-  // It returns none only if all that was routed to the task has come out.
-  claim if succeeds {
-    if result is some(delivery) {
-      @came_out == old @came_out + [Receipt { task, event: delivery.event }]
-        and delivery.must_answer == @has_read_question(task)
-    } else {
-      @came_out == old @came_out and events_for(@came_out, task) == events_for(@routed, task)
-    }
+  // The replays that are due come first, each once. They aren't deliveries, and stay copies.
+  spec due = (old self).replays(task)
+  claim if succeeds and due.size > 0 {
+    result == Delivery { event: due[0], must_answer: false, is_replay: true }
+      and @replays(task) == due[1..]
+      and @unsaved(task) == (old self).unsaved(task)
+      and @came_out == old @came_out
+      and @focused == old @focused
+      and @is_asking == old @is_asking
   }
+
+  // It returns none only if all that was routed to the task has come out.
+  claim if succeeds and due.size == 0 {
+    @replays(task).size == 0
+      and if result is some(delivery) {
+        @came_out == old @came_out + [Receipt { task, event: delivery.event }]
+          and delivery.must_answer == @has_read_question(task)
+          and not delivery.is_replay
+          and @unsaved(task) == (old self).unsaved(task) + [delivery.event]
+      } else {
+        @came_out == old @came_out
+          and events_for(@came_out, task) == events_for(@routed, task)
+          and identical(@copies, old @copies)
+      }
+  }
+
+  claim if succeeds { @changed_only_copies_of(task, old @copies) }
 
   slot = @slot_of(task)
   @set_clock(now)
@@ -143,6 +162,7 @@ pub fn Dispatcher.read(edit self, task: Task, now: Duration) -> Delivery? fails 
   if @owes_answer(slot) { return none }
   @note_progress(slot)
   if @pool.is_empty(slot) { return none }
+  proof next_is_newest(self, task)
   entry = @pool.pop(slot)
   @copies.keep(slot, entry.event)
   @delivered += 1

@@ -39,6 +39,14 @@ pub fn Dispatcher.add_task(edit self, priority: u8 = 0, copy_limit: Size = 0) ->
   claim terminates
   claim @routed == old @routed
   claim if (old self).focus() is not none { @focus() == (old self).focus() }
+  claim if fails { identical(self, old self) }
+  claim if succeeds {
+    @copies.differs_only_at(old @copies, result.slot)
+      and (old @copies).view(result.slot).has_ended
+      and (old @copies).view(result.slot).all().size == 0
+      and @copies.unsaved[result.slot].size == 0
+      and @copies.view(result.slot).limit == copy_limit
+  }
 
   slot = @free_slot() else fail :too_many_tasks
   if copy_limit > @copies.spare { fail :too_many_copies }

@@ -11,7 +11,7 @@ must only panic explicitly
 part events, task_table, routing, focus, recovery, replay, escape, tracing, history, releases
 
 import hint
-import ./copies { Copies }
+import ./copies { Copies, newer_than }
 import ./pool { Pool }
 
 pub data Settings {
@@ -160,6 +160,14 @@ pub unique type Dispatcher {
   claim every task: Task {
     events_for(@routed, task) == events_for(@came_out, task) + unread(@tasks, @pool.items, task)
   }
+  // A task's copies are of events that it has read itself, and they know when it has ended.
+  claim @copies.unsaved.size == @tasks.size
+  claim every slot, record in @tasks { @copies.view(slot).has_ended == (record.state is :ended) }
+  claim every slot, record in @tasks {
+    every event in @copies.unsaved[slot] {
+      events_for(@came_out, Task { slot: u16(slot), generation: record.generation }).has(event)
+    }
+  }
   // Each control's presses and releases take turns, and a release is routed where its press was.
   claim every number, entry in @typed {
     (entry.event.action is :release) == is_pressed(@typed[..number], entry.event.control)
@@ -256,6 +264,10 @@ pub unique type Dispatcher {
   claim every pub method except [press, release] { @typed == old @typed }
   claim every pub method except [read, salvage] { @came_out == old @came_out }
   claim every pub method { (old @routed).is_prefix_of(@routed) }
+  // Nothing else touches the copies or starts a replay, and those calls say what they do.
+  claim every pub method except [add_task, read, save, restart, end_task, salvage] {
+    identical(@copies, old @copies)
+  }
 
 // Takes all the memory that the dispatcher will ever use.
 pub fn Dispatcher.new(settings: Settings = Settings {}) -> Dispatcher {
