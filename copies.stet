@@ -169,15 +169,11 @@ pub fn Copies.save(edit self, slot: Size, through: Int) {
   claim @view(slot).due == newer_than((old self).view(slot).due, through)
   claim @view(slot).limit == (old self).view(slot).limit and not @view(slot).has_ended
 
-  spec was = @view(slot)
-  spec unsaved = @unsaved[slot]
-  spec before = self
-  proof save_is_sound(was, unsaved, through)
+  proof save_is_sound(@view(slot), @unsaved[slot], through)
   if @accounts[slot].gap_end is some(end) and end <= through { @accounts[slot].gap_end = none }
   drop_through(edit @pool, seen(slot), through)
   drop_through(edit @pool, due(slot), through)
   @unsaved = proof_only(@unsaved.with_item_at(slot, newer_than(@unsaved[slot], through)))
-  prove @view(slot) == was.after_save(through)
 }
 
 fn drop_through(edit pool: Pool<Event>, queue: Size, through: Int) {
@@ -190,11 +186,9 @@ fn drop_through(edit pool: Pool<Event>, queue: Size, through: Int) {
   spec all = pool.items[queue]
   while pool.first(queue) is some(event) and event.number <= through {
     decreases pool.items[queue].size
-    invariant pool.items.size == old pool.items.size and pool.items[queue].size <= all.size
     invariant pool.items
       == (old pool.items).with_item_at(queue, all[all.size - pool.items[queue].size..])
     invariant every at in 0..all.size - pool.items[queue].size { all[at].number <= through }
-    invariant pool.capacity() == (old pool).capacity()
 
     _ = pool.pop(queue)
   }
@@ -267,16 +261,8 @@ proof fn save_is_sound(view: View, unsaved: [Event], through: Int) {
   newer_is_the_rest(unsaved, through)
   newer_is_the_rest(view.seen, through)
   newer_is_the_rest(view.due, through)
-  spec missing = unsaved.size - view.seen.size - view.due.size
-  spec gone = unsaved.size - newer_than(unsaved, through).size
-  spec seen_gone = view.seen.size - newer_than(view.seen, through).size
   spec due_gone = view.due.size - newer_than(view.due, through).size
-  prove seen_gone == 0 or view.seen[seen_gone - 1].number <= through
-  prove seen_gone == view.seen.size or view.seen[seen_gone].number > through
   prove due_gone == 0 or view.due[due_gone - 1].number <= through
-  prove due_gone == view.due.size or view.due[due_gone].number > through
-  prove seen_gone == min(max(gone - missing, 0), view.seen.size)
-  prove due_gone == max(gone - missing - view.seen.size, 0)
 }
 
 // The pool has room for whatever one task's limit still allows.

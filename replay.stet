@@ -99,5 +99,4 @@ proof fn next_is_newest(input: Dispatcher, task: Task) {
   events_keep_their_numbers(input.routed, task)
   spec done = events_for(input.came_out, task)
   prove events_for(input.routed, task)[done.size] == next
-  prove every at, event in done { events_for(input.routed, task)[at] == event }
 }

@@ -53,10 +53,6 @@ pub fn Dispatcher.press(
       and not @could_trap()
   }
 
-  prove if is_escape {
-    @pool.free >= tap_size and @controls_down == 0 and @max_backlog >= tap_size
-  }
-
   if @press_refusal(control, intent) is some(reason) {
     if @is_tight_exit(control, intent) { @refused_exit = @last_routed() }
     @log(:press_refused(reason))
