@@ -34,8 +34,6 @@ pub fn Dispatcher.save(edit self, task: Task, through: Int, now: Duration) fails
 fn Dispatcher.replay(edit self, slot: TaskSlot) -> Delivery {
   proved require slot < @tasks.size and @copies.view(slot).due.size > 0
 
-  hint.no_inline()  // Replays are rare, and this code would slow down every caller of `read`.
-
   if not @is_being_left(slot) { @note_progress(slot) }
   event = @copies.replay(slot)
   @log(:replayed(event.number, @task_in(slot)))

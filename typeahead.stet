@@ -10,7 +10,6 @@ must only panic explicitly
 
 part events, task_table, routing, focus, recovery, replay, escape, tracing, history, releases
 
-import hint
 import ./copies { Copies, newer_than }
 import ./pool { Pool }
 
