@@ -75,8 +75,8 @@ the input that it may, Alt is refused, but the Tab after it is still accepted as
 
 ## How a task saves
 A task writes its state and the number of the last event that's in it to disk, in one atomic write,
-and then calls `save`. Each run begins by calling `save` with the number that's on disk. It handles a
-replay like any other event.
+and then calls `save`. Each run begins by calling `save` with the number that's on disk. It handles
+a replay like any other event.
 
 ```stet
 import you/typeahead { Dispatcher, Task }
@@ -132,7 +132,7 @@ draft: ok
 ```
 
 - A crash between the write and the send leaves the message on disk, unsent. To be sure that it
-  arrives, keep it there until it's confirmed, and give it an id by which the receiver drops repeats.
+  arrives, keep it there until it's confirmed, with an id by which the receiver drops repeats.
 - Each dispatcher numbers its events from 0. So set `through` on disk back to -1 when the task is
   first added, as after a boot, or an old number would drop copies that were never saved.
 - A letter is two events. Save before the limit is reached, and after a restart tell the user if
@@ -159,28 +159,41 @@ restart:
     tmp/demo            # Add --trace to see every event.
 
 ## Speed
-Each event takes constant time to accept, route and read: about 25 to 50 ns in all where it
-was written, with the trace on, and with up to 20 million events waiting. An `answer`, or a call that
-gives up on one, routes all that was typed ahead up to the next focus event. `add_task`,
-`request_focus`, `is_input_pending`, `salvage`, `counts` and a `tick` that's due look at every slot
-in the task table, and so does a typed-ahead press when the pool has under four slots to spare. The
-default settings take about 560 KB, most of it for the trace.
+Each event takes constant time to accept, route and read: about 30 to 50 ns in all where it was
+written, with the trace on, and with up to 20 million events waiting. Keeping a copy adds about
+4 ns. A `restart` takes no longer for having copies, and a `save` takes constant time for each one
+that it drops. An `answer`, or a call that gives up on one, routes all that was typed ahead up to
+the next focus event. `add_task`, `request_focus`, `is_input_pending`, `salvage`, `counts` and a
+`tick` that's due look at every slot in the task table, and so does a typed-ahead press when the
+pool has under four slots to spare. The default settings take about 690 KB, most of it for the
+trace.
 
     stet build bench/main.stet -o tmp/bench && tmp/bench
 
 ## How sure it is
 NOTES.md lists the rules. These are **proved**, for any settings and any sequence of calls:
 - **Nothing is lost, doubled, changed or reordered.** Each accepted event has come out once, by
-  `read` or `salvage`, or is still in the pool. It comes out as it went in, at the task that it was
-  routed to, after that task's earlier events. `read` returns none, and `has_input` false, only if
-  a task has had all that was routed to it, or has ended. The counts add up: accepted = delivered +
-  salvaged + waiting + held.
+  `read` or `salvage`, not counting replays, or is still in the pool. It comes out as it went in, at
+  the task that it was routed to, after that task's earlier events. `read` returns none, and
+  `has_input` false, only if a task has had all that was routed to it, or has ended. The counts add
+  up: accepted = delivered + salvaged + waiting + held.
+- **A restarted task gets back what it read and hadn't saved.**
+  - `restart` makes the newest of those events due, as many as the limit that the task was added
+    with allows. `read` then gives each once, in order and marked as a replay, before anything new.
+    No other call makes a replay due, and a replay never asks for an answer or moves the focus.
+  - `save` is refused only if the task has ended. It drops just that task's copies through its
+    number, even those that are due. It leaves unread input alone, and isn't progress.
+  - Each of a task's copies is an event that was delivered to that task. `each_copy` shows them all,
+    and a live task has a gap just if they aren't all that it hasn't saved.
+  - Ending a task keeps its copies, and leaves none due. `salvage` takes just those that the host
+    keeps, in order and marked as replays, and takes them all if it succeeds.
 - **A release goes to the task that got its press,** even if that task has ended. It's refused only
   if its key isn't down, however full the pool is.
 - **A background task can't take the focus.**
   - `request_focus` never moves it while an event is waiting, input is held for the focused task, a
-    key is down, an answer is due or the quiet time after any event's own time is still running.
-    With nothing pending, it's granted to any live task once the quiet time is over.
+    replay is due for that task or a responsive one, a key is down, an answer is due or the quiet
+    time after any event's own time is still running. With nothing pending, it's granted to any live
+    task once the quiet time is over.
   - `answer` is accepted only from the focused task, once it has read the user's focus event, and
     only with the number of the event that input is waiting on. A refused one changes nothing.
   - No other call moves the focus, except to where a shortcut of the user's says, at its place in
@@ -191,14 +204,14 @@ NOTES.md lists the rules. These are **proved**, for any settings and any sequenc
   from it to another live task is accepted, and moves the focus at once, if every key is up and no
   other task has input coming to it. Any press that makes sense is accepted while it leaves the
   pool's reserve free.
-- **A task can't stall a shortcut by polling or being restarted.** While a shortcut away from it is
-  waiting, its deadline is only put off when an event is read or routed. That `tick` then marks it
-  as hung at that deadline is only tested.
+- **A task can't stall a shortcut by polling, replaying or being restarted.** While a shortcut away
+  from it is waiting, its deadline is only put off when an event is delivered or routed. That `tick`
+  then marks it as hung at that deadline is only tested.
 - **The task that the user is waiting for gets the boost, and loses it, in turns.** That's a live
-  task with the focus and with input to read or an answer to give, which the user hasn't tried to
-  leave. The first `tick` that's due takes its boost away or gives it back, and the next change is
-  due `patience` later. `tick` never returns a time past that, and typing doesn't put it off.
-  `boosted` never names a task that's in the background or has ended. What `read`, `answer` and
+  task with the focus and with input or replays to read or an answer to give, which the user hasn't
+  tried to leave. The first `tick` that's due takes its boost away or gives it back, and the next
+  change is due `patience` later. `tick` never returns a time past that, and typing doesn't put it
+  off. `boosted` never names a task that's in the background or has ended. What `read`, `answer` and
   `restart` do to the turns is only tested.
 - **No call of the dispatcher panics or loops for ever, and none allocates after `new`.**
 
@@ -206,20 +219,24 @@ NOTES.md lists the rules. These are **proved**, for any settings and any sequenc
 - The counts of events are checked at run time, and would panic after 2^56 of them. So are the
   limits on `Settings` and on a key's code, where you make those values. `new` can run out of
   memory.
-- Your own closures may panic, loop or allocate. What `salvage` and `each_held` pass to one, and
-  that they end and don't allocate, is proved for the closures in proved.stet.
+- Your own closures may panic, loop or allocate. What `salvage`, `each_held` and `each_copy` pass to
+  one, and that they end and don't allocate, is proved for the closures in proved.stet.
 - The simulation isn't proved. A `Machine` panics if it's given a task that it didn't start. `stet
-  add` counts its guards and panics, and the counters above. It also lists three loops: the
-  simulation's, and two that the claims prove to end.
+  add` counts its guards and panics, and the counters above. It also lists five loops: the
+  simulation's, and four that the claims prove to end.
 
 These are **only tested**: that typed-ahead input goes to the same task however slow the tasks are,
 and so that each focus event opens a question; when a task counts as hung, and so which input counts
 as waiting and which as held; that a task starts with the boost, and what `priority` adds for it;
 that a slow task's text then arrives; the size of the reserve; how long the quiet time lasts at
-most; that a refused shortcut frees the releases behind a hung task; the trace; and the simulation.
+most; that a refused shortcut frees the releases behind a hung task; that the user can leave a task
+that keeps crashing in its replay when there's no room for a shortcut to wait; which limits on
+copies fit, and when one is free again; that salvage gives a task's copies before its unread input;
+an ended task's gap; that the way of saving above doubles nothing; the trace; and the simulation.
 The tests check the rules from outside on generated calls, and compare the dispatcher with a plain
 version (tests/model.tests).
 
-The claims are below `Dispatcher` in typeahead.stet, below `Pool`, and at the top of each method.
-history.stet and releases.stet draw the first two rules from them. After changing a claim, run
-slow/importer.sh, which takes a few minutes: it proves the package as an importer's `stet add` does.
+The claims are below `Dispatcher` in typeahead.stet, below `Pool` and `Copies`, and at the top of
+each method. history.stet and releases.stet draw the rules on order and on releases from them. After
+changing a claim, run slow/importer.sh, which takes a few minutes: it proves the package as an
+importer's `stet add` does.
