@@ -1,21 +1,23 @@
 # Notes
 
 ## Open questions about the spec
-- Should a shortcut that's refused for lack of room count as waiting, for a task in its replay? The
-  ticket says that a replay is progress unless a shortcut away is waiting, and also that a program
-  which keeps crashing in its replay mustn't trap me. They clash when the pool is too full for the
-  shortcut to wait, as with a full backlog and a reserve under four slots. For now it does count, so
-  the task hangs, and my next try gets away.
+- Should clearing leave the release of a key whose press the task has read? The ticket clears all
+  that's held, but the task would then think that the key is down for good, against rule 5. For now
+  such a release stays held, and all else is cleared.
+- Should clearing take the press of a key that I'm still holding down? For now it does, or a held
+  Backspace would still reach the program. Its release comes afterward, so it reaches the task as
+  usual, without a press before it.
 
 ## Rules that must always hold
-1. Nothing I type is lost or doubled. Every accepted event has been delivered once, is still
-   waiting or is held for recovery.
+1. Nothing I type is lost or doubled. Every accepted event has been delivered or handed to the host
+   once, is still waiting or is held for recovery.
 2. Each task gets my input in the order that I typed it.
 3. What I type ahead goes where it would have gone if the computer had kept up with me, unless a
-   task ends or is restarted before it answers, or I try to leave it while it's hung.
+   task ends or is restarted before it answers, I try to leave it while it's hung, or I clear it.
 4. A background task can't take the focus while my input is pending.
 5. A key never sticks. Its release is always accepted, and goes to the task that got its press.
-6. A hung task can't trap me. I can switch away, and what I typed is still there when it's back.
+6. A hung task can't trap me. I can switch away, and what I typed is still there when it's back,
+   unless I clear it.
 7. The dispatcher takes all of its memory at the start, and never allocates again.
 8. The task that I'm typing to is never starved for good, and a frozen one never keeps its boost for
    good.
@@ -23,6 +25,9 @@
 10. After a restart, a task gets back all that it read and hadn't saved, up to its limit, once and
     in order, before anything new. Nothing that it saved comes back, and no other task ever gets its
     copies. A replay isn't a second delivery, so rules 1 and 2 leave replays out.
+11. Each event that's cleared is handed to the host once, and never reaches any task, even after a
+    restart.
+12. Clearing one task never touches another task's input.
 
 ## Other rules
 - The host says which events may move the focus. A shortcut is the user's own move, so it changes
@@ -90,3 +95,10 @@
 - Replays that are due count like unread input for waking, the boost, hanging, turns and requests
   for the focus. The counts, the backlog and held input leave copies out.
 - Salvage hands over a task's copies, marked as replays, and then its unread input.
+- Clearing hands the host a hung task's held events, from keys and switches, oldest first. They're
+  counted and traced as salvaged, free their room and leave no copies. With none, it still succeeds.
+- Clearing leaves the release of a press that the task has read, even if it has saved that press or
+  been restarted since. It takes the release of a press that was cleared earlier.
+- Clearing isn't progress, and leaves the focus, the task's copies and its due replays as they are.
+- Clearing is refused with `cannot_clear` if the task is responsive or its answer is awaited, even
+  for an event that it hasn't read, and with `no_such_task` if it has ended. That changes nothing.
