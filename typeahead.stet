@@ -8,7 +8,8 @@ pub module
 // In a kernel, a panic would lose all that was typed. Nothing here calls `panic` either.
 must only panic explicitly
 
-part events, task_table, routing, focus, recovery, replay, escape, tracing, history, releases
+part events, task_table, routing, focus, recovery, replay, clearing, escape, tracing
+part history, releases
 
 import ./copies { Copies, newer_than }
 import ./pool { Pool }
@@ -70,6 +71,7 @@ pub type Refusal =
   | input_pending
   | user_is_typing
   | too_many_copies
+  | cannot_clear
 
 Refusal is Shown {
   fn text(self) -> Text {
@@ -84,6 +86,7 @@ Refusal is Shown {
       :input_pending => "the focus can't move while input is pending"
       :user_is_typing => "the focus can't move so soon after input (see quiet_time)"
       :too_many_copies => "there's no room for that many copies (see max_copies)"
+      :cannot_clear => "that task isn't hung, or its answer is still awaited"
     }
   }
 }

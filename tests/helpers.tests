@@ -64,3 +64,10 @@ pub fn salvage_all(edit input: Dispatcher, task: Task, now: Duration = 0s) -> Te
 
   text
 }
+
+// Clears a task, and returns the numbers of the events that were handed over.
+pub fn clear(edit input: Dispatcher, task: Task, now: Duration) -> List<Int> {
+  var numbers = List<Int>()
+  input.clear_held(task, now, event => numbers.push(event.number))
+  numbers
+}
