@@ -36,3 +36,17 @@ fn Control.index(self) -> ControlIndex {
     :switch(number) => key_count + Int(number)
   }
 }
+
+// One bit for each control.
+type ControlSet { words: [u64; control_count / 64] = [0; control_count / 64] }
+
+fn ControlSet.has(self, control: Control) -> Bool {
+  index = control.index()
+  ((@words[index / 64] >> (index % 64)) & 1) == 1
+}
+
+fn ControlSet.set(edit self, control: Control, is_member: Bool) {
+  index = control.index()
+  bit = u64(1) << (index % 64)
+  if is_member { @words[index / 64] |= bit } else { @words[index / 64] &= ~bit }
+}

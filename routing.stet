@@ -161,6 +161,7 @@ pub fn Dispatcher.read(edit self, task: Task, now: Duration) -> Delivery? fails 
   proof next_is_newest(self, task)
   entry = @pool.pop(slot)
   @copies.keep(slot, entry.event)
+  @seen_down[slot].set(entry.event.control, entry.event.action is :press)
   @delivered += 1
   @came_out = proof_only(@came_out + [Receipt { task, event: entry.event }])
   @log(:delivered(entry.event.number, task))

@@ -101,6 +101,9 @@ pub unique type Dispatcher {
   tasks: List<TaskRecord>,
   copies: Copies,
   controls: [ControlState; control_count] = [ControlState {}; control_count],
+
+  // For the task in each slot, the controls whose press it has read, and not yet their release.
+  seen_down: List<ControlSet>,
   trace_ring: TraceRing,
   focused: TaskSlot = 0,
 
@@ -286,6 +289,7 @@ pub fn Dispatcher.new(settings: Settings = Settings {}) -> Dispatcher {
     max_backlog: settings.pool_size - settings.reserve(),
     tasks: List.filled(settings.max_tasks, TaskRecord {}),
     copies: Copies.new(settings.max_copies, settings.max_tasks, blank),
+    seen_down: List.filled(settings.max_tasks, ControlSet {}),
     trace_ring: TraceRing.new(settings.trace_size),
   }
 }

@@ -1,5 +1,7 @@
 import typeahead { Counts, Dispatcher, Settings, Task, TraceRecord }
-import ./helpers { clear, copies_of, held_for, key, read_all, salvage_all, tap, type_text }
+import ./helpers {
+  clear, copies_of, held_for, key, read_all, read_one, salvage_all, tap, type_text,
+}
 
 // The editor has the focus.
 fn editor_and_chat(settings: Settings = Settings {}) -> (Dispatcher, Task, Task) {
@@ -8,13 +10,13 @@ fn editor_and_chat(settings: Settings = Settings {}) -> (Dispatcher, Task, Task)
   (input, editor, chat)
 }
 
-// The chat reads the press of a shortcut to it, keeps the focus and reads the release.
-fn switch_to(edit input: Dispatcher, chat: Task, now: Duration) {
-  number = input.press(key('T'), now, :shortcut(chat))
+// The task reads the press of a shortcut to it, keeps the focus and reads the release.
+fn switch_to(edit input: Dispatcher, task: Task, now: Duration) {
+  number = input.press(key('T'), now, :shortcut(task))
   _ = input.release(key('T'), now)
-  expect read_all(edit input, chat, now) == "+T"
-  input.answer(chat, number, chat, now)
-  expect read_all(edit input, chat, now) == "-T"
+  expect read_all(edit input, task, now) == "+T"
+  input.answer(task, number, task, now)
+  expect read_all(edit input, task, now) == "-T"
 }
 
 fn take_trace(edit input: Dispatcher) -> List<TraceRecord> {
@@ -133,4 +135,67 @@ test "clearing doesn't put off a hung task's turn with the boost" {
   expect held_for(input, editor) == "+y-y" and input.boosted() is none
   _ = input.tick(10s)
   expect input.boosted() == editor
+}
+
+test "a key that was down when the editor froze doesn't stick" {
+  var (input, editor, _) = editor_and_chat()
+  _ = input.press(key('S'), 0s)
+  _ = input.press(key('C'), 0s)
+  expect read_all(edit input, editor) == "+S+C"
+  type_text(edit input, "B")
+  _ = input.release(key('C'), 0s)
+  type_text(edit input, "C")
+  _ = input.release(key('S'), 0s)
+  type_text(edit input, "B")
+  _ = input.tick(5s)
+  expect clear(edit input, editor, 5s) == [2, 3, 5, 6, 8, 9]
+  expect input.counts() == Counts { accepted: 10, delivered: 2, salvaged: 6, waiting: 0, held: 2 }
+  expect clear(edit input, editor, 5s) == [] and held_for(input, editor) == "-C-S"
+
+  type_text(edit input, "i", 5s)
+  is_restarted = each(false, true)
+  if is_restarted { input.restart(editor, 5s) }
+  expect read_all(edit input, editor, 5s)
+    == if is_restarted { "(+S)(+C)-C-S+i-i" } else { "-C-S+i-i" }
+}
+
+test "a press that was saved before a restart still gets its release" {
+  var (input, editor, _) = editor_and_chat()
+  type_text(edit input, "SB")
+  expect read_one(edit input, editor) == "+S"
+  input.save(editor, 0, 0s)
+  input.restart(editor, 0s)
+  _ = input.tick(5s)
+  expect clear(edit input, editor, 5s) == [2, 3]
+  expect read_all(edit input, editor, 5s) == "-S"
+}
+
+test "a Backspace that I'm still holding down is cleared, and its release is ordinary input" {
+  var (input, editor, _) = editor_and_chat()
+  _ = input.press(key('B'), 0s)
+  _ = input.tick(5s)
+  expect clear(edit input, editor, 5s) == [0] and input.is_down(key('B'))
+  _ = input.release(key('B'), 6s)
+  is_cleared_again = each(false, true)
+  if is_cleared_again { expect clear(edit input, editor, 6s) == [1] }
+  expect read_all(edit input, editor, 6s) == if is_cleared_again { "" } else { "-B" }
+}
+
+test "a key that another task saw go down is cleared, even if that task had the same slot" {
+  var (input, editor, chat) = editor_and_chat()
+  type_text(edit input, "x")
+  expect read_one(edit input, editor) == "+x"
+  switch_to(edit input, chat, 0s)
+  is_reused = each(false, true)
+  if is_reused {
+    input.end_task(editor, 0s)
+    expect salvage_all(edit input, editor) == "(+x)-x"
+  }
+
+  newcomer = input.add_task()
+  expect (newcomer.slot == editor.slot) == is_reused
+  switch_to(edit input, newcomer, 0s)
+  type_text(edit input, "x")
+  _ = input.tick(5s)
+  expect clear(edit input, newcomer, 5s) == [6, 7]
 }
