@@ -7,7 +7,7 @@ import ./helpers { held_for, key, spell }
 
 type Kernel { input: Dispatcher, started: MonotonicTime }
 
-shared port Syscalls = Kernel { press, release, read, answer, request_focus }
+shared port Syscalls = Kernel { press, release, read, answer, request_focus, clear }
 
 // Each call begins with a tick, so that tasks are also found to be hung along the way.
 fn Kernel.now(edit self) -> Duration {
@@ -41,6 +41,12 @@ fn Kernel.answer(edit self, task: Task, number: Size, next: Task) -> Bool {
 fn Kernel.request_focus(edit self, task: Task, other: Task) -> (Size, Text)? {
   @input.request_focus(task, @now()) catch _ { return none }
   (@input.counts().delivered, held_for(@input, other))
+}
+
+fn Kernel.clear(edit self, task: Task) -> List<Event> {
+  var found = List<Event>()
+  @input.clear_held(task, @now(), event => found.push(event)) catch _ {}
+  found
 }
 
 fn pause(most_ms: Int) { _ = tasks.sleep(Sim.below(most_ms) * 1ms) }
@@ -97,6 +103,44 @@ test "a typist, two slow readers and an intruder act at once" {
         () => reader(editor, editor, "+a+b-a-b"),
         () => intruder(pop_up, launcher),
       )
+    })
+  }
+}
+
+fn read_slowly(task: Task) -> List<Event> {
+  var events = List<Event>()
+  for turn in 0..12 {
+    pause(12_000)
+    if turn == 6 { _ = tasks.sleep(1m) }  // The typist has finished by then, and made six events.
+    if Syscalls.read(task) is some((event, _)) { events.push(event) }
+  }
+
+  events
+}
+
+fn clear_often(task: Task) -> List<Event> {
+  var events = List<Event>()
+  for _ in 0..12 {
+    pause(4000)
+    events.append(Syscalls.clear(task))
+  }
+
+  events
+}
+
+test "a typist, a slow reader and a host that clears act at once" {
+  var input = Dispatcher.new()
+  editor = input.add_task()
+  _ = input.press(key('E'), 0s)
+  with Syscalls = Kernel { input, started: Clock.monotonic() } {
+    simulate(() => {
+      (_, got, cleared) =
+        tasks.all(() => typist(), () => read_slowly(editor), () => clear_often(editor))
+      expect (got + cleared).map(event => event.number).sorted() == [0, 1, 2, 3, 4, 5]
+      expect got.map(event => event.number).is_sorted()
+      for press in got.filter(event => event.action is :press) {
+        expect got.any(event => event.control == press.control and event.action is :release)
+      }
     })
   }
 }

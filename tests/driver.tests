@@ -40,6 +40,7 @@ pub type Step =
   | restart(Pick)
   | end(Pick)
   | salvage
+  | clear(Pick)
   | wait(Seconds)
   | tick
 
@@ -49,6 +50,7 @@ pub type Outcome =
   | accepted(Event)
   | delivered(Task, Delivery)
   | salvaged(List<(Task, Event, Bool)>)
+  | cleared(Task, List<Event>)
 
 pub data Driver {
   input: Dispatcher,
@@ -109,6 +111,11 @@ fn Driver.call(edit self, step: Step) -> Outcome {
         found.sorted_by(((task, _, _)) => @tasks.find(task) else panic("it was added"))
       )
     }
+    :clear(pick) => {
+      var found = List<Event>()
+      @input.clear_held(@task(pick), @now, event => found.push(event))
+      return :cleared(@task(pick), found)
+    }
     :wait(seconds) => @now += seconds * 1s
     :tick => @next_tick = @input.tick(@now)
   }
@@ -157,5 +164,14 @@ pub fn run_with_crashes(seed: u64, size: Size) -> List<Step> {
     [Step.restart(pick), Step.request(1)]
   } else {
     [step]
+  })
+}
+
+// A long run with crashes, in which tasks often hang and are cleared.
+pub fn run_with_clears(seed: u64, size: Size) -> List<Step> {
+  run_with_crashes(seed, size).flat_map(step => match step {
+    :tick => [Step.wait(5), Step.tick, Step.clear(0)]
+    :answer_other(_, pick) => [Step.tick, Step.clear(pick)]
+    else => [step]
   })
 }

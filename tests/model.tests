@@ -2,7 +2,9 @@
 // and works everything else out by searching them. It has no pool, queues, counters or key table.
 
 import typeahead { Control, Counts, Delivery, Event, Intent, Refusal, Task, TaskState }
-import ./driver { Driver, Limit, Outcome, Step, controls, long_run, run_with_crashes, small }
+import ./driver {
+  Driver, Limit, Outcome, Step, controls, long_run, run_with_clears, run_with_crashes, small,
+}
 
 // An event has no owner until it's routed.
 data Item {
@@ -10,6 +12,7 @@ data Item {
   intent: Intent,
   owner: Task? = none,
   is_out: Bool = false,
+  is_read: Bool = false,
   backup: Backup = :absent,
 }
 
@@ -202,6 +205,7 @@ fn Model.read(edit self, task: Task, now: Duration) -> Outcome {
   if not @owes_answer(task) { @wake(task) }
   number = @items.find_where(item => item.owner == task and not item.is_out) else return :done
   @items[number].is_out = true
+  @items[number].is_read = true
   @items[number].backup = :kept
   copies = @copies(task)
   if copies.size > @tasks[task].limit { @items[copies[0].number].backup = :pushed_out }
@@ -261,6 +265,22 @@ fn Model.salvage(edit self) -> Outcome {
   :salvaged(found)
 }
 
+fn Model.clear(edit self, task: Task, now: Duration) -> Outcome {
+  @check_alive(task)
+  is_awaited = @question is some(number) and @items[number].owner == task
+  if @tasks[task].state is :responsive or is_awaited { fail Refusal.cannot_clear }
+  @clock = max(@clock, now)
+  found = @unread(task).map(item => item.event).filter(event => not @would_stick_without(event))
+  for event in found { @items[event.number].is_out = true }
+  @salvaged += found.size
+  :cleared(task, found)
+}
+
+fn Model.would_stick_without(self, event: Event) -> Bool {
+  before = @items[..event.number].last_where(item => item.event.control == event.control)
+  event.action is :release and before?.is_read == true
+}
+
 // The driver is only asked for the time, and for which task or event a step means.
 fn Model.call(edit self, step: Step, driver: Driver) -> Outcome {
   now = driver.now
@@ -303,6 +323,7 @@ fn Model.call(edit self, step: Step, driver: Driver) -> Outcome {
       @clock = max(@clock, now)
       return @salvage()
     }
+    :clear(pick) => return @clear(driver.task(pick), now)
     :wait(_) => {}
     :tick => {
       @clock = max(@clock, now)
@@ -391,4 +412,8 @@ test "it agrees with the plain version through long hangs" (limits: [Limit; 2], 
 
 test "it agrees with the plain version through many crashes" (limits: [Limit; 2], seed: u64) {
   compare(limits, run_with_crashes(seed, 300))
+}
+
+test "it agrees with the plain version through many clears" (limits: [Limit; 2], seed: u64) {
+  compare(limits, run_with_clears(seed, 250))
 }

@@ -1,10 +1,10 @@
 // Checks the rules in NOTES.md from outside, by what goes in and what comes out.
 
 import typeahead { Event, Task, TaskState, TraceStep }
-import ./driver { Driver, Limit, Outcome, Step, long_run, run_with_crashes }
+import ./driver { Driver, Limit, Outcome, Step, long_run, run_with_clears, run_with_crashes }
 
-// Each accepted event, by its number, and the task that it came out at.
-data Ledger { events: List<Event> = [], receivers: List<Task?> = [] }
+// Each accepted event, by its number, and the task that it came out at or was cleared from.
+data Ledger { events: List<Event> = [], receivers: List<Task?> = [], cleared: Set<Int> = Set() }
 
 fn Ledger.note(edit self, outcome: Outcome) {
   match outcome {
@@ -21,24 +21,45 @@ fn Ledger.note(edit self, outcome: Outcome) {
     :salvaged(found) => for (task, event, is_replay) in found {
       if is_replay { @check_copy(task, event) } else { @receive(task, event) }
     }
+    :cleared(task, found) => {
+      expect found.map(event => event.number).is_sorted()
+      for event in found {
+        @receive(task, event)
+        @cleared.add(event.number)
+
+        // A key doesn't stick: a release is only cleared if its press was.
+        if event.action is :release { expect @cleared.has(@press_of(event)) }
+      }
+    }
     :done | :refused(_) => {}
   }
 }
 
 fn Ledger.receive(edit self, task: Task, event: Event) {
-  expect event == @events[event.number]            // It's unchanged.
-  expect @receivers[event.number] is none          // It comes out once.
-  expect not @receivers[event.number..].has(task)  // It comes out before the task's later events.
+  expect event == @events[event.number]    // It's unchanged.
+  expect @receivers[event.number] is none  // It comes out once.
+
+  // It comes out before the task's later events. Only a clear may pass it, and only a release.
+  for later in event.number..@events.size {
+    if @receivers[later] == task { expect @cleared.has(later) and event.action is :release }
+  }
+
   @receivers[event.number] = task
   if event.action is :release {
-    press = @events[..event.number].find_last_where(other => other.control == event.control)
-    expect press is some(number) and @events[number].action == :press and @receivers[number] == task
+    press = @press_of(event)
+    expect @events[press].action == :press and @receivers[press] == task
   }
+}
+
+fn Ledger.press_of(self, release: Event) -> Int {
+  @events[..release.number].find_last_where(other => other.control == release.control)
+    else panic("a release has a press before it")
 }
 
 // A copy is of an event that the same task has read.
 fn Ledger.check_copy(self, task: Task, event: Event) {
   expect event == @events[event.number] and @receivers[event.number] == task
+  expect not @cleared.has(event.number)
 }
 
 fn Ledger.undelivered(self) -> Int { @receivers.count(receiver => receiver is none) }
@@ -100,7 +121,7 @@ fn Replay.change(edit self, task: Task, from: TaskState, to: TaskState) {
   @states[task] = to
 }
 
-fn Replay.note(edit self, step: TraceStep) {
+fn Replay.note(edit self, step: TraceStep, cleared: Set<Int>) {
   match step {
     :accepted(number) => {
       expect number == @receivers.size
@@ -114,7 +135,8 @@ fn Replay.note(edit self, step: TraceStep) {
     }
     :delivered(number, task) | :salvaged(number, task) => {
       expect @routes[number] == task
-      expect @states[task] == if step is :delivered(_, _) { :responsive } else { :ended }
+      salvaged_in: TaskState = if cleared.has(number) { :hung } else { :ended }
+      expect @states[task] == if step is :delivered(_, _) { :responsive } else { salvaged_in }
       @receivers[number] = task
     }
     :replayed(number, task) => expect @receivers[number] == task and @states[task] is not :ended
@@ -150,7 +172,7 @@ fn check_set_aside(driver: Driver, steps: [TraceStep]) {
 fn follow_trace(edit driver: Driver, edit replay: Replay, ledger: Ledger) {
   var steps = List<TraceStep>()
   while driver.input.next_trace() is some(record) { steps.push(record.step) }
-  for step in steps { replay.note(step) }
+  for step in steps { replay.note(step, ledger.cleared) }
   check_set_aside(driver, steps)
   expect replay.focus == driver.input.focus()
   expect driver.tasks.all(task => replay.states[task] == driver.input.state(task))
@@ -180,6 +202,10 @@ test "the rules hold through long runs" (limits: [Limit; 2], seed: u64) {
 
 test "the rules hold through many crashes" (limits: [Limit; 2], seed: u64) {
   check_rules(limits, run_with_crashes(seed, 400))
+}
+
+test "the rules hold through many clears" (limits: [Limit; 2], seed: u64) {
+  check_rules(limits, run_with_clears(seed, 400))
 }
 
 test "the rules hold when shortcuts pass the focus back and forth" {
