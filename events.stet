@@ -46,6 +46,10 @@ fn ControlSet.has(self, control: Control) -> Bool {
 }
 
 fn ControlSet.set(edit self, control: Control, is_member: Bool) {
+  claim every other: Control {
+    @has(other) == if other == control { is_member } else { (old self).has(other) }
+  }
+
   index = control.index()
   bit = u64(1) << (index % 64)
   if is_member { @words[index / 64] |= bit } else { @words[index / 64] &= ~bit }

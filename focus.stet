@@ -72,7 +72,8 @@ pub fn Dispatcher.request_focus(edit self, task: Task, now: Duration) fails Refu
       })
       and every other: Task {
         if (old self).state(other) is :responsive or (old self).focus() == other {
-          events_for(@came_out, other) == events_for(@routed, other) and @replays(other).size == 0
+          events_for(@came_out, other) == meant_for(@routed, @cleared, other)
+            and @replays(other).size == 0
         }
       }
   }
@@ -141,9 +142,11 @@ pub spec fn Dispatcher.has_pending_input(self) -> Bool {
   }
 }
 
-// Whether a question is open, and this task has the focus and has read all that it was routed.
+// Whether a question is open, and this task has the focus and has nothing left to read.
 spec fn Dispatcher.has_read_question(self, task: Task) -> Bool {
-  @is_asking and @focus() == task and events_for(@came_out, task) == events_for(@routed, task)
+  @is_asking
+    and @focus() == task
+    and events_for(@came_out, task) == meant_for(@routed, @cleared, task)
 }
 
 // Whether a press with this intent is the user's way of leaving a task.

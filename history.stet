@@ -18,6 +18,13 @@ spec fn events_for(receipts: [Receipt], task: Task) -> [Event] {
   if last.task == task { earlier + [last.event] } else { earlier }
 }
 
+// The events that were routed to a task and haven't been cleared, in the same order.
+spec fn meant_for(routed: [Receipt], cleared: [Event], task: Task) -> [Event] {
+  last = routed.last() else return []
+  earlier = meant_for(routed[..routed.size - 1], cleared, task)
+  if last.task == task and not cleared.has(last.event) { earlier + [last.event] } else { earlier }
+}
+
 spec fn events_of(entries: [Entry]) -> [Event] { entries.map(entry => entry.event) }
 
 // What a task's mailbox holds. A task whose slot has been reused has none.
@@ -42,8 +49,11 @@ pub proof fn comes_out_unchanged(input: Dispatcher, out: Receipt) {
   claim out.event.number < input.routed.size and input.routed[out.event.number] == out
   claim input.typed[out.event.number].event == out.event
 
+  // The harm: an event reaches a task, and is also cleared.
+  claim not input.cleared.has(out.event)
+
   events_are_the_tasks(input.came_out, out.task)
-  events_keep_their_numbers(input.routed, out.task)
+  events_keep_their_numbers(input.routed, input.cleared, out.task)
 }
 
 // No event comes out twice, and none comes out at a task after one that was typed later.
@@ -57,24 +67,26 @@ pub proof fn comes_out_once_and_in_order(input: Dispatcher, i: Size, j: Size) {
 
   comes_out_unchanged(input, earlier)
   comes_out_unchanged(input, later)
-  events_keep_their_numbers(input.routed, later.task)
+  events_keep_their_numbers(input.routed, input.cleared, later.task)
   if earlier.task == later.task { order_shows(input.came_out, i, j) }
 }
 
-// Every event that was accepted has come out, is in its task's mailbox or is waiting to be routed.
+// Every event that was accepted has come out, has been cleared, is in its task's mailbox or is
+// waiting to be routed.
 pub proof fn nothing_is_lost(input: Dispatcher, number: Size) {
   require number < input.typed.size
 
   spec event = input.typed[number].event
   claim if number < input.routed.size {
     input.came_out.has(input.routed[number])
+      or input.cleared.has(event)
       or unread(input.tasks, input.pool.items, input.routed[number].task).has(event)
   } else {
     input.pool.items[input.ahead()][number - input.routed.size].event == event
   }
 
   if number < input.routed.size {
-    events_are_the_tasks(input.routed, input.routed[number].task)
+    the_rest_are_meant(input.routed, input.cleared, input.routed[number].task)
     events_are_the_tasks(input.came_out, input.routed[number].task)
   }
 }
@@ -82,6 +94,20 @@ pub proof fn nothing_is_lost(input: Dispatcher, number: Size) {
 internal spec fn is_rising(events: [Event]) -> Bool {
   every j in 0..events.size {
     every i in 0..j { events[i].number < events[j].number }
+  }
+}
+
+spec fn are_distinct(events: [Event]) -> Bool {
+  every j in 0..events.size {
+    every i in 0..j { events[i] != events[j] }
+  }
+}
+
+proof fn the_rest_are_meant(routed: [Receipt], cleared: [Event], task: Task) {
+  claim every receipt in routed {
+    receipt.task != task
+      or cleared.has(receipt.event)
+      or meant_for(routed, cleared, task).has(receipt.event)
   }
 }
 
@@ -93,11 +119,13 @@ proof fn events_are_the_tasks(receipts: [Receipt], task: Task) {
   claim every event in events_for(receipts, task) { receipts.has(Receipt { task, event }) }
 }
 
-proof fn events_keep_their_numbers(routed: [Receipt], task: Task) {
+proof fn events_keep_their_numbers(routed: [Receipt], cleared: [Event], task: Task) {
   require every number, receipt in routed { receipt.event.number == number }
-  claim is_rising(events_for(routed, task))
-  claim every event in events_for(routed, task) {
-    event.number < routed.size and routed[event.number] == Receipt { task, event }
+  claim is_rising(meant_for(routed, cleared, task))
+  claim every event in meant_for(routed, cleared, task) {
+    event.number < routed.size
+      and routed[event.number] == Receipt { task, event }
+      and not cleared.has(event)
   }
 }
 

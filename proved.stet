@@ -13,6 +13,7 @@ pub fn visit_held(edit input: Dispatcher, task: Task, now: Duration, limit: Int)
   var last = -1
   input.each_held(task, event => { last = event.number })
   input.each_copy(task, event => { last = event.number })
+  input.clear_held(task, now, event => { last = event.number }) catch _ {}
   input.salvage(now, (_, event, _) => if event.number > limit { fail NoRoom {} })
   last
 }
@@ -45,6 +46,20 @@ pub fn keep_copies(edit input: Dispatcher, owner: Task, now: Duration, room: Siz
   }) catch _ {}
 
   kept
+}
+
+// What's recorded as cleared is just what the host was handed.
+pub fn list_cleared(edit input: Dispatcher, task: Task, now: Duration) -> List<Event> {
+  claim input.cleared == old input.cleared + result
+
+  var handed = List<Event>()
+  input.clear_held(task, now, event => {
+    invariant input.cleared == old input.cleared + handed
+
+    handed.push(event)
+  }) catch _ {}
+
+  handed
 }
 
 // `each_held` shows all of a task's held input, in order.

@@ -236,7 +236,8 @@ fn Dispatcher.first_unread(self, slot: TaskSlot) -> Event? {
 }
 
 fn Dispatcher.drop_salvaged(edit self, slot: TaskSlot) {
-  proved require slot < @tasks.size and @pool.items[slot].size > 0
+  proved require slot < @tasks.size and @tasks[slot].state is :ended
+  proved require @pool.items[slot].size > 0
   claim @came_out
     == old @came_out + [Receipt { task: @task_in(slot), event: (old @pool.items)[slot][0].event }]
   claim @pool.items == (old @pool.items).with_item_at(slot, (old @pool.items)[slot][1..])

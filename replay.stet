@@ -94,7 +94,7 @@ proof fn next_is_newest(input: Dispatcher, task: Task) {
 
   claim every event in input.unsaved(task) { event.number < next.number }
 
-  events_keep_their_numbers(input.routed, task)
+  events_keep_their_numbers(input.routed, input.cleared, task)
   spec done = events_for(input.came_out, task)
-  prove events_for(input.routed, task)[done.size] == next
+  prove meant_for(input.routed, input.cleared, task)[done.size] == next
 }

@@ -109,7 +109,8 @@ pub fn Dispatcher.has_input(self, task: Task) -> Bool {
   claim never allocates
   claim result
     == (@state(task) is not :ended
-      and (events_for(@came_out, task) != events_for(@routed, task) or @replays(task).size > 0))
+      and (events_for(@came_out, task) != meant_for(@routed, @cleared, task)
+        or @replays(task).size > 0))
 
   @state(task) is not :ended and @has_unread(task.slot)
 }
@@ -133,7 +134,7 @@ pub fn Dispatcher.read(edit self, task: Task, now: Duration) -> Delivery? fails 
       and @is_asking == old @is_asking
   }
 
-  // It returns none only if all that was routed to the task has come out.
+  // It returns none only if all that was routed to the task has come out or been cleared.
   claim if succeeds and due.size == 0 {
     @replays(task).size == 0
       and if result is some(delivery) {
@@ -143,7 +144,7 @@ pub fn Dispatcher.read(edit self, task: Task, now: Duration) -> Delivery? fails 
           and @unsaved(task) == (old self).unsaved(task) + [delivery.event]
       } else {
         @came_out == old @came_out
-          and events_for(@came_out, task) == events_for(@routed, task)
+          and events_for(@came_out, task) == meant_for(@routed, @cleared, task)
           and identical(@copies, old @copies)
       }
   }

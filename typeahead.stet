@@ -133,11 +133,12 @@ pub unique type Dispatcher {
   delivered: Size = 0,
   salvaged: Size = 0,
 
-  // For the proofs: every event that was accepted, every one that was routed, and every one that
-  // was delivered or salvaged, each in the order that it happened.
+  // For the proofs: every event that was accepted, every one that was routed, every one that came
+  // out by `read` or `salvage`, and every one that was cleared, each in the order that it happened.
   typed: ProofOnly<List<Entry>> = proof_only([]),
   routed: ProofOnly<List<Receipt>> = proof_only([]),
   internal readonly came_out: ProofOnly<List<Receipt>> = proof_only([]),
+  internal readonly cleared: ProofOnly<List<Event>> = proof_only([]),
 } where focused < tasks.size <= 1 << 16
   claim @tasks.size == @settings.max_tasks and @pool.items.size == @tasks.size + 1
   claim every control in @controls {
@@ -161,9 +162,24 @@ pub unique type Dispatcher {
   claim @typed.size == @accepted and every number, entry in @typed { entry.event.number == number }
   claim @routed.size <= @typed.size and @pool.items[@tasks.size] == @typed[@routed.size..]
   claim every number, receipt in @routed { receipt.event == @typed[number].event }
-  // What has come out at a task, followed by its mailbox, is exactly what was routed to it.
+  // What has come out at a task, followed by its mailbox, is exactly what was routed to it and
+  // hasn't been cleared.
   claim every task: Task {
-    events_for(@routed, task) == events_for(@came_out, task) + unread(@tasks, @pool.items, task)
+    meant_for(@routed, @cleared, task)
+      == events_for(@came_out, task) + unread(@tasks, @pool.items, task)
+  }
+  // Only an event that was routed is cleared, and only once.
+  claim every event in @cleared { event.number < @routed.size }
+  claim are_distinct(@cleared)
+  // A live task's `seen_down` agrees with what it has read, and a task to come has read nothing.
+  claim @seen_down.size == @tasks.size
+  claim every task: Task {
+    if @state(task) is not :ended { @seen_down[task.slot].matches(events_for(@came_out, task)) }
+  }
+  claim every task: Task {
+    if task.slot < @tasks.size and task.generation > @tasks[task.slot].generation {
+      events_for(@came_out, task).size == 0
+    }
   }
   // A task's copies are of events that it has read itself, and they know when it has ended.
   claim @copies.unsaved.size == @tasks.size
@@ -268,6 +284,7 @@ pub unique type Dispatcher {
   // The history is never rewritten. The calls that are left out say what they add to it.
   claim every pub method except [press, release] { @typed == old @typed }
   claim every pub method except [read, salvage] { @came_out == old @came_out }
+  claim every pub method except [clear_held] { @cleared == old @cleared }
   claim every pub method { (old @routed).is_prefix_of(@routed) }
   // Nothing else touches the copies or starts a replay, and those calls say what they do.
   claim every pub method except [add_task, read, save, restart, end_task, salvage] {
@@ -277,7 +294,7 @@ pub unique type Dispatcher {
 // Takes all the memory that the dispatcher will ever use.
 pub fn Dispatcher.new(settings: Settings = Settings {}) -> Dispatcher {
   claim result.is_settled() and result.is_check_in_time() and result.settings == settings
-  claim result.typed.size == 0 and result.came_out.size == 0
+  claim result.typed.size == 0 and result.came_out.size == 0 and result.cleared.size == 0
 
   blank = Event { number: 0, time: 0s, control: :key(0), action: :press }
   Dispatcher {
