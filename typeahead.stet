@@ -9,7 +9,7 @@ pub module
 must only panic explicitly
 
 part events, task_table, routing, focus, recovery, replay, clearing, escape, tracing
-part history, releases
+part history, releases, cleared
 
 import ./copies { Copies, newer_than }
 import ./pool { Pool }
