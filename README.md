@@ -7,7 +7,8 @@ switch events among tasks, through one fixed pool.
   says where the focus went. That task is boosted, and then so is the one that has to catch up.
 - **Nothing steals the focus** while input is pending, or between one slow letter and the next.
 - **A hung task's input is held.** It gets it all back if it wakes or is restarted, and the host can
-  salvage it if the task ends. Meanwhile a shortcut takes the user elsewhere.
+  salvage it if the task ends. Meanwhile a shortcut takes the user elsewhere, and the user can have
+  what's held cleared.
 - **A crash doesn't lose what wasn't saved.** The dispatcher keeps copies of what a task reads until
   it's saved, and replays them to the task's next run.
 - **A slow task still gets its input.** A hung task with the focus gets the boost in turns, so it
@@ -70,6 +71,7 @@ the input that it may, Alt is refused, but the Tab after it is still accepted as
 | Host | `add_task(priority, copy_limit)`, `restart(task, now)`, `end_task(task, now)` | Report a task's start, restart and end. `copy_limit` is how many copies to keep for it, out of `max_copies` for all tasks. Leave it at 0 for a password prompt. |
 | | `each_copy(task, visit)`, `has_gap(task)` | Show a task's copies, oldest first, and say whether something unsaved was pushed out by its limit. |
 | | `each_held(task, visit)` | Shows held input, and leaves it there. |
+| | `clear_held(task, now, hand_over)` | Takes a hung task's held input, oldest first, by `hand_over(event)`, which can't fail. It counts as salvaged, and never reaches a task. The release of a press that the task has read stays held, so that the key doesn't stick. It's refused with `cannot_clear` if the task is responsive or its answer is awaited. |
 | | `salvage(now, keep)` | Takes the copies and then the unread input of tasks that have ended, by `keep(task, event, is_replay)`. Call it regularly, since they take up room until you do. |
 | | `focus()`, `state(task)`, `counts()`, `next_trace()` | Say what's going on. |
 
@@ -141,6 +143,8 @@ draft: ok
 ## Limits that a host should know
 - A release can wait behind another task's hang, so a task should auto-repeat a key only while it
   has the focus.
+- If a key is still down when its press is cleared, the task later reads a release with no press
+  before it.
 - A shortcut waits its turn behind a task that's slow but not hung.
 - Two tasks that aren't reading can fill the pool, and a shortcut back to a task with a full backlog
   is refused, until the host restarts or ends one.
@@ -162,21 +166,30 @@ restart:
 Each event takes constant time to accept, route and read: about 30 to 50 ns in all where it was
 written, with the trace on, and with up to 20 million events waiting. Keeping a copy adds about
 4 ns. A `restart` takes no longer for having copies, and a `save` takes constant time for each one
-that it drops. An `answer`, or a call that gives up on one, routes all that was typed ahead up to
-the next focus event. `add_task`, `request_focus`, `is_input_pending`, `salvage`, `counts` and a
-`tick` that's due look at every slot in the task table, and so does a typed-ahead press when the
-pool has under four slots to spare. The default settings take about 690 KB, most of it for the
-trace.
+that it drops, as `clear_held` does for each event that's held. An `answer`, or a call that gives up
+on one, routes all that was typed ahead up to the next focus event. `add_task`, `request_focus`,
+`is_input_pending`, `salvage`, `counts` and a `tick` that's due look at every slot in the task
+table, and so does a typed-ahead press when the pool has under four slots to spare. The default
+settings take about 700 KB, most of it for the trace.
 
     stet build bench/main.stet -o tmp/bench && tmp/bench
 
 ## How sure it is
 NOTES.md lists the rules. These are **proved**, for any settings and any sequence of calls:
 - **Nothing is lost, doubled, changed or reordered.** Each accepted event has come out once, by
-  `read` or `salvage`, not counting replays, or is still in the pool. It comes out as it went in, at
-  the task that it was routed to, after that task's earlier events. `read` returns none, and
-  `has_input` false, only if a task has had all that was routed to it, or has ended. The counts add
-  up: accepted = delivered + salvaged + waiting + held.
+  `read`, `salvage` or `clear_held`, not counting replays, or is still in the pool. Unless it's
+  cleared, it comes out as it went in, at the task that it was routed to, after that task's earlier
+  events. `read` returns none, and `has_input` false, only if a task has had all that was routed to
+  it and not cleared, or has ended. The counts add up: accepted = delivered + salvaged + waiting +
+  held.
+- **What's cleared is handed to the host once, and never reaches a task,** even as a replay.
+  - `clear_held` succeeds just if the task is hung and its answer isn't awaited. A refused one
+    changes nothing.
+  - It hands over all that was routed to the task and is unread, in order, and counts it as
+    salvaged. It leaves just the next release of each key that the task last read a press of, so it
+    never takes a release whose press the task has read.
+  - It touches no other task's input, and no copies or replays. It isn't progress, and never moves
+    the focus.
 - **A restarted task gets back what it read and hadn't saved.**
   - `restart` makes the newest of those events due, as many as the limit that the task was added
     with allows. `read` then gives each once, in order and marked as a replay, before anything new.
@@ -187,8 +200,8 @@ NOTES.md lists the rules. These are **proved**, for any settings and any sequenc
     and a live task has a gap just if they aren't all that it hasn't saved.
   - Ending a task keeps its copies, and leaves none due. `salvage` takes just those that the host
     keeps, in order and marked as replays, and takes them all if it succeeds.
-- **A release goes to the task that got its press,** even if that task has ended. It's refused only
-  if its key isn't down, however full the pool is.
+- **A release goes to the task that got its press,** even if that task has ended or the press was
+  cleared from it. It's refused only if its key isn't down, however full the pool is.
 - **A background task can't take the focus.**
   - `request_focus` never moves it while an event is waiting, input is held for the focused task, a
     replay is due for that task or a responsive one, a key is down, an answer is due or the quiet
@@ -219,8 +232,9 @@ NOTES.md lists the rules. These are **proved**, for any settings and any sequenc
 - The counts of events are checked at run time, and would panic after 2^56 of them. So are the
   limits on `Settings` and on a key's code, where you make those values. `new` can run out of
   memory.
-- Your own closures may panic, loop or allocate. What `salvage`, `each_held` and `each_copy` pass to
-  one, and that they end and don't allocate, is proved for the closures in proved.stet.
+- Your own closures may panic, loop or allocate. What `salvage`, `clear_held`, `each_held` and
+  `each_copy` pass to one, and that they end and don't allocate, is proved for the closures in
+  proved.stet.
 - The simulation isn't proved. A `Machine` panics if it's given a task that it didn't start. `stet
   add` counts its guards and panics, and the counters above. It also lists five loops: the
   simulation's, and four that the claims prove to end.
@@ -232,11 +246,11 @@ that a slow task's text then arrives; the size of the reserve; how long the quie
 most; that a refused shortcut frees the releases behind a hung task; that the user can leave a task
 that keeps crashing in its replay when there's no room for a shortcut to wait; which limits on
 copies fit, and when one is free again; that salvage gives a task's copies before its unread input;
-an ended task's gap; that the way of saving above doubles nothing; the trace; and the simulation.
-The tests check the rules from outside on generated calls, and compare the dispatcher with a plain
-version (tests/model.tests).
+an ended task's gap; which reason a refused clear gives; that the way of saving above doubles
+nothing; the trace; and the simulation. The tests check the rules from outside on generated calls,
+and compare the dispatcher with a plain version (tests/model.tests).
 
 The claims are below `Dispatcher` in typeahead.stet, below `Pool` and `Copies`, and at the top of
-each method. history.stet and releases.stet draw the rules on order and on releases from them. After
-changing a claim, run slow/importer.sh, which takes a few minutes: it proves the package as an
-importer's `stet add` does.
+each method. history.stet, releases.stet and cleared.stet draw the rules on order, on releases and
+on clearing from them. After changing a claim, run slow/importer.sh, which takes a few minutes: it
+proves the package as an importer's `stet add` does.
