@@ -143,11 +143,11 @@ draft: ok
 ## Limits that a host should know
 - A release can wait behind another task's hang, so a task should auto-repeat a key only while it
   has the focus.
-- If a key is still down when its press is cleared, the task later reads a release with no press
-  before it.
+- If a press is cleared while its key is still down, or while its release waits for another task's
+  answer, the task later reads a release with no press before it.
 - A shortcut waits its turn behind a task that's slow but not hung.
 - Two tasks that aren't reading can fill the pool, and a shortcut back to a task with a full backlog
-  is refused, until the host restarts or ends one.
+  is refused, until one of them reads again, is cleared, or is ended and salvaged.
 - A replay may crash the program again. The user can still leave it, but each restart gives it the
   boost if it has the focus, and holds off requests for the focus. So after a few tries, end the
   task and salvage its copies.
@@ -175,80 +175,92 @@ settings take about 700 KB, most of it for the trace.
     stet build bench/main.stet -o tmp/bench && tmp/bench
 
 ## How sure it is
-NOTES.md lists the rules. These are **proved**, for any settings and any sequence of calls:
-- **Nothing is lost, doubled, changed or reordered.** Each accepted event has come out once, by
-  `read`, `salvage` or `clear_held`, not counting replays, or is still in the pool. Unless it's
-  cleared, it comes out as it went in, at the task that it was routed to, after that task's earlier
-  events. `read` returns none, and `has_input` false, only if a task has had all that was routed to
-  it and not cleared, or has ended. The counts add up: accepted = delivered + salvaged + waiting +
-  held.
+NOTES.md lists the rules. Here an event is *routed* once it's settled which task gets it, and a task
+is *hung* once `tick` has marked it so. These are **proved**, for any settings and any sequence of
+calls:
+- **Nothing is lost, doubled, changed or reordered.**
+  - Each accepted event is still in the pool, or has come out once, by `read`, `salvage` or
+    `clear_held`. Replays don't count. So accepted = delivered + salvaged + waiting + held.
+  - Unless it's cleared, it comes out as it went in, at the task that it was routed to, after that
+    task's earlier events.
+  - A live task is only told that it has no input when nothing that was routed to it is left.
 - **What's cleared is handed to the host once, and never reaches a task,** even as a replay.
   - `clear_held` succeeds just if the task is hung and its answer isn't awaited. A refused one
     changes nothing.
-  - It hands over all that was routed to the task and is unread, in order, and counts it as
-    salvaged. It leaves just the next release of each key that the task last read a press of, so it
-    never takes a release whose press the task has read.
-  - It touches no other task's input, and no copies or replays. It isn't progress, and never moves
-    the focus.
-- **A restarted task gets back what it read and hadn't saved.**
-  - `restart` makes the newest of those events due, as many as the limit that the task was added
-    with allows. `read` then gives each once, in order and marked as a replay, before anything new.
-    No other call makes a replay due, and a replay never asks for an answer or moves the focus.
+  - It hands over the task's unread input, in order, and counts it as salvaged. The one exception is
+    the release of a press that the task has read, which always stays.
+  - It touches no other task's input, and no copies or replays. It gives the task no more time, and
+    never moves the focus.
+- **A restarted task gets back what it read and hadn't saved, up to its `copy_limit`.**
+  - `restart` makes the newest of those events due, as many as the limit allows. `read` then gives
+    each once, in order and marked as a replay, before anything new. No other call makes a replay
+    due, and a replay never asks for an answer or moves the focus.
   - `save` is refused only if the task has ended. It drops just that task's copies through its
-    number, even those that are due. It leaves unread input alone, and isn't progress.
-  - Each of a task's copies is an event that was delivered to that task. `each_copy` shows them all,
-    and a live task has a gap just if they aren't all that it hasn't saved.
+    number, even those that are due. It leaves unread input alone, and gives the task no more time.
+  - Each of a task's copies is an event that was delivered to that task. `each_copy` shows them all.
+    For a live task, `has_gap` is true just if something unsaved is missing from them.
   - Ending a task keeps its copies, and leaves none due. `salvage` takes just those that the host
     keeps, in order and marked as replays, and takes them all if it succeeds.
 - **A release goes to the task that got its press,** even if that task has ended or the press was
   cleared from it. It's refused only if its key isn't down, however full the pool is.
-- **A background task can't take the focus.**
-  - `request_focus` never moves it while an event is waiting, input is held for the focused task, a
-    replay is due for that task or a responsive one, a key is down, an answer is due or the quiet
-    time after any event's own time is still running. With nothing pending, it's granted to any live
-    task once the quiet time is over.
-  - `answer` is accepted only from the focused task, once it has read the user's focus event, and
-    only with the number of the event that input is waiting on. A refused one changes nothing.
-  - No other call moves the focus, except to where a shortcut of the user's says, at its place in
-    the input, and to the first task that's added. A press goes to the task that has the focus then.
+- **A background task can't take the focus while input is pending.**
+  - Input is pending while an event is waiting, a key is down, an answer is due, input is held for
+    the focused task, or a replay is due for that task or a responsive one.
+  - `request_focus` never moves the focus then, or within the quiet time after any event. With
+    nothing pending, it's granted to any live task once the quiet time is over.
+  - `answer` is accepted only from the focused task, once it has read the event that input is
+    waiting on, and only with that event's number. A refused one changes nothing.
+  - Otherwise the focus only goes to the first task that's added, and to where a shortcut says, at
+    its place in the input. A press goes to the task that has the focus at its place.
 - **Input waits for an answer, and for nothing else.** While a task owes one, nothing is routed
   until it answers, is restarted or ends, or the user presses a shortcut to another task.
-- **The user can leave one task that's marked as hung,** unless `reserve_percent` is 0. A shortcut
-  from it to another live task is accepted, and moves the focus at once, if every key is up and no
-  other task has input coming to it. Any press that makes sense is accepted while it leaves the
-  pool's reserve free.
-- **A task can't stall a shortcut by polling, replaying or being restarted.** While a shortcut away
-  from it is waiting, its deadline is only put off when an event is delivered or routed. That `tick`
-  then marks it as hung at that deadline is only tested.
-- **The task that the user is waiting for gets the boost, and loses it, in turns.** That's a live
-  task with the focus and with input or replays to read or an answer to give, which the user hasn't
-  tried to leave. The first `tick` that's due takes its boost away or gives it back, and the next
-  change is due `patience` later. `tick` never returns a time past that, and typing doesn't put it
-  off. `boosted` never names a task that's in the background or has ended. What `read`, `answer` and
-  `restart` do to the turns is only tested.
+- **The user can leave one hung task,** unless `reserve_percent` is 0. A shortcut from it to another
+  live task is accepted, and moves the focus at once, if no other task has input waiting or held and
+  every key is up. So this doesn't cover Alt+Tab once Alt has been accepted.
+- **A press is accepted if it leaves the pool's reserve free,** unless its key is already down,
+  there's no task yet, or it's a shortcut to a task that has ended.
+- **A task can't stall a shortcut that was accepted** by polling, replaying or being restarted.
+  While a shortcut away from it is waiting, it only gets more time when an event is delivered or
+  routed. This doesn't cover a shortcut that's refused for lack of room. There, a task with no
+  copies that's restarted again and again does trap the user (see REVIEWS.md).
+- **If the task that the user is waiting for makes no progress, it has the boost in turns.**
+  - That's a live task with the focus, which has something to read or an answer to give, and which
+    the user hasn't tried to leave.
+  - The first `tick` that's due takes its boost away or gives it back, and the next change is due
+    `patience` later. `tick` never returns a time past that, and typing doesn't put it off.
+  - What `read`, `answer` and `restart` do to the turns is only tested. A task that's restarted
+    again and again can keep the boost for good.
+  - `boosted` never names a task that's in the background or has ended.
 - **No call of the dispatcher panics or loops for ever, and none allocates after `new`.**
 
 **Where the proofs stop.**
 - The counts of events are checked at run time, and would panic after 2^56 of them. So are the
   limits on `Settings` and on a key's code, where you make those values. `new` can run out of
   memory.
-- Your own closures may panic, loop or allocate. What `salvage`, `clear_held`, `each_held` and
-  `each_copy` pass to one, and that they end and don't allocate, is proved for the closures in
-  proved.stet.
+- `salvage`, `clear_held`, `each_held` and `each_copy` take a closure. What they pass to it, and
+  that they end and don't allocate, is proved with the sample closures in proved.stet. Your own may
+  panic, loop or allocate.
 - The simulation isn't proved. A `Machine` panics if it's given a task that it didn't start. `stet
   add` counts its guards and panics, and the counters above. It also lists five loops: the
   simulation's, and four that the claims prove to end.
 
-These are **only tested**: that typed-ahead input goes to the same task however slow the tasks are,
-and so that each focus event opens a question; when a task counts as hung, and so which input counts
-as waiting and which as held; that a task starts with the boost, and what `priority` adds for it;
-that a slow task's text then arrives; the size of the reserve; how long the quiet time lasts at
-most; that a refused shortcut frees the releases behind a hung task; that the user can leave a task
-that keeps crashing in its replay when there's no room for a shortcut to wait; which limits on
-copies fit, and when one is free again; that salvage gives a task's copies before its unread input;
-an ended task's gap; which reason a refused clear gives; that the way of saving above doubles
-nothing; the trace; and the simulation. The tests check the rules from outside on generated calls,
-and compare the dispatcher with a plain version (tests/model.tests).
+These are **only tested**:
+- **Typing ahead:** that it goes to the same task however slow the tasks are, and so that later
+  input waits after each press that may move the focus.
+- **Hanging:** when a task is marked as hung. That decides which input counts as held, when it can
+  be cleared, and when a waiting shortcut gets past a frozen task.
+- **The boost:** that a task starts with it, what `priority` adds for it, and that a slow task's
+  text then arrives.
+- **Leaving when the pool is nearly full:** the size of the reserve, that a refused shortcut frees
+  the releases behind a hung task, and that the user can leave a task that crashes in its replay.
+- **Adding and ending tasks:** that `add_task` and `end_task` do so when they should, which limits
+  on copies fit, and when a limit is free again.
+- **Recovery:** that salvage gives a task's copies before its unread input, an ended task's gap,
+  which reason a refused clear gives, and that the way of saving above doubles nothing.
+- How long the quiet time lasts at most, the trace, and the simulation.
+
+The tests check the rules from outside on generated calls, and compare the dispatcher with a plain
+version (tests/model.tests).
 
 The claims are below `Dispatcher` in typeahead.stet, below `Pool` and `Copies`, and at the top of
 each method. history.stet, releases.stet and cleared.stet draw the rules on order, on releases and
