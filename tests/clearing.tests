@@ -199,3 +199,31 @@ test "a key that another task saw go down is cleared, even if that task had the 
   _ = input.tick(5s)
   expect clear(edit input, newcomer, 5s) == [6, 7]
 }
+
+test "a switch that I haven't let go of stays held, and reaches the editor with its release" {
+  var (input, editor, _) = editor_and_chat()
+  type_text(edit input, "B")
+  _ = input.press(:switch(0), 0s)
+  _ = input.tick(5s)
+  expect clear(edit input, editor, 5s) == [0, 1]
+  expect input.counts() == Counts { accepted: 3, delivered: 0, salvaged: 2, waiting: 0, held: 1 }
+  _ = input.release(:switch(0), 6s, may_move_focus: true)
+  for number in [2, 3] {
+    expect input.read(editor, 6s) is some(delivery)
+      and (delivery.event.number, delivery.must_answer) == (number, number == 3)
+  }
+}
+
+test "a press stays held while its release waits for another task's answer" {
+  var (input, editor, chat) = editor_and_chat()
+  _ = input.press(key('B'), 0s)
+  _ = input.tick(5s)
+  _ = input.press(key('T'), 6s, :shortcut(chat))
+  _ = input.release(key('B'), 6s)
+  _ = input.release(key('T'), 6s)
+  expect clear(edit input, editor, 6s) == []
+  expect read_all(edit input, chat, 6s) == "+T"
+  input.answer(chat, 1, chat, 6s)
+  expect clear(edit input, editor, 6s) == [0, 2]
+  expect read_all(edit input, editor, 6s) == ""
+}
