@@ -16,6 +16,17 @@ spec fn holder(routed: [Receipt], control: Control) -> Task? {
   if last.event.action is :press { last.task } else { none }
 }
 
+// Whether the second of these events is a release, and the first is the event before it, of those
+// for its control. `a_release_follows_its_press` shows that that's a press.
+spec fn is_keystroke(routed: [Receipt], press: Int, release: Int) -> Bool {
+  0 <= press < release < routed.size
+    and routed[release].event.action is :release
+    and routed[press].event.control == routed[release].event.control
+    and every between in press + 1..release {
+      routed[between].event.control != routed[release].event.control
+    }
+}
+
 // Only a press can be a shortcut, and its task has to have a slot.
 spec fn Dispatcher.is_well_formed(self, entry: Entry) -> Bool {
   if entry.intent is :shortcut(task) {

@@ -171,6 +171,14 @@ pub unique type Dispatcher {
   // Only an event that was routed is cleared, and only once.
   claim every event in @cleared { event.number < @routed.size }
   claim are_distinct(@cleared)
+  // A press and its release are both cleared, or neither is.
+  claim every release in 0..@routed.size {
+    every press in 0..release {
+      if is_keystroke(@routed, press, release) {
+        @cleared.has(@routed[press].event) == @cleared.has(@routed[release].event)
+      }
+    }
+  }
   // A live task's `seen_down` agrees with what it has read, and a task to come has read nothing.
   claim @seen_down.size == @tasks.size
   claim every task: Task {

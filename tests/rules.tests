@@ -24,12 +24,14 @@ fn Ledger.note(edit self, outcome: Outcome) {
     :cleared(task, found) => {
       expect found.map(event => event.number).is_sorted()
       for event in found {
-        @receive(task, event)
         @cleared.add(event.number)
-
-        // A key doesn't stick: a release is only cleared if its press was.
-        if event.action is :release { expect @cleared.has(@press_of(event)) }
+        @receive(task, event)
       }
+
+      // It takes whole keystrokes.
+      presses = found.filter(event => event.action is :press).map(event => event.number)
+      releases = found.filter(event => event.action is :release)
+      expect releases.map(event => @press_of(event)).sorted() == presses
     }
     :done | :refused(_) => {}
   }
@@ -48,6 +50,7 @@ fn Ledger.receive(edit self, task: Task, event: Event) {
   if event.action is :release {
     press = @press_of(event)
     expect @events[press].action == :press and @receivers[press] == task
+    expect @cleared.has(press) == @cleared.has(event.number)
   }
 }
 
