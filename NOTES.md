@@ -1,12 +1,7 @@
 # Notes
 
 ## Open questions about the spec
-- Should clearing leave the release of a key whose press the task has read? The ticket clears all
-  that's held, but the task would then think that the key is down for good, against rule 5. For now
-  such a release stays held, and all else is cleared.
-- Should clearing take the press of a key that I'm still holding down? For now it does, or a held
-  Backspace would still reach the program. Its release comes afterward, so it reaches the task as
-  usual, without a press before it.
+None.
 
 ## Rules that must always hold
 1. Nothing I type is lost or doubled. Every accepted event has been delivered or handed to the host
@@ -15,7 +10,8 @@
 3. What I type ahead goes where it would have gone if the computer had kept up with me, unless a
    task ends or is restarted before it answers, I try to leave it while it's hung, or I clear it.
 4. A background task can't take the focus while my input is pending.
-5. A key never sticks. Its release is always accepted, and goes to the task that got its press.
+5. A key never sticks. Its release is always accepted, and goes to the task that got its press. No
+   task reads a release unless it was given that key's press.
 6. A hung task can't trap me. I can switch away, and what I typed is still there when it's back,
    unless I clear it.
 7. The dispatcher takes all of its memory at the start, and never allocates again.
@@ -95,10 +91,14 @@
 - Replays that are due count like unread input for waking, the boost, hanging, turns and requests
   for the focus. The counts, the backlog and held input leave copies out.
 - Salvage hands over a task's copies, marked as replays, and then its unread input.
-- Clearing hands the host a hung task's held events, from keys and switches, oldest first. They're
-  counted and traced as salvaged, free their room and leave no copies. With none, it still succeeds.
+- Clearing hands the host a hung task's held keystrokes, from keys and switches, oldest event first.
+  They're counted and traced as salvaged, free their room and leave no copies. With none, it still
+  succeeds.
+- Clearing takes a press only together with its release, when both are held for that task. A press
+  whose key is down, or whose release waits for another task's answer, stays held in its place, and
+  a later clear can take the pair.
 - Clearing leaves the release of a press that the task has read, even if it has saved that press or
-  been restarted since. It takes the release of a press that was cleared earlier.
+  been restarted since.
 - Clearing isn't progress, and leaves the focus, the task's copies and its due replays as they are.
 - Clearing is refused with `cannot_clear` if the task is responsive or its answer is awaited, even
   for an event that it hasn't read, and with `no_such_task` if it has ended. That changes nothing.

@@ -71,7 +71,7 @@ the input that it may, Alt is refused, but the Tab after it is still accepted as
 | Host | `add_task(priority, copy_limit)`, `restart(task, now)`, `end_task(task, now)` | Report a task's start, restart and end. `copy_limit` is how many copies to keep for it, out of `max_copies` for all tasks. Leave it at 0 for a password prompt. |
 | | `each_copy(task, visit)`, `has_gap(task)` | Show a task's copies, oldest first, and say whether something unsaved was pushed out by its limit. |
 | | `each_held(task, visit)` | Shows held input, and leaves it there. |
-| | `clear_held(task, now, hand_over)` | Takes a hung task's held input, oldest first, by `hand_over(event)`, which can't fail. It counts as salvaged, and never reaches a task. The release of a press that the task has read stays held, so that the key doesn't stick. It's refused with `cannot_clear` if the task is responsive or its answer is awaited. |
+| | `clear_held(task, now, hand_over)` | Takes a hung task's held keystrokes, oldest event first, by `hand_over(event)`, which can't fail. They count as salvaged, and never reach a task. A press and its release are only taken together, when both are held for that task. Any other event stays held, in its place. It's refused with `cannot_clear` if the task is responsive or its answer is awaited. |
 | | `salvage(now, keep)` | Takes the copies and then the unread input of tasks that have ended, by `keep(task, event, is_replay)`. Call it regularly, since they take up room until you do. |
 | | `focus()`, `state(task)`, `counts()`, `next_trace()` | Say what's going on. |
 
@@ -143,8 +143,6 @@ draft: ok
 ## Limits that a host should know
 - A release can wait behind another task's hang, so a task should auto-repeat a key only while it
   has the focus.
-- If a press is cleared while its key is still down, or while its release waits for another task's
-  answer, the task later reads a release with no press before it.
 - A shortcut waits its turn behind a task that's slow but not hung.
 - Two tasks that aren't reading can fill the pool, and a shortcut back to a task with a full backlog
   is refused, until one of them reads again, is cleared, or is ended and salvaged.
@@ -187,8 +185,8 @@ calls:
 - **What's cleared is handed to the host once, and never reaches a task,** even as a replay.
   - `clear_held` succeeds just if the task is hung and its answer isn't awaited. A refused one
     changes nothing.
-  - It hands over the task's unread input, in order, and counts it as salvaged. The one exception is
-    the release of a press that the task has read, which always stays.
+  - Of the task's unread input, it hands over each press whose release is there too, and that
+    release, in order, and counts them as salvaged. The rest stays, in order.
   - It touches no other task's input, and no copies or replays. It gives the task no more time, and
     never moves the focus.
 - **A restarted task gets back what it read and hadn't saved, up to its `copy_limit`.**
@@ -201,8 +199,9 @@ calls:
     For a live task, `has_gap` is true just if something unsaved is missing from them.
   - Ending a task keeps its copies, and leaves none due. `salvage` takes just those that the host
     keeps, in order and marked as replays, and takes them all if it succeeds.
-- **A release goes to the task that got its press,** even if that task has ended or the press was
-  cleared from it. It's refused only if its key isn't down, however full the pool is.
+- **A release goes to the task that got its press,** even if that task has ended. No task reads a
+  release unless it has read that press, and a clear takes both or neither. A release is refused
+  only if its key isn't down, however full the pool is.
 - **A background task can't take the focus while input is pending.**
   - Input is pending while an event is waiting, a key is down, an answer is due, input is held for
     the focused task, or a replay is due for that task or a responsive one.

@@ -2,47 +2,49 @@
 
 part of typeahead
 
-// Takes the input that's held for a hung task, and hands it to `hand_over`, oldest first. It counts
-// as salvaged. The task is still hung, and keeps its copies and any replays that are due.
+// Takes the keystrokes that are held for a hung task, and hands their events to `hand_over`, oldest
+// first. They count as salvaged. The task is still hung, and keeps its copies and any replays that
+// are due.
 //
-// The release of a press that the task has read stays held, or that key would stick.
+// A press and its release are only taken together, and either stays held if the other isn't. A task
+// might act on a release with no press, and a press with no release would stick.
 pub fn Dispatcher.clear_held(edit self, task: Task, now: Duration, hand_over: fn(Event))
     fails Refusal {
   claim succeeds
     == ((old self).state(task) is :hung and not (old @is_asking and (old self).focus() == task))
   claim if fails { identical(self, old self) }
 
-  // It takes all of this task's mailbox but those releases, and nothing from any other queue.
-  spec seen = events_for(old @came_out, task)
+  // It takes all the pairs in this task's mailbox, and nothing from any other queue.
   claim if succeeds {
-    @cleared == old @cleared + taken(seen, old @pool.items[task.slot])
-      and @pool.items
-        == (old @pool.items).with_item_at(task.slot, left(seen, old @pool.items[task.slot]))
-      and @salvaged == old @salvaged + taken(seen, old @pool.items[task.slot]).size
+    mailbox = old @pool.items[task.slot]
+    @cleared == old @cleared + taken(mailbox, mailbox.size)
+      and @pool.items == (old @pool.items).with_item_at(task.slot, left(mailbox, mailbox.size))
+      and @salvaged == old @salvaged + taken(mailbox, mailbox.size).size
   }
 
   // It isn't progress, and never moves the focus.
   claim identical(@tasks, old @tasks) and @focused == old @focused and @turn == old @turn
 
   slot = @slot_of(task)
-  var (count, down) = @begin_clear(slot)
+  count = @begin_clear(slot)
   @set_clock(now)
   spec before = self
   spec held = @pool.items[slot]
+  proof paired_presses_are_not_last(before, task)
+  var pressed = ControlSet {}
 
   // The mailbox is out of order until it has gone all the way round, so no method can be called.
   for done in 0..count {
-    invariant @pool.items
-      == before.pool.items.with_item_at(slot, held[done..] + left(seen, held[..done]))
-    invariant @cleared == before.cleared + taken(seen, held[..done])
-    invariant @salvaged == before.salvaged + taken(seen, held[..done]).size
-    invariant @pool.free == before.pool.free + taken(seen, held[..done]).size
+    invariant @pool.items == before.pool.items.with_item_at(slot, held[done..] + left(held, done))
+    invariant @cleared == before.cleared + taken(held, done)
+    invariant @salvaged == before.salvaged + taken(held, done).size
+    invariant @pool.free == before.pool.free + taken(held, done).size
     invariant @pool.capacity() == before.pool.capacity()
     invariant every control: Control {
-      down.has(control) == needs_release(seen, held[..done], control)
+      pressed.has(control) == has_press_before(held, done, control)
     }
 
-    event = sift_first(edit @pool, slot, edit down) else continue
+    event = sift_first(edit @pool, slot, @controls, edit pressed) else continue
     hand_over(event)
     @salvaged += 1
     @cleared = proof_only(@cleared + [event])
@@ -50,26 +52,39 @@ pub fn Dispatcher.clear_held(edit self, task: Task, now: Duration, hand_over: fn
   }
 
   proof clearing_keeps_the_order(before, task)
+  proof clearing_takes_whole_keystrokes(before, task)
 }
 
-// If a live task can be cleared, returns the size of its mailbox and the controls that it has seen
-// go down. This and `sift_first` are apart from `clear_held`, since claims can't prove the guards
-// that generic code reaches.
-fn Dispatcher.begin_clear(self, slot: TaskSlot) -> (u32, ControlSet) fails Refusal {
+// If a live task can be cleared, returns the size of its mailbox. This and `sift_first` are apart
+// from `clear_held`, since claims can't prove the guards that generic code reaches.
+fn Dispatcher.begin_clear(self, slot: TaskSlot) -> u32 fails Refusal {
   proved require slot < @tasks.size
 
   if @tasks[slot].state is :responsive or (@is_asking and slot == @focused) { fail :cannot_clear }
-  (@pool.size(slot), @seen_down[slot])
+  @pool.size(slot)
 }
 
-// Takes the first event out of a mailbox. But if it's the release of a control in `down`, it goes
-// round to the back, and that control is no longer down.
-fn sift_first(edit pool: Pool<Entry>, slot: TaskSlot, edit down: ControlSet) -> Event? {
+// Takes the first event out of a mailbox if it's one of a pair there, and otherwise sends it round
+// to the back. `pressed` collects the controls whose presses have gone by.
+fn sift_first(
+  edit pool: Pool<Entry>,
+  slot: TaskSlot,
+  controls: [ControlState; control_count],
+  edit pressed: ControlSet,
+) -> Event? {
   proved require slot < pool.items.size and pool.items[slot].size > 0
 
   entry = pool.pop(slot)
-  if entry.event.action is :press or not down.has(entry.event.control) { return entry.event }
-  down.set(entry.event.control, false)
+  Event { number, control, action, .. } = entry.event
+  if action is :press { pressed.add(control) }
+
+  // If a press's release has been routed, it's further on in the same mailbox.
+  has_partner = match action {
+    :press => controls[control.index()].last_routed != number
+    :release => pressed.has(control)
+  }
+
+  if has_partner { return entry.event }
   pool.push(slot, entry)
   none
 }

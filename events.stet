@@ -45,12 +45,9 @@ fn ControlSet.has(self, control: Control) -> Bool {
   ((@words[index / 64] >> (index % 64)) & 1) == 1
 }
 
-fn ControlSet.set(edit self, control: Control, is_member: Bool) {
-  claim every other: Control {
-    @has(other) == if other == control { is_member } else { (old self).has(other) }
-  }
+fn ControlSet.add(edit self, control: Control) {
+  claim every other: Control { @has(other) == (other == control or (old self).has(other)) }
 
   index = control.index()
-  bit = u64(1) << (index % 64)
-  if is_member { @words[index / 64] |= bit } else { @words[index / 64] &= ~bit }
+  @words[index / 64] |= u64(1) << (index % 64)
 }

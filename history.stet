@@ -57,8 +57,8 @@ pub proof fn comes_out_unchanged(input: Dispatcher, out: Receipt) {
 }
 
 // No event comes out twice, and none comes out at a task after one that was typed later.
-pub proof fn comes_out_once_and_in_order(input: Dispatcher, i: Size, j: Size) {
-  require i < j < input.came_out.size
+pub proof fn comes_out_once_and_in_order(input: Dispatcher, i: Int, j: Int) {
+  require 0 <= i < j < input.came_out.size
 
   spec earlier = input.came_out[i]
   spec later = input.came_out[j]
@@ -129,8 +129,8 @@ proof fn events_keep_their_numbers(routed: [Receipt], cleared: [Event], task: Ta
   }
 }
 
-proof fn order_shows(receipts: [Receipt], i: Size, j: Size) {
-  require i < j < receipts.size and receipts[i].task == receipts[j].task
+proof fn order_shows(receipts: [Receipt], i: Int, j: Int) {
+  require 0 <= i < j < receipts.size and receipts[i].task == receipts[j].task
   require is_rising(events_for(receipts, receipts[j].task))
   claim receipts[i].event.number < receipts[j].event.number
 

@@ -27,6 +27,28 @@ spec fn is_keystroke(routed: [Receipt], press: Int, release: Int) -> Bool {
     }
 }
 
+// The number of a control's latest event before this number, or -1.
+spec fn previous(routed: [Receipt], number: Int, control: Control) -> Int {
+  require 0 <= number <= routed.size
+  claim -1 <= result < number and (result == -1 or routed[result].event.control == control)
+  claim every between in result + 1..number { routed[between].event.control != control }
+
+  if number == 0 or routed[number - 1].event.control == control { return number - 1 }
+  previous(routed, number - 1, control)
+}
+
+// The number of a control's first event after this number, or `routed.size`.
+spec fn following(routed: [Receipt], number: Int, control: Control) -> Int {
+  require 0 <= number < routed.size
+  decreases routed.size - number
+  claim number < result <= routed.size
+  claim result == routed.size or routed[result].event.control == control
+  claim every between in number + 1..result { routed[between].event.control != control }
+
+  if number + 1 == routed.size or routed[number + 1].event.control == control { return number + 1 }
+  following(routed, number + 1, control)
+}
+
 // Only a press can be a shortcut, and its task has to have a slot.
 spec fn Dispatcher.is_well_formed(self, entry: Entry) -> Bool {
   if entry.intent is :shortcut(task) {
@@ -77,6 +99,26 @@ pub proof fn a_release_follows_its_press(input: Dispatcher, before: Size, releas
   claim input.routed[before].task == input.routed[release].task
 
   holder_is_the_latest(input.routed[..release], control, before)
+}
+
+// The event after a press, of those for its control, is a release.
+proof fn a_press_is_followed_by_its_release(input: Dispatcher, press: Size, after: Size) {
+  require press < after < input.routed.size and input.routed[press].event.action is :press
+
+  spec control = input.routed[press].event.control
+
+  require input.routed[after].event.control == control
+  require every between in press + 1..after { input.routed[between].event.control != control }
+
+  claim is_keystroke(input.routed, press, after)
+
+  is_pressed_is_the_latest(input.typed[..after], control, press)
+}
+
+proof fn is_pressed_is_the_latest(entries: [Entry], control: Control, at: Size) {
+  require at < entries.size and entries[at].event.control == control
+  require every later in at + 1..entries.size { entries[later].event.control != control }
+  claim is_pressed(entries, control) == (entries[at].event.action is :press)
 }
 
 proof fn holder_is_the_latest(routed: [Receipt], control: Control, at: Size) {

@@ -4,8 +4,15 @@ part of typeahead
 
 type Entry { event: Event, intent: Intent }
 
-// `receiver` is the task that has been routed the control's press, and not yet its release.
-type ControlState { is_down: Bool = false, receiver: TaskSlot? = none }
+type ControlState {
+  is_down: Bool = false,
+
+  // The task that has been routed the control's press, and not yet its release.
+  receiver: TaskSlot? = none,
+
+  // The number of its newest event that has been routed, if any has.
+  last_routed: Size = 0,
+}
 
 // Accepts a press, and returns the event's number. Nothing is ever dropped to make room for it.
 pub fn Dispatcher.press(
@@ -162,7 +169,6 @@ pub fn Dispatcher.read(edit self, task: Task, now: Duration) -> Delivery? fails 
   proof next_is_newest(self, task)
   entry = @pool.pop(slot)
   @copies.keep(slot, entry.event)
-  @seen_down[slot].set(entry.event.control, entry.event.action is :press)
   @delivered += 1
   @came_out = proof_only(@came_out + [Receipt { task, event: entry.event }])
   @log(:delivered(entry.event.number, task))
@@ -265,7 +271,7 @@ inline fn Dispatcher.store(edit self, entry: Entry, receiver: TaskSlot?) {
   if receiver is some(slot) {
     @pool.push(slot, entry)
     @routed = proof_only(@routed + [receipt(@tasks, slot, entry)])
-    pair_up(edit @controls[index], edit @tasks[slot], slot, action)
+    pair_up(edit @controls[index], edit @tasks[slot], slot, entry.event)
   } else {
     @pool.push(@tasks.size, entry)
     if entry.intent is :shortcut(task) {
@@ -348,8 +354,7 @@ inline fn Dispatcher.forward(edit self, entry: Entry, slot: TaskSlot) {
 
   @pool.move_first(@ahead(), slot)
   @routed = proof_only(@routed + [receipt(@tasks, slot, entry)])
-  (index, action) = (entry.event.control.index(), entry.event.action)
-  pair_up(edit @controls[index], edit @tasks[slot], slot, action)
+  pair_up(edit @controls[entry.event.control.index()], edit @tasks[slot], slot, entry.event)
   if entry.intent is :shortcut(_) {
     @shortcuts_ahead -= 1
     @tasks[slot].shortcuts_ahead -= 1
@@ -385,14 +390,10 @@ inline fn Dispatcher.route(edit self, entry: Entry) -> TaskSlot {
 }
 
 // Notes that a task that's routed a press is owed its release.
-inline fn pair_up(
-  edit control: ControlState,
-  edit task: TaskRecord,
-  slot: TaskSlot,
-  action: Action,
-) {
-  control.receiver = if action is :press { slot } else { none }
-  if action is :press { task.releases_owed += 1 } else { task.releases_owed -= 1 }
+inline fn pair_up(edit control: ControlState, edit task: TaskRecord, slot: TaskSlot, event: Event) {
+  control.last_routed = event.number
+  control.receiver = if event.action is :press { slot } else { none }
+  if event.action is :press { task.releases_owed += 1 } else { task.releases_owed -= 1 }
 }
 
 // Opens a question if the event that was just routed calls for one.

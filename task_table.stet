@@ -54,7 +54,6 @@ pub fn Dispatcher.add_task(edit self, priority: u8 = 0, copy_limit: Size = 0) ->
   generation = @tasks[slot].generation + 1
   @tasks[slot] = TaskRecord { generation, state: :responsive, base_priority: priority }
   @copies.open(slot, copy_limit)
-  @seen_down[slot] = ControlSet {}
   task = @task_in(slot)
   @log(:added(task))
   if is_first { @log(:focused(task)) }

@@ -101,9 +101,6 @@ pub unique type Dispatcher {
   tasks: List<TaskRecord>,
   copies: Copies,
   controls: [ControlState; control_count] = [ControlState {}; control_count],
-
-  // For the task in each slot, the controls whose press it has read, and not yet their release.
-  seen_down: List<ControlSet>,
   trace_ring: TraceRing,
   focused: TaskSlot = 0,
 
@@ -179,15 +176,9 @@ pub unique type Dispatcher {
       }
     }
   }
-  // A live task's `seen_down` agrees with what it has read, and a task to come has read nothing.
-  claim @seen_down.size == @tasks.size
-  claim every task: Task {
-    if @state(task) is not :ended { @seen_down[task.slot].matches(events_for(@came_out, task)) }
-  }
-  claim every task: Task {
-    if task.slot < @tasks.size and task.generation > @tasks[task.slot].generation {
-      events_for(@came_out, task).size == 0
-    }
+  // A press isn't cleared before its release is routed.
+  claim every event in @cleared {
+    event.action is :release or event.number != @controls[event.control.index()].last_routed
   }
   // A task's copies are of events that it has read itself, and they know when it has ended.
   claim @copies.unsaved.size == @tasks.size
@@ -217,6 +208,12 @@ pub unique type Dispatcher {
   }
   claim every control: Control {
     (@controls[control.index()].receiver is not none) == is_pressed(@typed[..@routed.size], control)
+  }
+  claim every number, receipt in @routed {
+    control = @controls[receipt.event.control.index()]
+    number <= control.last_routed < @routed.size
+      and @routed[control.last_routed].event.control == receipt.event.control
+      and (@routed[control.last_routed].event.action is :press) == (control.receiver is not none)
   }
   // A task's slot isn't reused while it's expecting something, so these counts have to be exact.
   claim every slot, record in @tasks {
@@ -314,7 +311,6 @@ pub fn Dispatcher.new(settings: Settings = Settings {}) -> Dispatcher {
     max_backlog: settings.pool_size - settings.reserve(),
     tasks: List.filled(settings.max_tasks, TaskRecord {}),
     copies: Copies.new(settings.max_copies, settings.max_tasks, blank),
-    seen_down: List.filled(settings.max_tasks, ControlSet {}),
     trace_ring: TraceRing.new(settings.trace_size),
   }
 }

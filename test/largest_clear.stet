@@ -1,7 +1,7 @@
 // Clears a large backlog from the last task of the largest table, which froze with every key and
-// switch down.
+// switch down. They're all down again when it's cleared.
 
-import typeahead { Control, Dispatcher, Settings }
+import typeahead { Action, Control, Dispatcher, Settings }
 
 const pool_size = 2_000_000
 
@@ -20,23 +20,26 @@ fn main() {
   while input.read(editor, 0s) is not none {}
 
   for control in controls { _ = input.release(control, 0s) }
-  for at in 0..(pool_size - controls.size) / 2 {
+  for at in 0..(pool_size - 3 * controls.size) / 2 {
     _ = input.press(controls[at % controls.size], 0s)
     _ = input.release(controls[at % controls.size], 0s)
   }
 
+  for control in controls { _ = input.press(control, 0s) }
   _ = input.tick(5s)
-  check(input.counts().held == pool_size, "the whole pool is held")
+  check(input.counts().held == pool_size - controls.size, "the whole pool is held or promised")
   var next = 2 * controls.size
   input.clear_held(editor, 5s, event => {
     check(event.number == next, "it's handed over in order")
     next += 1
   })
 
-  check(next == input.counts().accepted, "every whole keystroke is handed over")
-  for control in controls {
-    event = input.read(editor, 5s)?.event else panic("a key is stuck")
-    check(event.control == control and event.action is :release, "the releases stay in order")
+  check(next == input.counts().accepted - controls.size, "every whole keystroke is handed over")
+  for action in [Action.release, Action.press] {
+    for control in controls {
+      event = input.read(editor, 5s)?.event else panic("half of a keystroke was taken")
+      check(event.control == control and event.action == action, "the rest stays in order")
+    }
   }
 
   check(input.read(editor, 5s) is none, "nothing that was cleared is read")

@@ -170,15 +170,20 @@ test "a press that was saved before a restart still gets its release" {
   expect read_all(edit input, editor, 5s) == "-S"
 }
 
-test "a Backspace that I'm still holding down is cleared, and its release is ordinary input" {
+test "a Backspace that I'm still holding down keeps its place, and a later clear can take it" {
   var (input, editor, _) = editor_and_chat()
+  _ = input.press(key('S'), 0s)
+  expect read_all(edit input, editor) == "+S"
+  type_text(edit input, "B")
   _ = input.press(key('B'), 0s)
+  type_text(edit input, "x")
+  _ = input.release(key('S'), 0s)
   _ = input.tick(5s)
-  expect clear(edit input, editor, 5s) == [0] and input.is_down(key('B'))
+  expect clear(edit input, editor, 5s) == [1, 2, 4, 5] and input.is_down(key('B'))
   _ = input.release(key('B'), 6s)
   is_cleared_again = each(false, true)
-  if is_cleared_again { expect clear(edit input, editor, 6s) == [1] }
-  expect read_all(edit input, editor, 6s) == if is_cleared_again { "" } else { "-B" }
+  if is_cleared_again { expect clear(edit input, editor, 6s) == [3, 7] }
+  expect read_all(edit input, editor, 6s) == if is_cleared_again { "-S" } else { "+B-S-B" }
 }
 
 test "a key that another task saw go down is cleared, even if that task had the same slot" {

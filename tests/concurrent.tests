@@ -138,8 +138,8 @@ test "a typist, a slow reader and a host that clears act at once" {
         tasks.all(() => typist(), () => read_slowly(editor), () => clear_often(editor))
       expect (got + cleared).map(event => event.number).sorted() == [0, 1, 2, 3, 4, 5]
       expect got.map(event => event.number).is_sorted()
-      for press in got.filter(event => event.action is :press) {
-        expect got.any(event => event.control == press.control and event.action is :release)
+      for half in got {
+        expect got.any(event => event.control == half.control and event.action != half.action)
       }
     })
   }

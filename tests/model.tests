@@ -12,7 +12,6 @@ data Item {
   intent: Intent,
   owner: Task? = none,
   is_out: Bool = false,
-  is_read: Bool = false,
   backup: Backup = :absent,
 }
 
@@ -205,7 +204,6 @@ fn Model.read(edit self, task: Task, now: Duration) -> Outcome {
   if not @owes_answer(task) { @wake(task) }
   number = @items.find_where(item => item.owner == task and not item.is_out) else return :done
   @items[number].is_out = true
-  @items[number].is_read = true
   @items[number].backup = :kept
   copies = @copies(task)
   if copies.size > @tasks[task].limit { @items[copies[0].number].backup = :pushed_out }
@@ -270,15 +268,21 @@ fn Model.clear(edit self, task: Task, now: Duration) -> Outcome {
   is_awaited = @question is some(number) and @items[number].owner == task
   if @tasks[task].state is :responsive or is_awaited { fail Refusal.cannot_clear }
   @clock = max(@clock, now)
-  found = @unread(task).map(item => item.event).filter(event => not @would_stick_without(event))
+  held = @unread(task).map(item => item.event)
+  found = held.filter(event => @partner(event) is some(other) and held.has(other))
   for event in found { @items[event.number].is_out = true }
   @salvaged += found.size
   :cleared(task, found)
 }
 
-fn Model.would_stick_without(self, event: Event) -> Bool {
-  before = @items[..event.number].last_where(item => item.event.control == event.control)
-  event.action is :release and before?.is_read == true
+// The release of a press, or the press of a release.
+fn Model.partner(self, event: Event) -> Event? {
+  match event.action {
+    :press =>
+      @items[event.number + 1..].first_where(item => item.event.control == event.control)?.event
+    :release =>
+      @items[..event.number].last_where(item => item.event.control == event.control)?.event
+  }
 }
 
 // The driver is only asked for the time, and for which task or event a step means.

@@ -41,9 +41,9 @@ fn Ledger.receive(edit self, task: Task, event: Event) {
   expect event == @events[event.number]    // It's unchanged.
   expect @receivers[event.number] is none  // It comes out once.
 
-  // It comes out before the task's later events. Only a clear may pass it, and only a release.
+  // It comes out before the task's later events. Only a clear may pass it.
   for later in event.number..@events.size {
-    if @receivers[later] == task { expect @cleared.has(later) and event.action is :release }
+    if @receivers[later] == task { expect @cleared.has(later) }
   }
 
   @receivers[event.number] = task
