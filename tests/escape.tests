@@ -2,7 +2,7 @@
 
 import random
 import typeahead { Dispatcher, Intent, Settings, Task }
-import ./helpers { held_for, key, read_all, tap }
+import ./helpers { held_for, key, read_all, tap, type_text }
 
 // Taps a key until a press is refused, and returns what was typed.
 fn fill(edit input: Dispatcher, intent: Intent, now: Duration) -> Text {
@@ -106,6 +106,40 @@ test "the user can leave a task that's restarted again and again, and never read
 
   expect input.focus() == chat
   expect read_all(edit input, editor, 6s) == "+E-E"
+}
+
+// The editor has no copies, and has yet to read Enter and the 18 letters that fill its backlog.
+fn editor_with_full_backlog() -> (Dispatcher, Task, Task) {
+  var input = Dispatcher.new(Settings { pool_size: 40 })
+  (editor, chat) = (input.add_task(), input.add_task())
+  tap(edit input, 'E', :may_move_focus)
+  type_text(edit input, "a".repeat(18))
+  (input, editor, chat)
+}
+
+test "restarts don't keep me in a task when there's no room for my shortcut to wait" {
+  var (input, editor, chat) = editor_with_full_backlog()
+  for now in [1s, 2s, 3s, 4s] {
+    if now == 2s or now == 4s { input.restart(editor, now) }
+    _ = input.tick(now)
+    expect input.press(key('T'), now, :shortcut(chat)) fails :backlog_full
+  }
+
+  _ = input.tick(5s)
+  expect input.press(key('T'), 5s, :shortcut(chat)) == 38
+  expect input.focus() == chat and input.state(editor) == :hung
+  expect held_for(input, editor) == "+E-E" + "+a-a".repeat(18)
+}
+
+test "nor does a host that restarts a task as soon as it's hung" {
+  var (input, editor, chat) = editor_with_full_backlog()
+  _ = input.tick(5s)
+  input.restart(editor, 5s)
+  expect input.press(key('T'), 6s, :shortcut(chat)) fails :backlog_full
+  _ = input.tick(10s)
+  input.restart(editor, 10s)
+  expect input.press(key('T'), 10s, :shortcut(chat)) == 38
+  expect input.focus() == chat
 }
 
 // Has a task read its next event, if it has one.
