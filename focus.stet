@@ -159,6 +159,11 @@ spec fn Dispatcher.has_asked_to_leave(self) -> Bool {
   any entry in @pool.items[@ahead()] { leads_away(entry.intent, @focus()) }
 }
 
+// Whether such a shortcut is waiting, or found no room while the present question was open.
+spec fn Dispatcher.has_tried_to_leave(self) -> Bool {
+  @has_asked_to_leave() or (@is_asking and @refused_exit == @last_routed())
+}
+
 // Whether a task that's alive has an answer to give, and the user hasn't tried to leave it.
 spec fn Dispatcher.is_user_waiting(self) -> Bool {
   @is_asking and @tasks[@focused].state is not :ended and not @has_asked_to_leave()

@@ -46,6 +46,16 @@ pub fn Dispatcher.press(
     and target(intent, old @focused) != old @focused
   claim if is_escape and intent is :shortcut(task) { succeeds and @focus() == task }
 
+  // The harm: a try at leaving is forgotten, though the task that it leads to had room for it.
+  claim if makes_sense
+      and @settings.reserve_percent > 0
+      and intent is :shortcut(task)
+      and task.slot != old @focused
+      and old @pool.items[task.slot].size + old @controls_down + tap_size <= @max_backlog
+      and old @is_asking {
+    not @is_asking or @routed.size > old @routed.size or @has_tried_to_leave()
+  }
+
   // The harm: what's typed ahead goes to a task that was only slow, though the user never left it.
   claim if (old self).is_user_waiting() and not leads_away(intent, (old self).focus()) {
     @is_asking and @routed == old @routed

@@ -264,12 +264,17 @@ pub unique type Dispatcher {
   claim every pub method except [press, answer, restart, end_task] {
     if (old self).is_user_waiting() { @is_asking and @routed == old @routed }
   }
-  // Once the user has tried to leave a task, it gets no more time unless their input moves along.
+  // Once the user has tried to leave a task, that stands until the wait for its answer is over, and
+  // only reading its input gives it more time or ends its hang.
   claim every pub method {
-    if (old self).is_settled() and (old self).has_asked_to_leave() {
-      @routed.size > old @routed.size
-        or @delivered > old @delivered
-        or @tasks[@focused].since == old @tasks[@focused].since
+    if (old self).is_settled()
+        and (old self).has_tried_to_leave()
+        and @is_asking
+        and @routed.size == old @routed.size {
+      @has_tried_to_leave()
+        and (@pool.items[@focused].size < old @pool.items[@focused].size
+          or (@tasks[@focused].since == old @tasks[@focused].since
+            and (old @tasks[@focused].state is :responsive or @tasks[@focused].state is :hung)))
     }
   }
   // A `tick` is never skipped while the focused task's boost is due to change.

@@ -156,14 +156,10 @@ fn catch_up(edit input: Dispatcher, tasks: [Task], next: Task, now: Duration) {
 
 type SmallPool = Int where 4 <= it <= 24
 
-test "whatever was typed, the user can leave the one task that never reads" (
-  seed: u64,
-  pool_size: SmallPool,
-) {
-  var rng = random.new(seed), now = 0s
-  var input = Dispatcher.new(Settings { pool_size, reserve_percent: rng.below(49) + 1 })
+// Types, switches and answers at random among three tasks, of which the first never reads.
+fn type_at_random(edit rng: random.Rng, pool_size: SmallPool) -> (Dispatcher, [Task; 3], Duration) {
+  var input = Dispatcher.new(Settings { pool_size, reserve_percent: rng.below(49) + 1 }), now = 0s
   tasks = [input.add_task(), input.add_task(), input.add_task()]
-  (frozen, working) = (tasks[0], tasks[1..])
   for _ in 0..200 {
     (control, task) = (key('a' + u8(rng.below(3))), tasks[rng.below(3)])
     intents: [Intent; 3] = [:typing, :may_move_focus, :shortcut(task)]
@@ -172,7 +168,7 @@ test "whatever was typed, the user can leave the one task that never reads" (
         now += 5s
         _ = input.tick(now)
       }
-      1..=3 => run_once(edit input, working[rng.below(2)], task, now)
+      1..=3 => run_once(edit input, tasks[1 + rng.below(2)], task, now)
       _ if input.is_down(control) => _ = input.release(control, now, rng.below(4) == 0)
       else => _ = input.press(control, now, intents[rng.below(3)]) catch _ { continue }
     }
@@ -184,15 +180,48 @@ test "whatever was typed, the user can leave the one task that never reads" (
 
   // The others send the focus to the frozen task whenever they can, and it hangs each time.
   for _ in 0..pool_size {
-    catch_up(edit input, working, frozen, now)
+    catch_up(edit input, tasks[1..], tasks[0], now)
     now += 5s
     _ = input.tick(now)
   }
+
+  (input, tasks, now)
+}
+
+test "whatever was typed, the user can leave the one task that never reads" (
+  seed: u64,
+  pool_size: SmallPool,
+) {
+  var rng = random.new(seed)
+  var (input, tasks, now) = type_at_random(edit rng, pool_size)
+  (frozen, working) = (tasks[0], tasks[1..])
 
   // The first try may only free some releases.
   _ = input.press(key('T'), now, :shortcut(working[0])) catch _ {
     catch_up(edit input, working, frozen, now)
     input.press(key('T'), now, :shortcut(working[0]))
+  }
+
+  expect input.focus() == working[0]
+}
+
+test "however often that task is restarted, the user can leave it in seconds" (
+  seed: u64,
+  pool_size: SmallPool,
+) {
+  var rng = random.new(seed)
+  var (input, tasks, start) = type_at_random(edit rng, pool_size)
+  (frozen, working) = (tasks[0], tasks[1..])
+  chance = rng.below(4) + 1
+
+  // It has 5 s from the first try, and the try after that may only free some releases.
+  for second in 0..=6 {
+    now = start + second * 1s
+    if rng.below(4) < chance { input.restart(frozen, now) }
+    _ = input.tick(now)
+    if rng.below(4) < chance { input.restart(frozen, now) }
+    tap(edit input, 'T', :shortcut(working[0]), now) catch _ {}
+    catch_up(edit input, working, working[0], now)
   }
 
   expect input.focus() == working[0]
