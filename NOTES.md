@@ -13,7 +13,7 @@ None.
 5. A key never sticks. Its release is always accepted, and goes to the task that got its press. No
    task reads a release unless it was given that key's press.
 6. A hung task can't trap me. I can switch away, and what I typed is still there when it's back,
-   unless I clear it.
+   unless I clear it. Restarting a program that doesn't read, however often, never traps me in it.
 7. The dispatcher takes all of its memory at the start, and never allocates again.
 8. The task that I'm typing to is never starved for good, and a frozen one never keeps its boost for
    good.
@@ -49,8 +49,8 @@ None.
 - If the pool has under four slots to spare, a shortcut away from a hung task ends the wait for its
   answer even if the shortcut is refused, and even if that frees no release for another task.
 - A shortcut away that's refused with so little room, while input waits for an answer, counts as
-  waiting until that wait is over. That's only for whether a replay, or a restart that makes replays
-  due, is progress.
+  waiting until that wait is over, whether or not the task has copies or replays due. That's only
+  for whether a replay or a restart is progress.
 - A hung or ended task keeps the focus, and collects what's typed, until the user leaves it or
   another task's request is granted.
 - Only the focused task is boosted, while it has input to read or an answer to give and hasn't

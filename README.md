@@ -218,10 +218,10 @@ calls:
   every key is up. So this doesn't cover Alt+Tab once Alt has been accepted.
 - **A press is accepted if it leaves the pool's reserve free,** unless its key is already down,
   there's no task yet, or it's a shortcut to a task that has ended.
-- **A task can't stall a shortcut that was accepted** by polling, replaying or being restarted.
-  While a shortcut away from it is waiting, it only gets more time when an event is delivered or
-  routed. This doesn't cover a shortcut that's refused for lack of room. There, a task with no
-  copies that's restarted again and again does trap the user (see REVIEWS.md).
+- **A task can't stall a shortcut away from it** by polling, replaying or being restarted. Once the
+  user has tried one while input waits for that task's answer, only reading new input gives the task
+  more time or ends its hang, until that wait is over. Unless `reserve_percent` is 0, that goes for
+  a shortcut that's refused for lack of room too, if the task that it leads to had room for it.
 - **If the task that the user is waiting for makes no progress, it has the boost in turns.**
   - That's a live task with the focus, which has something to read or an answer to give, and which
     the user hasn't tried to leave.
@@ -251,7 +251,8 @@ These are **only tested**:
 - **The boost:** that a task starts with it, what `priority` adds for it, and that a slow task's
   text then arrives.
 - **Leaving when the pool is nearly full:** the size of the reserve, that a refused shortcut frees
-  the releases behind a hung task, and that the user can leave a task that crashes in its replay.
+  the releases behind a hung task, and that the user is then away in seconds from a task that keeps
+  crashing.
 - **Adding and ending tasks:** that `add_task` and `end_task` do so when they should, which limits
   on copies fit, and when a limit is free again.
 - **Recovery:** that salvage gives a task's copies before its unread input, an ended task's gap,

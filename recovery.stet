@@ -266,11 +266,10 @@ fn Dispatcher.note_progress(edit self, slot: TaskSlot) {
 }
 
 // Whether the user is trying to leave this task. A restart or a replay isn't progress then, or a
-// program that keeps crashing would never hang, and a shortcut would wait for ever. One that
-// crashes in its replay never makes room for a shortcut either, so there a refused one counts too.
+// program that keeps crashing would never hang, and a shortcut would wait for ever. It never makes
+// room for a shortcut either, so one that was refused for lack of room counts too.
 fn Dispatcher.is_being_left(self, slot: TaskSlot) -> Bool {
-  if slot != @focused or not @is_asking { return false }
-  @is_user_leaving() or (@refused_exit == @last_routed() and @copies.has_due(slot))
+  slot == @focused and @is_asking and (@is_user_leaving() or @refused_exit == @last_routed())
 }
 
 // Whether to stop waiting for the answer to the open question. A hang isn't reason enough, as the

@@ -315,7 +315,10 @@ fn Dispatcher.route_ahead(edit self, is_leaving: Bool = false) {
   claim if (old self).is_user_waiting() and not is_leaving { @is_asking and @routed == old @routed }
 
   claim if @routed.size == old @routed.size {
-    @focused == old @focused and identical(@tasks, old @tasks) and @pool.items == old @pool.items
+    @focused == old @focused
+      and identical(@tasks, old @tasks)
+      and @pool.items == old @pool.items
+      and (old @is_asking or not @is_asking)
   }
 
   claim if old @tasks[@focused].state is :hung and not (old self).is_user_leaving() {

@@ -128,7 +128,7 @@ fn Model.has_shortcut_away(self) -> Bool {
 
 fn Model.is_being_left(self, task: Task) -> Bool {
   was_refused = @question is some(number) and @refused_exits.has(number)
-  task == @focus and (@has_shortcut_away() or (was_refused and @next_replay(task) is not none))
+  task == @focus and (@has_shortcut_away() or was_refused)
 }
 
 fn Model.route(edit self, has_tried_to_leave: Bool = false) {

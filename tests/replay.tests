@@ -124,13 +124,13 @@ test "nor can it trap me when there's no room for my shortcut to wait" {
   expect input.focus() == chat
 }
 
-test "a refused shortcut doesn't take a restart's time from a task with no copies" {
+test "after a refused shortcut, a restart gives no more time to a task with no copies either" {
   var (input, editor) = editor_with_backlog(40, 0)
   chat = input.add_task()
   expect input.press(key('T'), 0s, :shortcut(chat)) fails :backlog_full
   input.restart(editor, 4s)
   _ = input.tick(5s)
-  expect input.state(editor) == :responsive
+  expect input.state(editor) == :hung
 }
 
 test "a task that wakes by itself gets no replay" {
