@@ -1,0 +1,45 @@
+import typeahead { Dispatcher, Task }
+
+const enter = 28
+
+data Chat { draft: Text = "", messages: List<Text> = [], through: Int = -1 }
+
+// One run of a chat program. `disk` stands for its file.
+fn run(edit input: Dispatcher, task: Task, edit disk: Chat, now: Duration) {
+  var chat = copy disk
+
+  // The last run may have crashed after it wrote and before it said so. This skips what's on disk.
+  input.save(task, chat.through, now)
+  while input.read(task, now) is some(delivery) {
+    event = delivery.event
+    chat.through = event.number
+    if event.action is :press and event.control == :key(enter) {
+      message = replace(edit chat.draft, "")
+      chat.messages.push(message)
+
+      // Write, save and only then send, or a replay of Enter could send it again.
+      disk = copy chat
+      input.save(task, chat.through, now)
+      Console.print("sent: {message}")
+    } else if event.action is :press and event.control is :key(code) and code < 128 {
+      chat.draft.push_char(Char(u8(code)))
+    }
+
+    if delivery.must_answer { input.answer(task, event.number, task, now) }
+  }
+
+  Console.print("draft: {chat.draft}")
+}
+
+fn main() {
+  var input = Dispatcher.new(), disk = Chat {}
+  task = input.add_task(copy_limit: 100)
+  for code in [u8('h'), 'i', enter, 'o', 'k'] {
+    _ = input.press(:key(code), 0s)
+    _ = input.release(:key(code), 0s)
+  }
+
+  run(edit input, task, edit disk, 1s)
+  input.restart(task, 2s)  // It crashed, with "ok" only in its memory.
+  run(edit input, task, edit disk, 2s)
+}
