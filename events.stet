@@ -14,7 +14,16 @@ pub type Control = key(KeyCode) | switch(u8)
 pub type Action = press | release
 
 // Accepted events are numbered from 0. Their order goes by that number, and never by their time.
-pub data Event { number: Size, time: Duration, control: Control, action: Action }
+pub data Event {
+  number: Size,
+  time: Duration,
+  control: Control,
+  action: Action,
+
+  // Whether it's the press of a shortcut, which a task shouldn't take for typing. It's false for
+  // that key's release.
+  is_shortcut: Bool = false,
+}
 
 // What a press may do to the focus. The host says which, since it knows the key map and the chords.
 //

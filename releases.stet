@@ -63,6 +63,7 @@ spec fn Dispatcher.can_accept(self, entry: Entry) -> Bool {
     and entry.event.time <= @clock
     and @focus() is not none
     and @is_well_formed(entry)
+    and entry.event.is_shortcut == (entry.intent is :shortcut(_))
     and @is_down(entry.event.control) == (entry.event.action is :release)
     and (entry.event.action is :release or @controls_down + tap_size <= @pool.free)
 }

@@ -159,6 +159,10 @@ pub unique type Dispatcher {
   claim @typed.size == @accepted and every number, entry in @typed { entry.event.number == number }
   claim @routed.size <= @typed.size and @pool.items[@tasks.size] == @typed[@routed.size..]
   claim every number, receipt in @routed { receipt.event == @typed[number].event }
+  // An event says that it's a shortcut's press just if it is one.
+  claim every entry in @typed {
+    entry.event.is_shortcut == (entry.event.action is :press and entry.intent is :shortcut(_))
+  }
   // What has come out at a task, followed by its mailbox, is exactly what was routed to it and
   // hasn't been cleared.
   claim every task: Task {

@@ -125,7 +125,8 @@ fn Driver.call(edit self, step: Step) -> Outcome {
 
 fn Driver.press(edit self, which: Which, intent: Intent) -> Outcome {
   number = @input.press(controls[which], @now, intent)
-  :accepted(Event { number, time: @now, control: controls[which], action: :press })
+  is_shortcut = intent is :shortcut(_)
+  :accepted(Event { number, time: @now, control: controls[which], action: :press, is_shortcut })
 }
 
 // A long run in which most calls are ones that a real host would make. Generated lists are short,

@@ -173,7 +173,8 @@ fn Model.press(edit self, control: Control, intent: Intent, now: Duration) -> Ou
     fail reason
   }
 
-  @accept(Event { number: @items.size, time: now, control, action: :press }, intent)
+  is_shortcut = intent is :shortcut(_)
+  @accept(Event { number: @items.size, time: now, control, action: :press, is_shortcut }, intent)
 }
 
 fn Model.check_room(self, target: Task, needed: Int, taken: Int) {

@@ -89,6 +89,9 @@ fn take_step(edit driver: Driver, edit ledger: Ledger, step: Step) {
   expect counts.accepted == ledger.events.size
   expect counts.waiting + counts.held == ledger.undelivered()
   expect counts.held == driver.tasks.sum(task => held_count(driver, task))
+  for task in driver.tasks {
+    driver.input.each_held(task, event => { expect event == ledger.events[event.number] })
+  }
 }
 
 // Lets go of every key, and has every task wake up and read to the end.
