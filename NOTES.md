@@ -24,10 +24,14 @@ None.
 11. Each event that's cleared is handed to the host once, and never reaches any task, even after a
     restart.
 12. Clearing one task never touches another task's input.
+13. A task can always tell a shortcut's press from typing.
 
 ## Other rules
 - The host says which events may move the focus. A shortcut is the user's own move, so it changes
   the focus even with input pending, at its place in the input.
+- A shortcut's press is marked `is_shortcut`, even if its task already had the focus. Its release
+  isn't, and nor is a modifier that was pressed for it. It's delivered, answered and copied like any
+  other focus event.
 - A release waits its turn like any other event. So a task has to answer for a press without seeing
   its release, and a control that acts when it's let go should mark the release instead.
 - A release can wait without limit behind another task's hang, until that task answers or the user

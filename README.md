@@ -62,7 +62,7 @@ the input that it may, Alt is refused, but the Tab after it is still accepted as
 |-|-|-|
 | Driver | `press(control, now, intent)` | Accepts a press. Its intent is `:typing`, `:may_move_focus` or `:shortcut(task)`. If there's no room it's refused, and nothing older is dropped. |
 | | `release(control, now)` | Accepts a release. Add `may_move_focus: true` for a switch that acts when it's let go. |
-| Task | `read(task, now)` | Delivers its next event. After a restart its copies come first, marked `is_replay`. |
+| Task | `read(task, now)` | Delivers its next event. After a restart its copies come first, marked `is_replay`. An event with `is_shortcut` is the press of a shortcut to this task, and isn't typing. |
 | | `save(task, through, now)` | Says that it has saved everything through that event number, and drops those copies. |
 | | `answer(task, number, next, now)` | Says who has the focus now. It's due after each delivery with `must_answer`, and gives that event's number. If input isn't waiting on that event, as when the task hung and the user left it, it's refused with `not_asked`, and the task should carry on. |
 | | `request_focus(task, now)` | Asks for the focus, as a pop-up does. |
@@ -96,7 +96,8 @@ fn run(edit input: Dispatcher, task: Task, edit disk: Chat, now: Duration) {
   while input.read(task, now) is some(delivery) {
     event = delivery.event
     chat.through = event.number
-    if event.action is :press and event.control == :key(enter) {
+    is_typed = event.action is :press and not event.is_shortcut
+    if is_typed and event.control == :key(enter) {
       message = replace(edit chat.draft, "")
       chat.messages.push(message)
 
@@ -104,7 +105,7 @@ fn run(edit input: Dispatcher, task: Task, edit disk: Chat, now: Duration) {
       disk = copy chat
       input.save(task, chat.through, now)
       Console.print("sent: {message}")
-    } else if event.action is :press and event.control is :key(code) and code < 128 {
+    } else if is_typed and event.control is :key(code) and code < 128 {
       chat.draft.push_char(Char(u8(code)))
     }
 
@@ -202,6 +203,8 @@ calls:
 - **A release goes to the task that got its press,** even if that task has ended. No task reads a
   release unless it has read that press, and a clear takes both or neither. A release is refused
   only if its key isn't down, however full the pool is.
+- **A task can tell a shortcut's press from typing.** An event has `is_shortcut` just if it's the
+  press of a shortcut, wherever it's read, replayed, shown or handed over.
 - **A background task can't take the focus while input is pending.**
   - Input is pending while an event is waiting, a key is down, an answer is due, input is held for
     the focused task, or a replay is due for that task or a responsive one.

@@ -25,9 +25,9 @@ pub fn Dispatcher.press(
   claim terminates
   claim if fails { @typed == old @typed }
   claim if succeeds {
-    @typed
-      == old @typed
-        + [Entry { event: Event { number: result, time: now, control, action: :press }, intent }]
+    is_shortcut = intent is :shortcut(_)
+    event = Event { number: result, time: now, control, action: :press, is_shortcut }
+    @typed == old @typed + [Entry { event, intent }]
   }
 
   // A press that makes sense is accepted, unless it would take the pool into its reserve.
@@ -77,7 +77,8 @@ pub fn Dispatcher.press(
   }
 
   spec before = self
-  event = Event { number: @accepted, time: now, control, action: :press }
+  is_shortcut = intent is :shortcut(_)
+  event = Event { number: @accepted, time: now, control, action: :press, is_shortcut }
   @accept(Entry { event, intent })
   proof shortcuts_join(before, self, (old self).focus(), old @routed.size)
   event.number

@@ -13,7 +13,8 @@ fn run(edit input: Dispatcher, task: Task, edit disk: Chat, now: Duration) {
   while input.read(task, now) is some(delivery) {
     event = delivery.event
     chat.through = event.number
-    if event.action is :press and event.control == :key(enter) {
+    is_typed = event.action is :press and not event.is_shortcut
+    if is_typed and event.control == :key(enter) {
       message = replace(edit chat.draft, "")
       chat.messages.push(message)
 
@@ -21,7 +22,7 @@ fn run(edit input: Dispatcher, task: Task, edit disk: Chat, now: Duration) {
       disk = copy chat
       input.save(task, chat.through, now)
       Console.print("sent: {message}")
-    } else if event.action is :press and event.control is :key(code) and code < 128 {
+    } else if is_typed and event.control is :key(code) and code < 128 {
       chat.draft.push_char(Char(u8(code)))
     }
 

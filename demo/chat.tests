@@ -31,3 +31,12 @@ test "the shortcut that takes me to the chat isn't in my draft" {
   input.restart(chat, 0s)
   expect printed_by_run(edit input, chat, edit disk) == "draft: hi\n"
 }
+
+test "nor is a shortcut to the chat when I'm already there" {
+  var input = Dispatcher.new(), disk = Chat {}
+  chat = input.add_task(copy_limit: 100)
+  type_text(edit input, "h")
+  tap(edit input, '2', :shortcut(chat))
+  type_text(edit input, "2")
+  expect printed_by_run(edit input, chat, edit disk) == "draft: h2\n"
+}

@@ -34,9 +34,8 @@ fn Story.type_slowly(edit self, text: Str) {
 fn letters(events: [Event]) -> Text {
   var text = ""
   for event in events {
-    if event.action is :press and event.control is :key(code) and code >= ' ' {
-      text.push_char(Char(u8(code)))
-    }
+    is_typed = event.action is :press and not event.is_shortcut
+    if is_typed and event.control is :key(code) and code >= ' ' { text.push_char(Char(u8(code))) }
   }
 
   text

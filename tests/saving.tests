@@ -22,7 +22,8 @@ fn World.run(edit self, edit input: Dispatcher, task: Task) -> Chat {
     event = delivery.event
     chat.through = event.number
     @step()
-    if event.action is :press and event.control == key('E') {
+    is_typed = event.action is :press and not event.is_shortcut
+    if is_typed and event.control == key('E') {
       message = replace(edit chat.draft, "")
       chat.messages.push(message)
       @disk = chat
@@ -31,7 +32,7 @@ fn World.run(edit self, edit input: Dispatcher, task: Task) -> Chat {
       @step()
       @sent.push(message)
       @step()
-    } else if event.action is :press and event.control is :key(code) {
+    } else if is_typed and event.control is :key(code) {
       chat.draft.push_char(Char(u8(code)))
     }
 
