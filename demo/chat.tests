@@ -40,3 +40,14 @@ test "nor is a shortcut to the chat when I'm already there" {
   type_text(edit input, "2")
   expect printed_by_run(edit input, chat, edit disk) == "draft: h2\n"
 }
+
+test "a sentence that's longer than the chat's limit on copies is sent whole after a restart" {
+  sentence = "Do not come to the lake at six today, we will meet you there."
+  var input = Dispatcher.new(), disk = Chat {}
+  chat = input.add_task(copy_limit: 100)
+  type_text(edit input, sentence)
+  expect printed_by_run(edit input, chat, edit disk) == "draft: {sentence}\n"
+  input.restart(chat, 0s)
+  tap(edit input, enter, :may_move_focus)
+  expect printed_by_run(edit input, chat, edit disk) == "sent: {sentence}\ndraft: \n"
+}
