@@ -1,6 +1,7 @@
 // chat.stet is the example in README.md, which hosts will copy.
 
 import system { FakeStdout }
+import typeahead { Settings }
 import ../tests/helpers { key, tap, type_text }
 
 const readme: [u8] = embed "../README.md"
@@ -50,4 +51,47 @@ test "a sentence that's longer than the chat's limit on copies is sent whole aft
   input.restart(chat, 0s)
   tap(edit input, enter, :may_move_focus)
   expect printed_by_run(edit input, chat, edit disk) == "sent: {sentence}\ndraft: \n"
+}
+
+// What I type during one run of the chat.
+data Stretch { letters: Letters, ends_with_enter: Bool }
+type Letters = Int where 0 <= it <= 130
+type Limit = Int where 0 <= it <= 100
+
+// Restarts the chat after each stretch, and checks what it prints until it gives a warning. Returns
+// whether it gave one.
+fn is_warned(limit: Limit, stretches: [Stretch]) -> Bool {
+  var input = Dispatcher.new(Settings { trace_size: 1 }), disk = Chat {}, draft = ""
+  chat = input.add_task(copy_limit: limit)
+  for stretch in stretches {
+    for _ in 0..stretch.letters {
+      letter = 'a' + u8(draft.size % 26)
+      tap(edit input, letter, :typing)
+      draft.push_char(Char(letter))
+    }
+
+    var expected = ""
+    if stretch.ends_with_enter {
+      tap(edit input, enter, :may_move_focus)
+      expected = "sent: {replace(edit draft, "")}\n"
+    }
+
+    printed = printed_by_run(edit input, chat, edit disk)
+    if printed.starts_with("warning: ") { return true }
+    expect printed == "{expected}draft: {draft}\n"
+    input.restart(chat, 0s)
+  }
+
+  false
+}
+
+test "the chat loses nothing, however much I type between restarts" (stretches: List<Stretch>) {
+  expect not is_warned(100, stretches)
+}
+
+test "with too few copies, it warns me before it shows or sends anything wrong" (
+  limit: Limit,
+  stretches: List<Stretch>,
+) {
+  _ = is_warned(limit, stretches)
 }
