@@ -78,21 +78,34 @@ the input that it may, Alt is refused, but the Tab after it is still accepted as
 ## How a task saves
 A task writes its state and the number of the last event that's in it to disk, in one atomic write,
 and then calls `save`. Each run begins by calling `save` with the number that's on disk. It handles
-a replay like any other event.
+a replay like any other event. The chat below is in demo/chat.stet.
 
 ```stet
 import you/typeahead { Dispatcher, Task }
 
 const enter = 28
+const copy_limit = 100
 
 data Chat { draft: Text = "", messages: List<Text> = [], through: Int = -1 }
 
-// One run of a chat program. `disk` stands for its file.
+// `disk` stands for the chat's file.
+fn write_and_save(edit input: Dispatcher, task: Task, chat: Chat, edit disk: Chat, now: Duration) {
+  disk = copy chat
+  input.save(task, chat.through, now)
+}
+
+// One run of a chat program.
 fn run(edit input: Dispatcher, task: Task, edit disk: Chat, now: Duration) {
   var chat = copy disk
 
   // The last run may have crashed after it wrote and before it said so. This skips what's on disk.
   input.save(task, chat.through, now)
+
+  // Look before reading, since a later save would close the gap.
+  if input.has_gap(task) {
+    Console.print("warning: some of what you typed was lost in a crash")
+  }
+
   while input.read(task, now) is some(delivery) {
     event = delivery.event
     chat.through = event.number
@@ -102,11 +115,15 @@ fn run(edit input: Dispatcher, task: Task, edit disk: Chat, now: Duration) {
       chat.messages.push(message)
 
       // Write, save and only then send, or a replay of Enter could send it again.
-      disk = copy chat
-      input.save(task, chat.through, now)
+      write_and_save(edit input, task, chat, edit disk, now)
       Console.print("sent: {message}")
     } else if is_typed and event.control is :key(code) and code < 128 {
       chat.draft.push_char(Char(u8(code)))
+    }
+
+    // Save well before a copy is pushed out. Each event that's unsaved adds at least 1 to this.
+    if chat.through - disk.through >= copy_limit / 2 {
+      write_and_save(edit input, task, chat, edit disk, now)
     }
 
     if delivery.must_answer { input.answer(task, event.number, task, now) }
@@ -117,7 +134,7 @@ fn run(edit input: Dispatcher, task: Task, edit disk: Chat, now: Duration) {
 
 fn main() {
   var input = Dispatcher.new(), disk = Chat {}
-  task = input.add_task(copy_limit: 100)
+  task = input.add_task(copy_limit: copy_limit)
   for code in [u8('h'), 'i', enter, 'o', 'k'] {
     _ = input.press(:key(code), 0s)
     _ = input.release(:key(code), 0s)
@@ -139,7 +156,7 @@ draft: ok
 - Each dispatcher numbers its events from 0. So set `through` on disk back to -1 when the task is
   first added, as after a boot, or an old number would drop copies that were never saved.
 - A letter is two events. Save before the limit is reached, and after a restart tell the user if
-  `has_gap` is true, since the start of what wasn't saved is then missing.
+  `has_gap` is true all the same, since the start of what wasn't saved is then missing.
 
 ## Limits that a host should know
 - A release can wait behind another task's hang, so a task should auto-repeat a key only while it
@@ -259,7 +276,8 @@ These are **only tested**:
 - **Adding and ending tasks:** that `add_task` and `end_task` do so when they should, which limits
   on copies fit, and when a limit is free again.
 - **Recovery:** that salvage gives a task's copies before its unread input, an ended task's gap,
-  which reason a refused clear gives, and that the way of saving above doubles nothing.
+  which reason a refused clear gives, and that the chat above loses and doubles nothing, or
+  warns if it's given too few copies.
 - How long the quiet time lasts at most, the trace, and the simulation.
 
 The tests check the rules from outside on generated calls, and compare the dispatcher with a plain

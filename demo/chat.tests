@@ -86,7 +86,7 @@ fn is_warned(limit: Limit, stretches: [Stretch]) -> Bool {
 }
 
 test "the chat loses nothing, however much I type between restarts" (stretches: List<Stretch>) {
-  expect not is_warned(100, stretches)
+  expect not is_warned(copy_limit, stretches)
 }
 
 test "with too few copies, it warns me before it shows or sends anything wrong" (

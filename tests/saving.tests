@@ -3,6 +3,9 @@
 import typeahead { Dispatcher, Task }
 import ./helpers { key, tap }
 
+// This is less than a message takes, so the task has to save in the middle of one.
+const copy_limit = 6
+
 data Chat { draft: Text = "", messages: List<Text> = [], through: Int = -1 }
 data Crash {}
 
@@ -14,10 +17,18 @@ fn World.step(edit self) {
   @steps_left -= 1
 }
 
+fn World.write_and_save(edit self, edit input: Dispatcher, task: Task, chat: Chat) {
+  @disk = chat
+  @step()
+  input.save(task, chat.through, 0s)
+  @step()
+}
+
 fn World.run(edit self, edit input: Dispatcher, task: Task) -> Chat {
   var chat = copy @disk
   @step()
   input.save(task, chat.through, 0s)
+  expect not input.has_gap(task)
   while input.read(task, 0s) is some(delivery) {
     event = delivery.event
     chat.through = event.number
@@ -26,16 +37,14 @@ fn World.run(edit self, edit input: Dispatcher, task: Task) -> Chat {
     if is_typed and event.control == key('E') {
       message = replace(edit chat.draft, "")
       chat.messages.push(message)
-      @disk = chat
-      @step()
-      input.save(task, chat.through, 0s)
-      @step()
+      @write_and_save(edit input, task, chat)
       @sent.push(message)
       @step()
     } else if is_typed and event.control is :key(code) {
       chat.draft.push_char(Char(u8(code)))
     }
 
+    if chat.through - @disk.through >= copy_limit / 2 { @write_and_save(edit input, task, chat) }
     if delivery.must_answer { input.answer(task, event.number, task, 0s) }
   }
 
@@ -48,8 +57,8 @@ test "however it crashes, my text isn't lost or doubled, and nothing is sent twi
   runs: List<Steps>,
 ) {
   var input = Dispatcher.new(), world = World {}
-  task = input.add_task(copy_limit: 100)
-  for letter in "hiEyoEok".bytes {
+  task = input.add_task(copy_limit: copy_limit)
+  for letter in "hiEgoodbyeEok".bytes {
     tap(edit input, letter, if letter == 'E' { :may_move_focus } else { :typing })
   }
 
@@ -61,7 +70,7 @@ test "however it crashes, my text isn't lost or doubled, and nothing is sent twi
 
   world.steps_left = 100
   chat = world.run(edit input, task)
-  expect chat.messages == ["hi", "yo"] and chat.draft == "ok"
+  expect chat.messages == ["hi", "goodbye"] and chat.draft == "ok"
 
   // A crash just before a message is sent leaves it on disk, unsent.
   expect world.sent == chat.messages.filter(message => world.sent.has(message))
