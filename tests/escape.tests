@@ -61,6 +61,27 @@ test "what's typed ahead can't give the reserve to a task that then hangs" {
   escape_to(edit input, chat, 10s)
 }
 
+test "what's typed ahead leaves room for a shortcut while Shift stays down" {
+  var input = Dispatcher.new(Settings { pool_size: 40 })
+  (editor, chat) = (input.add_task(), input.add_task())
+  type_text(edit input, "a")
+  tap(edit input, 'T', :shortcut(chat))
+  expect read_all(edit input, chat) == "+T"
+  input.answer(chat, 2, chat, 0s)
+  expect read_all(edit input, chat) == "-T"
+  _ = input.press(key('S'), 0s)
+  tap(edit input, 'E', :may_move_focus)
+  expect read_all(edit input, chat) == "+S+E"
+  type_text(edit input, "a".repeat(17))
+  expect input.press(key('a'), 0s) fails :backlog_full
+
+  input.answer(chat, 5, editor, 0s)
+  expect read_all(edit input, chat) == "-E"
+  _ = input.tick(5s)
+  expect input.press(key('T'), 5s, :shortcut(chat)) == 41
+  expect input.focus() == chat and held_for(input, editor) == "+a-a".repeat(18)
+}
+
 test "shortcuts that wait can't give the reserve to a task that then hangs" {
   var input = Dispatcher.new(Settings { pool_size: each(16, 4096) })
   (chat, editor) = (input.add_task(), input.add_task())
