@@ -82,6 +82,35 @@ test "what's typed ahead leaves room for a shortcut while Shift stays down" {
   expect input.focus() == chat and held_for(input, editor) == "+a-a".repeat(18)
 }
 
+type RoomyPool = Int where 32 <= it <= 80
+type Few = Int where 0 <= it <= 3
+
+fn hold_down(edit input: Dispatcher, keys: Str) {
+  for letter in keys.bytes { _ = input.press(key(letter), 0s) }
+}
+
+test "that room is there whichever keys stay down, and whichever task has them" (
+  pool_size: RoomyPool,
+  letters: Few,
+  down_in_editor: Few,
+  down_in_chat: Few,
+  down_ahead: Few,
+) {
+  var input = Dispatcher.new(Settings { pool_size })
+  (editor, chat) = (input.add_task(), input.add_task())
+  type_text(edit input, "a".repeat(letters))
+  hold_down(edit input, "123"[..down_in_editor])
+  escape_to(edit input, chat, 0s)
+  hold_down(edit input, "456"[..down_in_chat])
+  _ = read_all(edit input, chat)
+  question = ask(edit input, chat, 0s)
+  hold_down(edit input, "789"[..down_ahead])
+  _ = fill(edit input, :typing, 0s)
+  input.answer(chat, question, editor, 0s)
+  _ = input.tick(5s)
+  escape_to(edit input, chat, 5s)
+}
+
 test "shortcuts that wait can't give the reserve to a task that then hangs" {
   var input = Dispatcher.new(Settings { pool_size: each(16, 4096) })
   (chat, editor) = (input.add_task(), input.add_task())
@@ -177,10 +206,12 @@ fn catch_up(edit input: Dispatcher, tasks: [Task], next: Task, now: Duration) {
 
 type SmallPool = Int where 4 <= it <= 24
 
-// Types, switches and answers at random among three tasks, of which the first never reads.
+// Types, switches and answers at random among three tasks, of which the first never reads. It lets
+// go of the key that was pressed last, and the others may stay down.
 fn type_at_random(edit rng: random.Rng, pool_size: SmallPool) -> (Dispatcher, [Task; 3], Duration) {
   var input = Dispatcher.new(Settings { pool_size, reserve_percent: rng.below(49) + 1 }), now = 0s
   tasks = [input.add_task(), input.add_task(), input.add_task()]
+  var last_pressed = key('a')
   for _ in 0..200 {
     (control, task) = (key('a' + u8(rng.below(3))), tasks[rng.below(3)])
     intents: [Intent; 3] = [:typing, :may_move_focus, :shortcut(task)]
@@ -191,12 +222,16 @@ fn type_at_random(edit rng: random.Rng, pool_size: SmallPool) -> (Dispatcher, [T
       }
       1..=3 => run_once(edit input, tasks[1 + rng.below(2)], task, now)
       _ if input.is_down(control) => _ = input.release(control, now, rng.below(4) == 0)
-      else => _ = input.press(control, now, intents[rng.below(3)]) catch _ { continue }
+      else => {
+        _ = input.press(control, now, intents[rng.below(3)]) catch _ { continue }
+        last_pressed = control
+      }
     }
   }
 
   for letter in "abc".bytes {
-    if input.is_down(key(letter)) { _ = input.release(key(letter), now) }
+    lets_go = key(letter) == last_pressed or rng.below(3) == 0
+    if lets_go and input.is_down(key(letter)) { _ = input.release(key(letter), now) }
   }
 
   // The others send the focus to the frozen task whenever they can, and it hangs each time.
