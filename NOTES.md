@@ -71,7 +71,9 @@ None.
   from one hung task. If two that aren't reading fill the pool, the user can't leave until the host
   restarts or ends one.
 - A press that has to wait for an answer is refused if, should all that's typed ahead go to one
-  task, there would be no room left for a shortcut.
+  task and the keys that are down stay down, there would be no room left for a shortcut.
+- Where a key that's down still leaves no room for a shortcut, as the very key that moved the focus
+  may, rule 6 holds once it's let go.
 - A pool with a reserve needs at least four slots. A `reserve_percent` of 0 gives up rule 6.
 - An ended task counts toward `max_tasks` until it has lost the focus, its keys are up, no shortcut
   to it is waiting and its copies and input are salvaged.

@@ -164,6 +164,9 @@ draft: ok
 - A shortcut waits its turn behind a task that's slow but not hung.
 - Two tasks that aren't reading can fill the pool, and a shortcut back to a task with a full backlog
   is refused, until one of them reads again, is cleared, or is ended and salvaged.
+- Typing ahead leaves room for a shortcut even if the keys that are down stay down. But a key that's
+  down keeps a slot for its release, and may still leave no room, as the very key that moved the
+  focus may. Letting go of it is then the way out.
 - A replay may crash the program again. The user can still leave it, but each restart gives it the
   boost if it has the focus, and holds off requests for the focus. So after a few tries, end the
   task and salvage its copies.
@@ -234,8 +237,9 @@ calls:
 - **Input waits for an answer, and for nothing else.** While a task owes one, nothing is routed
   until it answers, is restarted or ends, or the user presses a shortcut to another task.
 - **The user can leave one hung task,** unless `reserve_percent` is 0. A shortcut from it to another
-  live task is accepted, and moves the focus at once, if no other task has input waiting or held and
-  every key is up. So this doesn't cover Alt+Tab once Alt has been accepted.
+  live task is accepted, and moves the focus at once, if no other task has input waiting or held.
+  Keys may stay down, with two exceptions: the key that was pressed last is still down in another
+  task, or so many are down that their releases and the shortcut would reach into the reserve.
 - **A press is accepted if it leaves the pool's reserve free,** unless its key is already down,
   there's no task yet, or it's a shortcut to a task that has ended.
 - **A task can't stall a shortcut away from it** by polling, replaying or being restarted. Once the

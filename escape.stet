@@ -12,7 +12,7 @@ fn Dispatcher.is_nearly_full(self) -> Bool {
 
 // Whether a press that has to wait could leave no room for a shortcut. At worst, all that's typed
 // ahead goes to the task that has the most already, and that task hangs. The user then has the free
-// slots, and those that the other tasks give back by reading.
+// slots, and those that the other tasks give back by reading, even if no key is let go.
 fn Dispatcher.could_trap(self) -> Bool {
   claim result == (@must_wait() and not @can_spare_a_tap(none))
   claim if result { @is_nearly_full() }
@@ -22,7 +22,8 @@ fn Dispatcher.could_trap(self) -> Bool {
   for slot in 0..@tasks.size {
     invariant 0 <= largest <= total <= slot * (1 << 34)
     invariant total
-      == @pool.items[..slot].sum(items => items.size) + @tasks[..slot].sum(task => task.expected())
+      == @pool.items[..slot].sum(items => items.size)
+        + @tasks[..slot].sum(task => task.on_the_way())
     invariant every done in 0..slot { @share(done) <= largest }
     invariant largest == 0 or any done in 0..slot { @share(done) == largest }
 
@@ -33,12 +34,13 @@ fn Dispatcher.could_trap(self) -> Bool {
   @pool.free + total - largest < @controls_down + 2 * tap_size
 }
 
-// The slots, taken or promised, whose events are sure to go to this task.
+// The slots that this task can give back by reading. That leaves out the one that's promised to the
+// release of a key that's down, since the key may stay down.
 fn Dispatcher.share(self, slot: Size) -> Int {
   proved require slot < @tasks.size
   claim 0 <= result <= 1 << 34
 
-  Int(@pool.size(slot)) + @tasks[slot].expected()
+  Int(@pool.size(slot)) + @tasks[slot].on_the_way()
 }
 
 // Whether this press is a try at leaving a hung task, and may find no room. The task then loses its
@@ -58,13 +60,13 @@ fn Dispatcher.is_tight_exit(self, control: Control, intent: Intent) -> Bool {
 }
 
 // How many slots would be free for new presses if every task but this one read all that's sure to
-// go to it.
+// go to it, and no key were let go.
 spec fn Dispatcher.room_without(self, slot: Int) -> Int {
   require 0 <= slot < @tasks.size < @pool.items.size
 
   unread = @settings.pool_size - @pool.free - @pool.items[@tasks.size].size
-  shares = unread + @tasks.sum(task => task.expected())
-  @pool.free - @controls_down + shares - @pool.items[slot].size - @tasks[slot].expected()
+  shares = unread + @tasks.sum(task => task.on_the_way())
+  @pool.free - @controls_down + shares - @pool.items[slot].size - @tasks[slot].on_the_way()
 }
 
 // Whether there would still be room for a shortcut if this task, or with none any task, got one
@@ -75,14 +77,30 @@ spec fn Dispatcher.can_spare_a_tap(self, receiver: TaskSlot?) -> Bool {
   }
 }
 
-// Whether the focused task is hung, every key is up, and no other task has input coming to it.
+// Whether the key that was pressed last is still down, in some task other than this one. It may be
+// the shortcut that took the last room, and letting go of it gives that room back.
+spec fn Dispatcher.is_last_key_down_elsewhere(self, slot: Int) -> Bool {
+  last = last_pressed(@typed) else return false
+  control = @controls[last.index()]
+  control.is_down and control.events_ahead == 0 and control.receiver is some(to) and to != slot
+}
+
+spec fn last_pressed(entries: [Entry]) -> Control? {
+  last = entries.last() else return none
+  if last.event.action is :press { return last.event.control }
+  last_pressed(entries[..entries.size - 1])
+}
+
+// Whether the focused task is hung, no other task has input coming to it, and the keys that are
+// down are ones that may stay down.
 spec fn Dispatcher.is_stuck_only_on_focus(self) -> Bool {
   @settings.reserve_percent > 0
     and @is_settled()
     and @tasks[@focused].state is :hung
-    and @controls_down == 0
+    and @controls_down + tap_size <= @max_backlog
+    and not @is_last_key_down_elsewhere(@focused)
     and every slot, task in @tasks {
-      slot == @focused or (@pool.items[slot].size == 0 and task.expected() == 0)
+      slot == @focused or (@pool.items[slot].size == 0 and task.on_the_way() == 0)
     }
 }
 

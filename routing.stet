@@ -12,6 +12,9 @@ type ControlState {
 
   // The number of its newest event that has been routed, if any has.
   last_routed: Size = 0,
+
+  // How many of its events are waiting in `ahead`.
+  events_ahead: u32 = 0,
 }
 
 // Accepts a press, and returns the event's number. Nothing is ever dropped to make room for it.
@@ -62,7 +65,10 @@ pub fn Dispatcher.press(
   }
 
   @set_clock(now)
-  prove if is_escape { not @is_user_leaving() and @pool.free >= tap_size }
+  prove if is_escape {
+    not @is_user_leaving() and @pool.free >= @controls_down + tap_size
+  }
+
   if @is_tight_escape(control, intent) { @route_ahead(is_leaving: true) }
   prove if is_escape {
     @pool.items[target(intent, @focused)].size == 0
@@ -285,9 +291,33 @@ inline fn Dispatcher.store(edit self, entry: Entry, receiver: TaskSlot?) {
     pair_up(edit @controls[index], edit @tasks[slot], slot, entry.event)
   } else {
     @pool.push(@tasks.size, entry)
+    if @controls[index].events_ahead == 0 and @controls[index].receiver is some(slot) {
+      @tasks[slot].releases_ahead += 1
+    }
+
+    @controls[index].events_ahead += 1
     if entry.intent is :shortcut(task) {
       @shortcuts_ahead += 1
       @tasks[task.slot].shortcuts_ahead += 1
+    }
+  }
+
+  prove every slot in 0..@tasks.size {
+    @room_without(slot)
+      >= (old self).room_without(slot) - if action is :press { tap_size } else { 0 }
+  }
+
+  prove every slot in 0..@tasks.size {
+    if action is :press and receiver is some(to) and to != slot {
+      (old self).room_without(slot) >= tap_size
+        and @room_without(slot) == (old self).room_without(slot) - 1
+        and @is_last_key_down_elsewhere(slot)
+    }
+  }
+
+  prove every slot in 0..@tasks.size {
+    if action is :release and (old self).is_last_key_down_elsewhere(slot) {
+      @is_last_key_down_elsewhere(slot) or @room_without(slot) > (old self).room_without(slot)
     }
   }
 }
@@ -365,10 +395,18 @@ fn Dispatcher.route_ahead(edit self, is_leaving: Bool = false) {
 inline fn Dispatcher.forward(edit self, entry: Entry, slot: TaskSlot) {
   proved require @typed.get(@routed.size) == entry and @is_receiver(entry, slot)
   claim @routed == old @routed + [receipt(@tasks, slot, entry)]
+  claim @pool.items[@tasks.size].size < (old @pool.items)[@tasks.size].size
 
   @pool.move_first(@ahead(), slot)
   @routed = proof_only(@routed + [receipt(@tasks, slot, entry)])
-  pair_up(edit @controls[entry.event.control.index()], edit @tasks[slot], slot, entry.event)
+  index = entry.event.control.index()
+  pair_up(edit @controls[index], edit @tasks[slot], slot, entry.event)
+  @controls[index].events_ahead -= 1
+  match entry.event.action {
+    :press => if @controls[index].events_ahead > 0 { @tasks[slot].releases_ahead += 1 }
+    :release => @tasks[slot].releases_ahead -= 1
+  }
+
   if entry.intent is :shortcut(_) {
     @shortcuts_ahead -= 1
     @tasks[slot].shortcuts_ahead -= 1
@@ -382,7 +420,7 @@ inline fn Dispatcher.route(edit self, entry: Entry) -> TaskSlot {
   proved require entry.event.action is :press
     or @controls[entry.event.control.index()].receiver is not none
   claim @is_receiver(entry, result)
-  claim @tasks.map(task => task.expected()) == (old @tasks).map(task => task.expected())
+  claim @tasks.map(task => task.on_the_way()) == (old @tasks).map(task => task.on_the_way())
   claim @focus() == if entry.intent is :shortcut(task) { task } else { (old self).focus() }
   claim if (old self).is_check_in_time() {
     @is_check_in_time()

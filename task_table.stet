@@ -26,9 +26,15 @@ type TaskRecord {
   // How many releases and shortcuts are meant for it, but haven't been routed yet.
   releases_owed: Size = 0,
   shortcuts_ahead: Size = 0,
+
+  // How many of those releases have been accepted. The others are of keys that are still down.
+  releases_ahead: Size = 0,
 }
 
 fn TaskRecord.expected(self) -> Int { Int(@releases_owed) + @shortcuts_ahead }
+
+// How many of the events in `ahead` are sure to go to this task.
+fn TaskRecord.on_the_way(self) -> Int { Int(@releases_ahead) + @shortcuts_ahead }
 
 // Adds a task. A higher priority is more urgent. The first task starts with the focus.
 // `copy_limit` is how many of the events that it has read are kept, in case it crashes. Leave it at

@@ -228,6 +228,16 @@ pub unique type Dispatcher {
       == @pool.items[@tasks.size].count(entry => entry.intent is :shortcut(to) and to.slot == slot)
   }
   claim @shortcuts_ahead == @pool.items[@tasks.size].count(entry => entry.intent is :shortcut(_))
+  // So do these, which say how much room a task can give back.
+  claim every control: Control {
+    @controls[control.index()].events_ahead
+      == @pool.items[@tasks.size].count(entry => entry.event.control == control)
+  }
+  claim every slot, record in @tasks {
+    record.releases_ahead == @controls.count(
+      control => control.receiver is some(to) and to == slot and control.events_ahead > 0
+    )
+  }
   // Only the user's own focus event opens a question, and only for the task that has the focus.
   claim if @is_asking {
     @routed.last() is some(last)
@@ -243,11 +253,13 @@ pub unique type Dispatcher {
   // Nothing that `tick` has to do is ever more than `patience` away.
   claim @clock >= 0s and every record in @tasks { record.since <= @clock }
   claim @next_check <= @clock + @settings.patience and @turn.end <= @clock + @settings.patience
-  // Whichever task hangs, the others can give back enough of the pool for a shortcut.
+  // Whichever task hangs, the others can give back enough of the pool for a shortcut. At most,
+  // the user has to let go of the key that they pressed last.
   claim @max_backlog == @settings.pool_size - @settings.reserve()
   claim @pool.capacity() == @settings.pool_size
-  claim @settings.reserve_percent == 0
-    or every slot in 0..@tasks.size { @room_without(slot) >= tap_size }
+  claim @settings.reserve_percent == 0 or every slot in 0..@tasks.size {
+    @room_without(slot) >= if @is_last_key_down_elsewhere(slot) { tap_size - 1 } else { tap_size }
+  }
   // Apart from an answer or a request, only the user's shortcuts move the focus.
   claim every pub method except [add_task, answer, request_focus] {
     @follows_shortcuts((old self).focus(), old @routed.size)

@@ -111,6 +111,20 @@ test "that room is there whichever keys stay down, and whichever task has them" 
   escape_to(edit input, chat, 5s)
 }
 
+test "if the key that moved the focus took the last room, letting go of it is the way out" {
+  var input = Dispatcher.new(Settings { pool_size: 40 })
+  (editor, chat) = (input.add_task(), input.add_task())
+  _ = fill(edit input, :typing, 0s)
+  question = input.press(:switch(0), 0s, :shortcut(chat))
+  expect read_all(edit input, chat) == "+0"
+  input.answer(chat, question, editor, 0s)
+  _ = input.tick(5s)
+  expect input.press(key('T'), 5s, :shortcut(chat)) fails :pool_full
+  _ = input.release(:switch(0), 5s)
+  expect read_all(edit input, chat, 5s) == "-0"
+  escape_to(edit input, chat, 5s)
+}
+
 test "shortcuts that wait can't give the reserve to a task that then hangs" {
   var input = Dispatcher.new(Settings { pool_size: each(16, 4096) })
   (chat, editor) = (input.add_task(), input.add_task())
@@ -125,19 +139,19 @@ test "a shortcut that finds no room frees the releases that are stuck behind a h
   var input = Dispatcher.new(Settings { pool_size: 8 })
   (editor, chat) = (input.add_task(), input.add_task())
   tap(edit input, 'a', :typing)
-  tap(edit input, 'b', :typing)
   _ = input.press(key('T'), 0s, :shortcut(chat))
   expect read_all(edit input, chat) == "+T"
   tap(edit input, 'E', :may_move_focus)
   _ = input.release(key('T'), 0s)
-  input.answer(chat, 4, editor, 0s)
+  tap(edit input, 'b', :typing)
+  input.answer(chat, 2, editor, 0s)
   _ = input.tick(5s)
-  expect held_for(input, editor) == "+a-a+b-b+E-E-T"
+  expect held_for(input, editor) == "+a-a+E-E-T+b-b"
 
   expect input.press(key('T'), 5s, :shortcut(chat)) fails :pool_full
   expect read_all(edit input, chat, 5s) == "-T"
   escape_to(edit input, chat, 5s)
-  expect read_all(edit input, editor, 5s) == "+a-a+b-b+E-E"
+  expect read_all(edit input, editor, 5s) == "+a-a+E-E+b-b"
 }
 
 test "the user can leave a task that's restarted again and again, and never reads" {

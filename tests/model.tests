@@ -89,12 +89,16 @@ fn Model.is_kept(self, task: Task) -> Bool {
     or @items.any(item => item.owner is none and item.intent == :shortcut(task))
 }
 
-// A task's unread input, the releases that it's owed and the shortcuts to it that are waiting.
+// A task's unread input, and the releases and shortcuts that are waiting and sure to go to it. A
+// key that's down counts for nothing, as it may stay down.
 fn Model.share(self, task: Task) -> Int {
-  routed = @items.filter(item => item.owner == task)
-  routed.count(item => not item.is_out)
-    + routed.sum(item => if item.event.action is :press { 1 } else { -1 })
-    + @items.count(item => item.owner is none and item.intent == :shortcut(task))
+  @items.count(item => if item.owner is some(owner) {
+    owner == task and not item.is_out
+  } else if item.event.action is :release {
+    @partner(item.event) is some(press) and @items[press.number].owner == task
+  } else {
+    item.intent == :shortcut(task)
+  })
 }
 
 fn Model.check_alive(self, task: Task) {
