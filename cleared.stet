@@ -22,10 +22,8 @@ pub proof fn a_read_release_follows_a_read_press(input: Dispatcher, at: Size) {
   events_keep_their_numbers(input.routed, input.cleared, release.task)
   events_are_the_tasks(input.came_out, release.task)
   prove events_for(input.came_out, release.task).has(input.routed[press].event)
-  prove input.came_out.has(input.routed[press])
   spec earlier = input.came_out.find(input.routed[press]) else never
   if at < earlier { comes_out_once_and_in_order(input, at, earlier) }
-  prove earlier < at
 }
 
 // The harm: a task reads a press, and its release is cleared.
@@ -173,7 +171,6 @@ proof fn taken_together(input: Dispatcher, task: Task, press: Size, release: Siz
     spec first = held.find_where(
       entry => entry.event.control == held[at].event.control and entry.event.action is :press
     ) else never
-    prove first < at
     is_further_on(input, task, first, press)
   }
 }
@@ -197,7 +194,6 @@ proof fn paired_presses_are_not_last(input: Dispatcher, task: Task) {
       a_press_is_followed_by_its_release(input, number, release)
       a_release_follows_its_press(input, number, release)
       is_further_on(input, task, at, release)
-      prove is_paired(held, at)
     }
   }
 }
@@ -231,7 +227,6 @@ proof fn is_further_on(input: Dispatcher, task: Task, from: Size, number: Size) 
   the_rest_are_meant(input.routed, input.cleared, task)
   spec seen = events_for(input.came_out, task)
   spec all = meant_for(input.routed, input.cleared, task)
-  prove all[seen.size + from] == held[from].event
   spec found = (all.find(input.routed[number].event) else never) - seen.size
   prove from <= found and held[found].event == input.routed[number].event
 }
