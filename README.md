@@ -239,7 +239,7 @@ calls:
 - **The user can leave one hung task,** unless `reserve_percent` is 0. A shortcut from it to another
   live task is accepted, and moves the focus at once, if no other task has input waiting or held.
   Keys may stay down, with two exceptions: the key that was pressed last is still down in another
-  task, or so many are down that their releases and the shortcut would reach into the reserve.
+  task, or so many are down that their releases and the shortcut alone would reach into the reserve.
 - **A press is accepted if it leaves the pool's reserve free,** unless its key is already down,
   there's no task yet, or it's a shortcut to a task that has ended.
 - **A task can't stall a shortcut away from it** by polling, replaying or being restarted. Once the

@@ -302,11 +302,13 @@ inline fn Dispatcher.store(edit self, entry: Entry, receiver: TaskSlot?) {
     }
   }
 
+  // Only a press takes room from a shortcut, and at most a tap's worth.
   prove every slot in 0..@tasks.size {
     @room_without(slot)
       >= (old self).room_without(slot) - if action is :press { tap_size } else { 0 }
   }
 
+  // A press for another task only takes its release's slot, as that task can read the press.
   prove every slot in 0..@tasks.size {
     if action is :press and receiver is some(to) and to != slot {
       (old self).room_without(slot) >= tap_size
@@ -315,6 +317,7 @@ inline fn Dispatcher.store(edit self, entry: Entry, receiver: TaskSlot?) {
     }
   }
 
+  // Letting go of that key gives the slot back.
   prove every slot in 0..@tasks.size {
     if action is :release and (old self).is_last_key_down_elsewhere(slot) {
       @is_last_key_down_elsewhere(slot) or @room_without(slot) > (old self).room_without(slot)
@@ -441,7 +444,7 @@ inline fn Dispatcher.route(edit self, entry: Entry) -> TaskSlot {
   slot
 }
 
-// Notes that a task that's routed a press is owed its release.
+// Notes a control's newest routed event. A task that's routed a press is owed its release.
 inline fn pair_up(edit control: ControlState, edit task: TaskRecord, slot: TaskSlot, event: Event) {
   control.last_routed = event.number
   control.receiver = if event.action is :press { slot } else { none }

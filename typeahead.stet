@@ -213,6 +213,7 @@ pub unique type Dispatcher {
   claim every control: Control {
     (@controls[control.index()].receiver is not none) == is_pressed(@typed[..@routed.size], control)
   }
+  // It also knows each control's newest event that has been routed.
   claim every number, receipt in @routed {
     control = @controls[receipt.event.control.index()]
     number <= control.last_routed < @routed.size
@@ -228,7 +229,7 @@ pub unique type Dispatcher {
       == @pool.items[@tasks.size].count(entry => entry.intent is :shortcut(to) and to.slot == slot)
   }
   claim @shortcuts_ahead == @pool.items[@tasks.size].count(entry => entry.intent is :shortcut(_))
-  // So do these, which say how much room a task can give back.
+  // These counts say how much room a task can give back.
   claim every control: Control {
     @controls[control.index()].events_ahead
       == @pool.items[@tasks.size].count(entry => entry.event.control == control)
