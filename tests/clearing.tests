@@ -4,9 +4,12 @@ import ./helpers {
 }
 
 // The editor has the focus.
-fn editor_and_chat(settings: Settings = Settings {}) -> (Dispatcher, Task, Task) {
+fn editor_and_chat(
+  settings: Settings = Settings {},
+  copy_limit: Size = 100,
+) -> (Dispatcher, Task, Task) {
   var input = Dispatcher.new(settings)
-  (editor, chat) = (input.add_task(copy_limit: 100), input.add_task())
+  (editor, chat) = (input.add_task(copy_limit: copy_limit), input.add_task())
   (input, editor, chat)
 }
 
@@ -231,4 +234,37 @@ test "a press stays held while its release waits for another task's answer" {
   input.answer(chat, 1, chat, 6s)
   expect clear(edit input, editor, 6s) == [0, 2]
   expect read_all(edit input, editor, 6s) == ""
+}
+
+test "a task that has been cleared stays hung until it calls read" {
+  var (input, editor, _) = editor_and_chat(copy_limit: 0)
+  type_text(edit input, "B")
+  _ = input.tick(5s)
+  expect clear(edit input, editor, 5s) == [0, 1]
+  _ = input.tick(1h)
+  expect input.state(editor) == :hung and not input.has_input(editor)
+  expect input.read(editor, 1h) is none
+  expect input.state(editor) == :responsive
+}
+
+test "a task that's restarted can't be cleared until it hangs again" {
+  var (input, editor, _) = editor_and_chat(copy_limit: 0)
+  type_text(edit input, "B")
+  _ = input.tick(5s)
+  input.restart(editor, 5s)
+  expect clear(edit input, editor, 5s) fails :cannot_clear
+  _ = input.tick(9s)
+  expect clear(edit input, editor, 9s) fails :cannot_clear
+  _ = input.tick(10s)
+  expect clear(edit input, editor, 10s) == [0, 1]
+}
+
+test "a shortcut's press still says that it is one when it's cleared" {
+  var (input, editor, chat) = editor_and_chat(copy_limit: 0)
+  tap(edit input, 'T', :shortcut(chat))
+  _ = input.tick(5s)
+  tap(edit input, 'T', :shortcut(editor), 5s)
+  var marks = List<(Int, Bool)>()
+  input.clear_held(chat, 5s, event => marks.push((event.number, event.is_shortcut)))
+  expect marks == [(0, true), (1, false)] and input.focus() == editor
 }

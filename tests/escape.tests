@@ -304,3 +304,63 @@ test "with no reserve, one task may have the whole pool" {
   _ = fill(edit input, :typing, 0s)
   expect input.counts().waiting == size
 }
+
+test "what's typed ahead can take all but two slots of the reserve" {
+  var input = Dispatcher.new(Settings { pool_size: 40, reserve_percent: 25 })
+  (editor, chat) = (input.add_task(), input.add_task())
+  type_text(edit input, "a".repeat(10))
+  tap(edit input, 'T', :shortcut(chat))
+  expect read_all(edit input, chat) == "+T"
+  input.answer(chat, 20, chat, 0s)
+  expect read_all(edit input, chat) == "-T"
+  tap(edit input, 'E', :may_move_focus)
+  expect read_all(edit input, chat) == "+E"
+  type_text(edit input, "a".repeat(9))
+  expect input.press(key('a'), 0s) fails :pool_full
+
+  input.answer(chat, 22, editor, 0s)
+  expect read_all(edit input, chat) == "-E"
+  _ = input.tick(5s)
+  expect held_for(input, editor) == "+a-a".repeat(19)
+  expect input.press(key('T'), 5s, :shortcut(chat)) == 42
+  expect input.focus() == chat
+}
+
+test "a restart alone doesn't free a pool that two tasks have filled" {
+  var input = Dispatcher.new(Settings { pool_size: 40 })
+  (editor, chat, third) = (input.add_task(), input.add_task(), input.add_task())
+  type_text(edit input, "a".repeat(19))
+  tap(edit input, 'T', :shortcut(chat))
+  _ = input.tick(5s)
+  expect input.press(key('T'), 5s, :shortcut(third)) fails :pool_full
+  input.restart(editor, 5s)
+  expect input.press(key('T'), 5s, :shortcut(third)) fails :pool_full
+  for number in [0, 1] { expect input.read(editor, 5s)?.event.number == number }
+  expect input.press(key('T'), 5s, :shortcut(third)) == 40
+  expect input.focus() == third
+}
+
+test "Alt+Tab leaves a task with a full backlog, though its Alt is refused" {
+  var input = Dispatcher.new(Settings { pool_size: 40 })
+  (_, chat) = (input.add_task(), input.add_task())
+  type_text(edit input, "a".repeat(19))
+  _ = input.tick(5s)
+  expect input.press(key('A'), 5s) fails :backlog_full
+  expect input.press(key('T'), 5s, :shortcut(chat)) == 38
+  expect input.focus() == chat
+  expect input.release(key('A'), 5s) fails :not_down
+  expect input.release(key('T'), 5s) == 39
+}
+
+test "a shortcut that only its own task's backlog stops isn't a try at leaving" {
+  var input = Dispatcher.new(Settings { pool_size: 40, reserve_percent: 25 })
+  (editor, chat) = (input.add_task(), input.add_task())
+  type_text(edit input, "a".repeat(15))
+  tap(edit input, 'T', :shortcut(chat))
+  expect input.press(key('T'), 1s, :shortcut(editor)) fails :backlog_full
+  input.restart(chat, 4s)
+  _ = input.tick(5s)
+  expect input.state(chat) == :responsive
+  _ = input.tick(9s)
+  expect input.state(chat) == :hung
+}

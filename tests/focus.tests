@@ -143,3 +143,16 @@ test "input that's waiting for a background task is pending too" {
   expect read_all(edit input, launcher, 1h) == "-E"
   input.request_focus(pop_up, 1h)
 }
+
+test "input stops being pending once a letter is let go and read, but the quiet time goes on" {
+  var input = Dispatcher.new()
+  (editor, chat) = (input.add_task(), input.add_task())
+  expect not input.is_input_pending()
+  expect input.press(key('a'), 0s) == 0 and read_all(edit input, editor) == "+a"
+  expect input.is_input_pending()
+  expect input.release(key('a'), 0s) == 1 and read_all(edit input, editor) == "-a"
+  expect not input.is_input_pending()
+  expect input.request_focus(chat, 0s) fails :user_is_typing
+  input.request_focus(chat, 10s)
+  expect input.focus() == chat
+}
