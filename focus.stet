@@ -149,22 +149,7 @@ spec fn Dispatcher.has_read_question(self, task: Task) -> Bool {
     and events_for(@came_out, task) == meant_for(@routed, @cleared, task)
 }
 
-// Whether a press with this intent is the user's way of leaving a task.
-spec fn leads_away(intent: Intent, from: Task?) -> Bool {
-  intent is :shortcut(task) and from != task
-}
-
-// Whether a shortcut away from the focused task is waiting its turn.
-spec fn Dispatcher.has_asked_to_leave(self) -> Bool {
-  any entry in @pool.items[@ahead()] { leads_away(entry.intent, @focus()) }
-}
-
-// Whether such a shortcut is waiting, or found no room while the present question was open.
-spec fn Dispatcher.has_tried_to_leave(self) -> Bool {
-  @has_asked_to_leave() or (@is_asking and @refused_exit == @last_routed())
-}
-
-// Whether a task that's alive has an answer to give, and the user hasn't tried to leave it.
+// Whether a task that's alive has an answer to give, and no shortcut away from it is waiting.
 spec fn Dispatcher.is_user_waiting(self) -> Bool {
   @is_asking and @tasks[@focused].state is not :ended and not @has_asked_to_leave()
 }

@@ -125,7 +125,7 @@ pub fn Dispatcher.restart(edit self, task: Task, now: Duration) fails Refusal {
   @copies.rewind(slot)
   if not @is_being_left(slot) { @note_progress(slot) }
   if @owes_answer(slot) {
-    @give_up()
+    @give_up_on_answer()
     @route_ahead()
   }
 }
@@ -160,7 +160,7 @@ pub fn Dispatcher.end_task(edit self, task: Task, now: Duration) fails Refusal {
 fn Dispatcher.set_aside_count(self, slot: TaskSlot) -> Size {
   proved require slot < @tasks.size
 
-  if @should_give_up(false) { @pool.size(slot) } else { @backlog(slot) }
+  if @should_give_up_on_answer() { @pool.size(slot) } else { @backlog(slot) }
 }
 
 // Hands the input of tasks that have ended to `keep`, each task's in order, and frees its room in
@@ -263,35 +263,4 @@ fn Dispatcher.note_progress(edit self, slot: TaskSlot) {
   if @tasks[slot].state is :hung { @log(:recovered(@task_in(slot))) }
   @tasks[slot].state = :responsive
   @tasks[slot].since = @clock
-}
-
-// Whether the user is trying to leave this task. A restart or a replay isn't progress then, or a
-// program that keeps crashing would never hang, and a shortcut would wait for ever. It never makes
-// room for a shortcut either, so one that was refused for lack of room counts too.
-fn Dispatcher.is_being_left(self, slot: TaskSlot) -> Bool {
-  slot == @focused and @is_asking and (@is_user_leaving() or @refused_exit == @last_routed())
-}
-
-// Whether to stop waiting for the answer to the open question. A hang isn't reason enough, as the
-// task may only be slow, and then what was typed ahead should still go where its answer says. But
-// the user mustn't be kept from leaving.
-fn Dispatcher.should_give_up(self, is_leaving: Bool) -> Bool {
-  match @tasks[@focused].state {
-    :responsive => false
-    :hung => is_leaving or @is_user_leaving()
-    :ended => true
-  }
-}
-
-// Whether a shortcut is waiting that leads away from the focused task.
-fn Dispatcher.is_user_leaving(self) -> Bool {
-  claim result == @has_asked_to_leave()
-
-  @shortcuts_ahead > @tasks[@focused].shortcuts_ahead
-}
-
-// Closes the open question, and leaves the focus where it is.
-fn Dispatcher.give_up(edit self) {
-  @is_asking = false
-  @log(:gave_up(@task_in(@focused)))
 }

@@ -17,7 +17,8 @@ type ControlState {
   events_ahead: u32 = 0,
 }
 
-// Accepts a press, and returns the event's number. Nothing is ever dropped to make room for it.
+// Accepts a press, and returns the event's number. Nothing is ever dropped to make room for it. A
+// shortcut that's refused for lack of room still counts as a try at leaving the focused task.
 pub fn Dispatcher.press(
   edit self,
   control: Control,
@@ -43,11 +44,11 @@ pub fn Dispatcher.press(
   }
 
   // The harm: the user can't get away from the one task that has hung.
-  spec is_escape = makes_sense
+  spec is_leaving_a_hang = makes_sense
     and intent is :shortcut(_)
     and (old self).is_stuck_only_on_focus()
     and target(intent, old @focused) != old @focused
-  claim if is_escape and intent is :shortcut(task) { succeeds and @focus() == task }
+  claim if is_leaving_a_hang and intent is :shortcut(task) { succeeds and @focus() == task }
 
   // The harm: a try at leaving is forgotten, though the task that it leads to had room for it.
   claim if makes_sense
@@ -65,19 +66,22 @@ pub fn Dispatcher.press(
   }
 
   @set_clock(now)
-  prove if is_escape {
-    not @is_user_leaving() and @pool.free >= @controls_down + tap_size
+  prove if is_leaving_a_hang {
+    not @is_shortcut_away_waiting() and @pool.free >= @controls_down + tap_size
+  } by {
+    a_shortcut_fits(self)
   }
 
-  if @is_tight_escape(control, intent) { @route_ahead(is_leaving: true) }
-  prove if is_escape {
+  // A try at leaving counts even if it's refused below. Otherwise a task that has filled the pool
+  // could keep the user for good, since the shortcut that would end the wait for it never gets in.
+  if @is_try_at_leaving(control, intent) and @is_nearly_full() { @insist_on_leaving() }
+  prove if is_leaving_a_hang {
     @pool.items[target(intent, @focused)].size == 0
       and target(intent, @focused) != @focused
       and not @could_trap()
   }
 
   if @press_refusal(control, intent) is some(reason) {
-    if @is_tight_exit(control, intent) { @refused_exit = @last_routed() }
     @log(:press_refused(reason))
     fail reason
   }
@@ -260,7 +264,7 @@ fn Dispatcher.must_wait(self) -> Bool { @is_asking or not @pool.is_empty(@ahead(
 
 // Whether events are only waiting in `ahead` for an answer that's worth waiting for.
 spec fn Dispatcher.is_settled(self) -> Bool {
-  if @is_asking { not @should_give_up(false) } else { @routed.size == @typed.size }
+  if @is_asking { not @should_give_up_on_answer() } else { @routed.size == @typed.size }
 }
 
 // Puts a new event in its receiver's mailbox, or in `ahead` if it has no receiver yet.
@@ -325,15 +329,18 @@ inline fn Dispatcher.store(edit self, entry: Entry, receiver: TaskSlot?) {
   }
 }
 
-// Routes what was typed ahead, up to the next question that's worth waiting for.
-fn Dispatcher.route_ahead(edit self, is_leaving: Bool = false) {
+// Routes what was typed ahead, up to the next question that's worth waiting for. Without
+// `waits_if_hung`, none of a hung task's is.
+fn Dispatcher.route_ahead(edit self, waits_if_hung: Bool = true) {
   claim @is_settled()
   claim if (old self).is_check_in_time() { @is_check_in_time() }
   claim every task: Task {
     (@state(task) is :ended) == ((old self).state(task) is :ended)
   }
 
-  claim if old @tasks[@focused].state is :hung and is_leaving and not (old self).is_user_leaving() {
+  claim if not waits_if_hung
+      and old @tasks[@focused].state is :hung
+      and not (old self).is_shortcut_away_waiting() {
     not @must_wait() and @focused == old @focused and every slot in 0..@tasks.size {
       slot == @focused or @share(slot) == (old self).share(slot)
     }
@@ -346,7 +353,7 @@ fn Dispatcher.route_ahead(edit self, is_leaving: Bool = false) {
     @is_asking and @routed == old @routed
   }
 
-  claim if (old self).is_user_waiting() and not is_leaving { @is_asking and @routed == old @routed }
+  claim if (old self).is_user_waiting() and waits_if_hung { @is_asking and @routed == old @routed }
 
   claim if @routed.size == old @routed.size {
     @focused == old @focused
@@ -355,7 +362,7 @@ fn Dispatcher.route_ahead(edit self, is_leaving: Bool = false) {
       and (old @is_asking or not @is_asking)
   }
 
-  claim if old @tasks[@focused].state is :hung and not (old self).is_user_leaving() {
+  claim if old @tasks[@focused].state is :hung and not (old self).is_shortcut_away_waiting() {
     @focused == old @focused and @tasks[@focused].state is :hung
   }
 
@@ -373,9 +380,9 @@ fn Dispatcher.route_ahead(edit self, is_leaving: Bool = false) {
       @is_leaving_by_last() or @routed.size == @typed.size
     }
 
-    invariant if old @tasks[@focused].state is :hung and not (old self).is_user_leaving() {
+    invariant if old @tasks[@focused].state is :hung and not (old self).is_shortcut_away_waiting() {
       @tasks[@focused].state is :hung
-        and not @is_user_leaving()
+        and not @is_shortcut_away_waiting()
         and @focused == old @focused
         and every slot in 0..@tasks.size {
           slot == @focused or @share(slot) == (old self).share(slot)
@@ -383,8 +390,9 @@ fn Dispatcher.route_ahead(edit self, is_leaving: Bool = false) {
     }
 
     if @is_asking {
-      if not @should_give_up(is_leaving) { return }
-      @give_up()
+      may_wait = waits_if_hung or @tasks[@focused].state is not :hung
+      if may_wait and not @should_give_up_on_answer() { return }
+      @give_up_on_answer()
     }
 
     entry = @pool.first(@ahead()) else return

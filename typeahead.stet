@@ -8,7 +8,7 @@ pub module
 // In a kernel, a panic would lose all that was typed. Nothing here calls `panic` either.
 must only panic explicitly
 
-part events, task_table, routing, focus, recovery, replay, clearing, escape, tracing
+part events, task_table, routing, focus, leaving, room, recovery, replay, clearing, tracing
 part history, releases, cleared
 
 import ./copies { Copies, newer_than }
@@ -109,8 +109,8 @@ pub unique type Dispatcher {
   is_asking: Bool = false,
   shortcuts_ahead: Size = 0,
 
-  // The latest question at which a shortcut away was refused for lack of room, by its event.
-  refused_exit: Int? = none,
+  // The latest question at which the user tried to leave with the pool nearly full, by its event.
+  tried_to_leave_at: Int? = none,
 
   // The pool always has this many slots free, one for each release that's still to come.
   controls_down: Size = 0,

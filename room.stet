@@ -43,22 +43,6 @@ fn Dispatcher.share(self, slot: Size) -> Int {
   Int(@pool.size(slot)) + @tasks[slot].on_the_way()
 }
 
-// Whether this press is a try at leaving a hung task, and may find no room. The task then loses its
-// say at once, even if the press is refused. That settles where the typed-ahead input goes, and
-// lets other tasks read any releases that were stuck in it, which makes room for the next try.
-fn Dispatcher.is_tight_escape(self, control: Control, intent: Intent) -> Bool {
-  @is_tight_exit(control, intent) and @tasks[@focused].state is :hung
-}
-
-// Whether this press is a try at leaving the focused task, and may find no room.
-fn Dispatcher.is_tight_exit(self, control: Control, intent: Intent) -> Bool {
-  intent is :shortcut(task)
-    and @is_nearly_full()
-    and not @is_down(control)
-    and @state(task) is not :ended
-    and task.slot != @focused
-}
-
 // How many slots would be free for new presses if every task but this one read all that's sure to
 // go to it, and no key were let go.
 spec fn Dispatcher.room_without(self, slot: Int) -> Int {
@@ -89,26 +73,4 @@ spec fn last_pressed(entries: [Entry]) -> Control? {
   last = entries.last() else return none
   if last.event.action is :press { return last.event.control }
   last_pressed(entries[..entries.size - 1])
-}
-
-// Whether the focused task is hung, no other task has input coming to it, and the keys that are
-// down are ones that may stay down.
-spec fn Dispatcher.is_stuck_only_on_focus(self) -> Bool {
-  @settings.reserve_percent > 0
-    and @is_settled()
-    and @tasks[@focused].state is :hung
-    and @controls_down + tap_size <= @max_backlog
-    and not @is_last_key_down_elsewhere(@focused)
-    and every slot, task in @tasks {
-      slot == @focused or (@pool.items[slot].size == 0 and task.on_the_way() == 0)
-    }
-}
-
-// Whether the focused task is hung, and the newest event is the only shortcut away from it.
-spec fn Dispatcher.is_leaving_by_last(self) -> Bool {
-  @tasks[@focused].state is :hung
-    and @routed.size < @typed.size
-    and every number in @routed.size..@typed.size {
-      leads_away(@typed[number].intent, @focus()) == (number == @typed.size - 1)
-    }
 }
