@@ -39,7 +39,7 @@ pub proof fn cleared_never_comes_back(input: Dispatcher, event: Event, task: Tas
   require input.cleared.has(event)
   claim not input.came_out.has(Receipt { task, event })
   claim not unread(input.tasks, input.pool.items, task).has(event)
-  claim not events_of(input.pool.items[input.ahead()]).has(event)
+  claim not events_of(input.pool.items[input.ahead]).has(event)
   claim not input.copies_of(task).has(event)
 
   events_are_the_tasks(input.came_out, task)

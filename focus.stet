@@ -24,12 +24,12 @@ pub fn Dispatcher.answer(edit self, task: Task, number: Int, next: Task, now: Du
   claim if succeeds {
     0 <= number < @typed.size
       and @typed[number].intent is not :typing
-      and old @pool.items[@ahead()] == @typed[number + 1..]
+      and old @pool.items[@ahead] == @typed[number + 1..]
   }
 
   slot = @slot_of(task)
   next_slot = @slot_of(next)
-  if not @owes_answer(slot) or number != @last_routed() { fail :not_asked }
+  if not @owes_answer(slot) or number != @question_number() { fail :not_asked }
   @set_clock(now)
   @note_progress(slot)
   @is_asking = false
@@ -59,7 +59,7 @@ pub fn Dispatcher.request_focus(edit self, task: Task, now: Duration) fails Refu
   // holding a key down in, or from under what was typed ahead.
   claim if @focused != old @focused {
     old @controls_down == 0
-      and old @pool.items[@ahead()].size == 0
+      and old @pool.items[@ahead].size == 0
       and old @pool.items[@focused].size == 0
   }
 
@@ -97,7 +97,7 @@ pub fn Dispatcher.is_input_pending(self) -> Bool {
   claim terminates
 
   @is_asking
-    or not @pool.is_empty(@ahead())
+    or not @pool.is_empty(@ahead)
     or @controls_down > 0
     or @has_unread(@focused)
     or any slot, record in @tasks { record.state is :responsive and @has_unread(slot) }
@@ -130,13 +130,16 @@ fn Dispatcher.owes_answer(self, slot: TaskSlot) -> Bool {
   @is_asking and slot == @focused and @pool.is_empty(slot)
 }
 
-// The number of the newest event that has been routed, or -1. While a question is open, that's the
-// event that later input is waiting on.
-fn Dispatcher.last_routed(self) -> Int { Int(@accepted) - @pool.size(@ahead()) - 1 }
+// The number of the event that the open question is about, which is the newest to have been routed.
+fn Dispatcher.question_number(self) -> Int {
+  proved require @is_asking
+
+  Int(@accepted) - @pool.size(@ahead) - 1
+}
 
 // What the claims mean by pending input.
 pub spec fn Dispatcher.has_pending_input(self) -> Bool {
-  @is_asking or @pool.items[@ahead()].size > 0 or @controls_down > 0 or any slot, record in @tasks {
+  @is_asking or @pool.items[@ahead].size > 0 or @controls_down > 0 or any slot, record in @tasks {
     (@pool.items[slot].size > 0 or @copies.view(slot).due.size > 0)
       and (record.state is :responsive or slot == @focused)
   }

@@ -40,7 +40,7 @@ spec fn unread(tasks: [TaskRecord], queues: [[Entry]], task: Task) -> [Event] {
 internal spec fn Dispatcher.held_for(self, task: Task) -> [Event] {
   if @state(task) is :responsive { return [] }
   mailbox = unread(@tasks, @pool.items, task)
-  if task == @task_in(@focused) { mailbox + events_of(@pool.items[@ahead()]) } else { mailbox }
+  if task == @task_in(@focused) { mailbox + events_of(@pool.items[@ahead]) } else { mailbox }
 }
 
 // An event comes out just as it was accepted, and at the task that it was routed to.
@@ -82,7 +82,7 @@ pub proof fn nothing_is_lost(input: Dispatcher, number: Size) {
       or input.cleared.has(event)
       or unread(input.tasks, input.pool.items, input.routed[number].task).has(event)
   } else {
-    input.pool.items[input.ahead()][number - input.routed.size].event == event
+    input.pool.items[input.ahead][number - input.routed.size].event == event
   }
 
   if number < input.routed.size {

@@ -24,7 +24,7 @@ inline fn Dispatcher.insist_on_leaving(edit self) {
   if @tasks[@focused].state is :hung {
     @route_ahead(waits_if_hung: false)
   } else if @is_asking {
-    @tried_to_leave_at = @last_routed()
+    @tried_to_leave_at = @question_number()
   }
 }
 
@@ -41,7 +41,7 @@ fn Dispatcher.is_shortcut_away_waiting(self) -> Bool {
 fn Dispatcher.is_being_left(self, slot: TaskSlot) -> Bool {
   slot == @focused
     and @is_asking
-    and (@is_shortcut_away_waiting() or @tried_to_leave_at == @last_routed())
+    and (@is_shortcut_away_waiting() or @tried_to_leave_at == @question_number())
 }
 
 // Whether to stop waiting for the answer to the open question. A hang isn't reason enough, as the
@@ -68,12 +68,12 @@ spec fn leads_away(intent: Intent, from: Task?) -> Bool {
 
 // Whether a shortcut away from the focused task is waiting its turn.
 spec fn Dispatcher.has_asked_to_leave(self) -> Bool {
-  any entry in @pool.items[@ahead()] { leads_away(entry.intent, @focus()) }
+  any entry in @pool.items[@ahead] { leads_away(entry.intent, @focus()) }
 }
 
 // Whether such a shortcut is waiting, or met a nearly full pool during the present question.
 spec fn Dispatcher.has_tried_to_leave(self) -> Bool {
-  @has_asked_to_leave() or (@is_asking and @tried_to_leave_at == @last_routed())
+  @has_asked_to_leave() or (@is_asking and @tried_to_leave_at == @question_number())
 }
 
 // Whether the focused task is hung, no other task has input coming to it, and the keys that are
@@ -85,7 +85,7 @@ spec fn Dispatcher.is_stuck_only_on_focus(self) -> Bool {
     and @controls_down + tap_size <= @max_backlog
     and not @is_last_key_down_elsewhere(@focused)
     and every slot, task in @tasks {
-      slot == @focused or (@pool.items[slot].size == 0 and task.on_the_way() == 0)
+      slot == @focused or (@pool.items[slot].size == 0 and task.events_ahead() == 0)
     }
 }
 
@@ -103,7 +103,7 @@ proof fn a_shortcut_fits(input: Dispatcher) {
   require input.is_stuck_only_on_focus()
   claim input.pool.free >= input.controls_down + tap_size
 
-  prove input.tasks.sum(task => task.on_the_way()) == input.tasks[input.focused].on_the_way()
+  prove input.tasks.sum(task => task.events_ahead()) == input.tasks[input.focused].events_ahead()
   prove input.pool.items.sum(queue => queue.size)
-    == input.pool.items[input.focused].size + input.pool.items[input.tasks.size].size
+    == input.pool.items[input.focused].size + input.pool.items[input.ahead].size
 }

@@ -254,7 +254,7 @@ fn Dispatcher.drop_salvaged(edit self, slot: TaskSlot) {
 pub fn Dispatcher.each_held(self, task: Task, visit: fn(Event)) {
   if not @is_in_table(task) or @state(task) is :responsive { return }
   @pool.each(task.slot, entry => visit(entry.event))
-  if task.slot == @focused { @pool.each(@ahead(), entry => visit(entry.event)) }
+  if task.slot == @focused { @pool.each(@ahead, entry => visit(entry.event)) }
 }
 
 fn Dispatcher.note_progress(edit self, slot: TaskSlot) {

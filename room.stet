@@ -23,7 +23,7 @@ fn Dispatcher.could_trap(self) -> Bool {
     invariant 0 <= largest <= total <= slot * (1 << 34)
     invariant total
       == @pool.items[..slot].sum(items => items.size)
-        + @tasks[..slot].sum(task => task.on_the_way())
+        + @tasks[..slot].sum(task => task.events_ahead())
     invariant every done in 0..slot { @share(done) <= largest }
     invariant largest == 0 or any done in 0..slot { @share(done) == largest }
 
@@ -40,7 +40,7 @@ fn Dispatcher.share(self, slot: Size) -> Int {
   proved require slot < @tasks.size
   claim 0 <= result <= 1 << 34
 
-  Int(@pool.size(slot)) + @tasks[slot].on_the_way()
+  Int(@pool.size(slot)) + @tasks[slot].events_ahead()
 }
 
 // How many slots would be free for new presses if every task but this one read all that's sure to
@@ -48,9 +48,9 @@ fn Dispatcher.share(self, slot: Size) -> Int {
 spec fn Dispatcher.room_without(self, slot: Int) -> Int {
   require 0 <= slot < @tasks.size < @pool.items.size
 
-  unread = @settings.pool_size - @pool.free - @pool.items[@tasks.size].size
-  shares = unread + @tasks.sum(task => task.on_the_way())
-  @pool.free - @controls_down + shares - @pool.items[slot].size - @tasks[slot].on_the_way()
+  unread = @settings.pool_size - @pool.free - @pool.items[@ahead].size
+  shares = unread + @tasks.sum(task => task.events_ahead())
+  @pool.free - @controls_down + shares - @pool.items[slot].size - @tasks[slot].events_ahead()
 }
 
 // Whether there would still be room for a shortcut if this task, or with none any task, got one

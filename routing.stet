@@ -260,7 +260,7 @@ inline fn Dispatcher.accept(edit self, entry: Entry) {
 }
 
 // Whether a new event has to wait its turn in `ahead`.
-fn Dispatcher.must_wait(self) -> Bool { @is_asking or not @pool.is_empty(@ahead()) }
+fn Dispatcher.must_wait(self) -> Bool { @is_asking or not @pool.is_empty(@ahead) }
 
 // Whether events are only waiting in `ahead` for an answer that's worth waiting for.
 spec fn Dispatcher.is_settled(self) -> Bool {
@@ -294,7 +294,7 @@ inline fn Dispatcher.store(edit self, entry: Entry, receiver: TaskSlot?) {
     @routed = proof_only(@routed + [receipt(@tasks, slot, entry)])
     pair_up(edit @controls[index], edit @tasks[slot], slot, entry.event)
   } else {
-    @pool.push(@tasks.size, entry)
+    @pool.push(@ahead, entry)
     if @controls[index].events_ahead == 0 and @controls[index].receiver is some(slot) {
       @tasks[slot].releases_ahead += 1
     }
@@ -369,7 +369,7 @@ fn Dispatcher.route_ahead(edit self, waits_if_hung: Bool = true) {
   claim if not old @is_asking and old @routed.size < @typed.size { @routed.size > old @routed.size }
 
   loop {
-    decreases @pool.items[@tasks.size].size
+    decreases @pool.items[@ahead].size
 
     // The prover can find this one by itself, but only by a long search.
     invariant every task: Task {
@@ -395,7 +395,7 @@ fn Dispatcher.route_ahead(edit self, waits_if_hung: Bool = true) {
       @give_up_on_answer()
     }
 
-    entry = @pool.first(@ahead()) else return
+    entry = @pool.first(@ahead) else return
     slot = @route(entry)
     @forward(entry, slot)
     @ask_about(entry, slot)
@@ -406,9 +406,9 @@ fn Dispatcher.route_ahead(edit self, waits_if_hung: Bool = true) {
 inline fn Dispatcher.forward(edit self, entry: Entry, slot: TaskSlot) {
   proved require @typed.get(@routed.size) == entry and @is_receiver(entry, slot)
   claim @routed == old @routed + [receipt(@tasks, slot, entry)]
-  claim @pool.items[@tasks.size].size < (old @pool.items)[@tasks.size].size
+  claim @pool.items[@ahead].size < (old @pool.items)[@ahead].size
 
-  @pool.move_first(@ahead(), slot)
+  @pool.move_first(@ahead, slot)
   @routed = proof_only(@routed + [receipt(@tasks, slot, entry)])
   index = entry.event.control.index()
   pair_up(edit @controls[index], edit @tasks[slot], slot, entry.event)
@@ -431,7 +431,7 @@ inline fn Dispatcher.route(edit self, entry: Entry) -> TaskSlot {
   proved require entry.event.action is :press
     or @controls[entry.event.control.index()].receiver is not none
   claim @is_receiver(entry, result)
-  claim @tasks.map(task => task.on_the_way()) == (old @tasks).map(task => task.on_the_way())
+  claim @tasks.map(task => task.events_ahead()) == (old @tasks).map(task => task.events_ahead())
   claim @focus() == if entry.intent is :shortcut(task) { task } else { (old self).focus() }
   claim if (old self).is_check_in_time() {
     @is_check_in_time()

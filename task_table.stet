@@ -31,10 +31,11 @@ type TaskRecord {
   releases_ahead: Size = 0,
 }
 
-fn TaskRecord.expected(self) -> Int { Int(@releases_owed) + @shortcuts_ahead }
+// How many events have yet to be routed to this task, counting the releases of keys that are down.
+fn TaskRecord.events_owed(self) -> Int { Int(@releases_owed) + @shortcuts_ahead }
 
-// How many of the events in `ahead` are sure to go to this task.
-fn TaskRecord.on_the_way(self) -> Int { Int(@releases_ahead) + @shortcuts_ahead }
+// How many of those are already in `ahead`, so not counting keys that are down.
+fn TaskRecord.events_ahead(self) -> Int { Int(@releases_ahead) + @shortcuts_ahead }
 
 // Adds a task. A higher priority is more urgent. The first task starts with the focus.
 // `copy_limit` is how many of the events that it has read are kept, in case it crashes. Leave it at
@@ -73,7 +74,7 @@ fn Dispatcher.free_slot(self) -> TaskSlot? {
     slot = u16(index)
     if record.state is not :ended or record.generation == u32.max_value() { continue }
     if @copies.oldest(slot) is not none { continue }
-    if @pool.is_empty(slot) and record.expected() == 0 and @focus() != @task_in(slot) {
+    if @pool.is_empty(slot) and record.events_owed() == 0 and @focus() != @task_in(slot) {
       return slot
     }
   }
@@ -137,7 +138,7 @@ fn Dispatcher.has_unread(self, slot: Size) -> Bool {
 fn Dispatcher.backlog(self, slot: TaskSlot) -> Size {
   proved require slot < @tasks.size
 
-  Int(@pool.size(slot)) + if slot == @focused { Int(@pool.size(@ahead())) } else { 0 }
+  Int(@pool.size(slot)) + if slot == @focused { Int(@pool.size(@ahead)) } else { 0 }
 }
 
 fn Dispatcher.task_in(self, slot: TaskSlot) -> Task {

@@ -95,8 +95,10 @@ pub unique type Dispatcher {
   pub readonly settings: Settings,
 
   // Queue n is the mailbox of the task in slot n: the events that have been routed to it, and that
-  // it hasn't read. The last queue is `ahead`.
+  // it hasn't read. The last queue, whose number is `ahead`, has the events that were typed ahead
+  // and haven't been routed yet.
   pool: Pool<Entry>,
+  ahead: Size,
   max_backlog: Size,
   tasks: List<TaskRecord>,
   copies: Copies,
@@ -136,7 +138,7 @@ pub unique type Dispatcher {
   routed: ProofOnly<List<Receipt>> = proof_only([]),
   internal readonly came_out: ProofOnly<List<Receipt>> = proof_only([]),
   internal readonly cleared: ProofOnly<List<Event>> = proof_only([]),
-} where focused < tasks.size <= 1 << 16
+} where focused < tasks.size <= 1 << 16 and ahead == tasks.size
   claim @tasks.size == @settings.max_tasks and @pool.items.size == @tasks.size + 1
   claim every control in @controls {
     if control.receiver is some(slot) { slot < @tasks.size }
@@ -147,7 +149,7 @@ pub unique type Dispatcher {
   claim @controls_down == @controls.count(control => control.is_down)
     and @controls_down <= @pool.free
   // A shortcut that's waiting still names the task in its slot.
-  claim every entry in @pool.items[@tasks.size] {
+  claim every entry in @pool.items[@ahead] {
     if entry.intent is :shortcut(task) {
       entry.event.action is :press
         and task.slot < @tasks.size
@@ -157,7 +159,7 @@ pub unique type Dispatcher {
   }
   // Events are routed in the order that they were accepted, and the rest wait in that order.
   claim @typed.size == @accepted and every number, entry in @typed { entry.event.number == number }
-  claim @routed.size <= @typed.size and @pool.items[@tasks.size] == @typed[@routed.size..]
+  claim @routed.size <= @typed.size and @pool.items[@ahead] == @typed[@routed.size..]
   claim every number, receipt in @routed { receipt.event == @typed[number].event }
   // An event says that it's a shortcut's press just if it is one.
   claim every entry in @typed {
@@ -226,13 +228,13 @@ pub unique type Dispatcher {
   }
   claim every slot, record in @tasks {
     record.shortcuts_ahead
-      == @pool.items[@tasks.size].count(entry => entry.intent is :shortcut(to) and to.slot == slot)
+      == @pool.items[@ahead].count(entry => entry.intent is :shortcut(to) and to.slot == slot)
   }
-  claim @shortcuts_ahead == @pool.items[@tasks.size].count(entry => entry.intent is :shortcut(_))
+  claim @shortcuts_ahead == @pool.items[@ahead].count(entry => entry.intent is :shortcut(_))
   // These counts say how much room a task can give back.
   claim every control: Control {
     @controls[control.index()].events_ahead
-      == @pool.items[@tasks.size].count(entry => entry.event.control == control)
+      == @pool.items[@ahead].count(entry => entry.event.control == control)
   }
   claim every slot, record in @tasks {
     record.releases_ahead == @controls.count(
@@ -330,6 +332,7 @@ pub fn Dispatcher.new(settings: Settings = Settings {}) -> Dispatcher {
       event: blank,
       intent: :typing,
     }),
+    ahead: settings.max_tasks,
     max_backlog: settings.pool_size - settings.reserve(),
     tasks: List.filled(settings.max_tasks, TaskRecord {}),
     copies: Copies.new(settings.max_copies, settings.max_tasks, blank),
@@ -349,7 +352,7 @@ pub fn Dispatcher.counts(self) -> Counts {
   for slot, record in @tasks {
     invariant waiting + held
       == @pool.items[..slot].sum(queue => queue.size)
-        + if @focused < slot { @pool.size(@ahead()) } else { 0 }
+        + if @focused < slot { @pool.size(@ahead) } else { 0 }
 
     if record.state is :responsive {
       waiting += @backlog(u16(slot))
@@ -360,8 +363,5 @@ pub fn Dispatcher.counts(self) -> Counts {
 
   Counts { accepted: @accepted, delivered: @delivered, salvaged: @salvaged, waiting, held }
 }
-
-// The pool's queue for events that haven't been routed yet.
-fn Dispatcher.ahead(self) -> Size { @tasks.size }
 
 fn Dispatcher.set_clock(edit self, now: Duration) { @clock = max(@clock, now) }
