@@ -83,6 +83,10 @@ pub proof fn copies_are_the_tasks_own(input: Dispatcher, task: Task) {
   claim is_rising(input.copies_of(task))
   claim every event in input.copies_of(task) { input.came_out.has(Receipt { task, event }) }
 
+  // A copy is unsaved, and what's unsaved was read by this task.
+  prove every event in input.copies_of(task) { input.unsaved(task).has(event) }
+  prove every event in input.unsaved(task) { events_for(input.came_out, task).has(event) }
+
   events_are_the_tasks(input.came_out, task)
 }
 

@@ -61,6 +61,33 @@ spec fn Dispatcher.can_spare_a_tap(self, receiver: TaskSlot?) -> Bool {
   }
 }
 
+// What storing one event does to the room that's left if the task in this slot hangs.
+spec fn Dispatcher.is_room_after_storing(
+  self,
+  before: Dispatcher,
+  slot: Int,
+  action: Action,
+  receiver: TaskSlot?,
+) -> Bool {
+  require 0 <= slot < @tasks.size < @pool.items.size and slot < before.tasks.size
+
+  (had, has) = (before.room_without(slot), @room_without(slot))
+  match action {
+    // A press for another task only takes its release's slot, as that task can read the press.
+    :press if receiver is some(to) and to != slot =>
+      had >= tap_size and has == had - 1 and @is_last_key_down_elsewhere(slot)
+
+    // Any other takes at most a tap's worth.
+    :press => has >= had - tap_size
+
+    // A release takes none, and letting go of the key that was pressed last gives its slot back.
+    :release => has >= had
+      and if before.is_last_key_down_elsewhere(slot) {
+        @is_last_key_down_elsewhere(slot) or has > had
+      }
+  }
+}
+
 // Whether the key that was pressed last is still down, in some task other than this one. It may be
 // the shortcut that took the last room, and letting go of it gives that room back.
 spec fn Dispatcher.is_last_key_down_elsewhere(self, slot: Int) -> Bool {

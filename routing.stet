@@ -4,19 +4,6 @@ part of typeahead
 
 type Entry { event: Event, intent: Intent }
 
-type ControlState {
-  is_down: Bool = false,
-
-  // The task that has been routed the control's press, and not yet its release.
-  receiver: TaskSlot? = none,
-
-  // The number of its newest event that has been routed, if any has.
-  last_routed: Size = 0,
-
-  // How many of its events are waiting in `ahead`.
-  events_ahead: u32 = 0,
-}
-
 // Accepts a press, and returns the event's number. Nothing is ever dropped to make room for it. A
 // shortcut that's refused for lack of room still counts as a try at leaving the focused task.
 pub fn Dispatcher.press(
@@ -267,68 +254,6 @@ spec fn Dispatcher.is_settled(self) -> Bool {
   if @is_asking { not @should_give_up_on_answer() } else { @routed.size == @typed.size }
 }
 
-// Puts a new event in its receiver's mailbox, or in `ahead` if it has no receiver yet.
-inline fn Dispatcher.store(edit self, entry: Entry, receiver: TaskSlot?) {
-  proved require @can_accept(entry)
-  proved require entry.event.action is :release or @can_spare_a_tap(receiver)
-  proved require if receiver is some(slot) {
-    @routed.size == @typed.size and @is_receiver(entry, slot)
-  }
-
-  claim @typed == old @typed + [entry]
-  claim @routed
-    == if receiver is some(slot) {
-      old @routed + [receipt(@tasks, slot, entry)]
-    } else {
-      old @routed
-    }
-
-  (index, action) = (entry.event.control.index(), entry.event.action)
-  @accepted += 1
-  @typed = proof_only(@typed + [entry])
-  @quiet_at = @clock + @settings.quiet_time
-  @controls[index].is_down = action is :press
-  if action is :press { @controls_down += 1 } else { @controls_down -= 1 }
-  if receiver is some(slot) {
-    @pool.push(slot, entry)
-    @routed = proof_only(@routed + [receipt(@tasks, slot, entry)])
-    pair_up(edit @controls[index], edit @tasks[slot], slot, entry.event)
-  } else {
-    @pool.push(@ahead, entry)
-    if @controls[index].events_ahead == 0 and @controls[index].receiver is some(slot) {
-      @tasks[slot].releases_ahead += 1
-    }
-
-    @controls[index].events_ahead += 1
-    if entry.intent is :shortcut(task) {
-      @shortcuts_ahead += 1
-      @tasks[task.slot].shortcuts_ahead += 1
-    }
-  }
-
-  // Only a press takes room from a shortcut, and at most a tap's worth.
-  prove every slot in 0..@tasks.size {
-    @room_without(slot)
-      >= (old self).room_without(slot) - if action is :press { tap_size } else { 0 }
-  }
-
-  // A press for another task only takes its release's slot, as that task can read the press.
-  prove every slot in 0..@tasks.size {
-    if action is :press and receiver is some(to) and to != slot {
-      (old self).room_without(slot) >= tap_size
-        and @room_without(slot) == (old self).room_without(slot) - 1
-        and @is_last_key_down_elsewhere(slot)
-    }
-  }
-
-  // Letting go of that key gives the slot back.
-  prove every slot in 0..@tasks.size {
-    if action is :release and (old self).is_last_key_down_elsewhere(slot) {
-      @is_last_key_down_elsewhere(slot) or @room_without(slot) > (old self).room_without(slot)
-    }
-  }
-}
-
 // Routes what was typed ahead, up to the next question that's worth waiting for. Without
 // `waits_if_hung`, none of a hung task's is.
 fn Dispatcher.route_ahead(edit self, waits_if_hung: Bool = true) {
@@ -402,28 +327,6 @@ fn Dispatcher.route_ahead(edit self, waits_if_hung: Bool = true) {
   }
 }
 
-// Moves the first event in `ahead` to its receiver's mailbox.
-inline fn Dispatcher.forward(edit self, entry: Entry, slot: TaskSlot) {
-  proved require @typed.get(@routed.size) == entry and @is_receiver(entry, slot)
-  claim @routed == old @routed + [receipt(@tasks, slot, entry)]
-  claim @pool.items[@ahead].size < (old @pool.items)[@ahead].size
-
-  @pool.move_first(@ahead, slot)
-  @routed = proof_only(@routed + [receipt(@tasks, slot, entry)])
-  index = entry.event.control.index()
-  pair_up(edit @controls[index], edit @tasks[slot], slot, entry.event)
-  @controls[index].events_ahead -= 1
-  match entry.event.action {
-    :press => if @controls[index].events_ahead > 0 { @tasks[slot].releases_ahead += 1 }
-    :release => @tasks[slot].releases_ahead -= 1
-  }
-
-  if entry.intent is :shortcut(_) {
-    @shortcuts_ahead -= 1
-    @tasks[slot].shortcuts_ahead -= 1
-  }
-}
-
 // Chooses the task that gets an event, and applies a shortcut's effect on the focus. Events have to
 // come here in their original order, and never while a question is open.
 inline fn Dispatcher.route(edit self, entry: Entry) -> TaskSlot {
@@ -450,13 +353,6 @@ inline fn Dispatcher.route(edit self, entry: Entry) -> TaskSlot {
   (number, task, state) = (entry.event.number, @task_in(slot), @tasks[slot].state)
   @log(if state is :responsive { :routed(number, task) } else { :held(number, task) })
   slot
-}
-
-// Notes a control's newest routed event. A task that's routed a press is owed its release.
-inline fn pair_up(edit control: ControlState, edit task: TaskRecord, slot: TaskSlot, event: Event) {
-  control.last_routed = event.number
-  control.receiver = if event.action is :press { slot } else { none }
-  if event.action is :press { task.releases_owed += 1 } else { task.releases_owed -= 1 }
 }
 
 // Opens a question if the event that was just routed calls for one.
