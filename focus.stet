@@ -157,15 +157,6 @@ spec fn Dispatcher.is_user_waiting(self) -> Bool {
   @is_asking and @tasks[@focused].state is not :ended and not @has_asked_to_leave()
 }
 
-// Whether the focused task is alive and has input to read or an answer to give, and the user hasn't
-// tried to leave it.
-spec fn Dispatcher.is_waiting_for_focus(self) -> Bool {
-  @is_user_waiting()
-    or (@routed.size == @typed.size
-      and @tasks[@focused].state is not :ended
-      and (@pool.items[@focused].size > 0 or @copies.view(@focused).due.size > 0))
-}
-
 // The task that the last shortcut among these events names, or else `start`.
 spec fn focus_after(start: Task?, entries: [Entry]) -> Task? {
   claim result == start

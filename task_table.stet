@@ -1,4 +1,4 @@
-// The tasks that input is routed to.
+// The tasks that input is routed to, and how they are added, restarted and ended.
 
 part of typeahead
 
@@ -82,6 +82,61 @@ fn Dispatcher.free_slot(self) -> TaskSlot? {
   none
 }
 
+// Reports that the host has started a task's program again. It's still the same task, and the new
+// run reads all of its copies as replays, and then the input that the old one hadn't read. If the
+// old run owed an answer, which the new one can't know, the task keeps the focus.
+pub fn Dispatcher.restart(edit self, task: Task, now: Duration) fails Refusal {
+  claim never allocates
+  claim terminates
+  claim if (old self).is_user_waiting() and (old self).focus() != task {
+    @is_asking and @routed == old @routed
+  }
+
+  // All that it read and hasn't saved is due, up to its limit.
+  spec unsaved = (old self).unsaved(task)
+  claim fails == ((old self).state(task) is :ended)
+  claim if fails { identical(self, old self) }
+  claim if succeeds {
+    @changed_only_copies_of(task, old @copies)
+      and @unsaved(task) == unsaved
+      and @replays(task) == unsaved[max(0, unsaved.size - @copy_limit(task))..]
+  }
+
+  slot = @slot_of(task)
+  @set_clock(now)
+  @copies.rewind(slot)
+  if not @is_being_left(slot) { @note_progress(slot) }
+  if @owes_answer(slot) {
+    @give_up_on_answer()
+    @route_ahead()
+  }
+}
+
+// Reports that a task is gone for good. Its unread input, and any more that's meant for it, is held
+// until it's salvaged. It keeps the focus if it has it, so that the rest of a sentence isn't typed
+// into some other program. A task that closes normally should pass the focus on by `answer` first.
+pub fn Dispatcher.end_task(edit self, task: Task, now: Duration) fails Refusal {
+  claim never allocates
+  claim terminates
+  claim if (old self).is_user_waiting() and (old self).focus() != task {
+    @is_asking and @routed == old @routed
+  }
+
+  claim if fails { identical(self, old self) }
+  claim if succeeds {
+    @copies.differs_only_at(old @copies, task.slot)
+      and @copies_of(task) == (old self).copies_of(task)
+      and @replays(task).size == 0
+  }
+
+  slot = @slot_of(task)
+  @set_clock(now)
+  @tasks[slot].state = :ended
+  @copies.close(slot)
+  @log(:ended(task, @set_aside_count(slot)))
+  @route_ahead()
+}
+
 // The task that has the focus, even if it's hung or has ended. It's none until a task has been
 // added.
 pub fn Dispatcher.focus(self) -> Task? {
@@ -94,31 +149,6 @@ pub fn Dispatcher.state(self, task: Task) -> TaskState {
   claim never allocates
 
   if @is_in_table(task) { @tasks[task.slot].state } else { :ended }
-}
-
-// The task that the user is waiting for: the focused one, while it has input to read or an answer
-// to give. So the boost passes on with the focus, and lasts until what was typed ahead is read.
-// A hung task only has it in every other turn, since one that's spinning would starve the others.
-pub fn Dispatcher.boosted(self) -> Task? {
-  claim never allocates
-  claim if result is some(task) { @focus() == task and @state(task) is not :ended }
-
-  may_have_boost = match @tasks[@focused].state {
-    :responsive => true
-    :hung => @turn.has_boost
-    :ended => false
-  }
-
-  if may_have_boost and @has_work(@focused) { @task_in(@focused) } else { none }
-}
-
-// The priority that the host's scheduler should run a task at now, or none if it has ended.
-pub fn Dispatcher.priority(self, task: Task) -> Int? {
-  claim never allocates
-
-  if @state(task) is :ended { return none }
-  base = Int(@tasks[task.slot].base_priority)
-  if @boosted() == task { base + @settings.boost } else { base }
 }
 
 fn Dispatcher.has_work(self, slot: TaskSlot) -> Bool {

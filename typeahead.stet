@@ -8,7 +8,8 @@ pub module
 // In a kernel, a panic would lose all that was typed. Nothing here calls `panic` either.
 must only panic explicitly
 
-part events, task_table, routing, queues, focus, leaving, room, recovery, replay, clearing, tracing
+part events, task_table, routing, queues, focus, boost, hanging, leaving, room
+part replay, clearing, salvage, tracing
 part history, releases, cleared
 
 import ./copies { Copies, newer_than }
