@@ -288,6 +288,6 @@ The tests check the rules from outside on generated calls, and compare the dispa
 version (tests/model.tests).
 
 The claims are below `Dispatcher` in typeahead.stet, below `Pool` and `Copies`, and at the top of
-each method. history.stet, releases.stet and cleared.stet draw the rules on order, on releases and
-on clearing from them. After changing a claim, run slow/importer.sh, which takes a few minutes: it
-proves the package as an importer's `stet add` does.
+each method. order_proofs.stet, release_proofs.stet and clearing_proofs.stet draw the rules on
+order, on releases and on clearing from them. After changing a claim, run slow/importer.sh, which
+takes a few minutes: it proves the package as an importer's `stet add` does.

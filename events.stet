@@ -45,18 +45,3 @@ fn Control.index(self) -> ControlIndex {
     :switch(number) => key_count + Int(number)
   }
 }
-
-// One bit for each control.
-type ControlSet { words: [u64; control_count / 64] = [0; control_count / 64] }
-
-fn ControlSet.has(self, control: Control) -> Bool {
-  index = control.index()
-  ((@words[index / 64] >> (index % 64)) & 1) == 1
-}
-
-fn ControlSet.add(edit self, control: Control) {
-  claim every other: Control { @has(other) == (other == control or (old self).has(other)) }
-
-  index = control.index()
-  @words[index / 64] |= u64(1) << (index % 64)
-}

@@ -1,5 +1,6 @@
-// This file is only here for its proofs. A method that takes a closure is proved for the closures
-// that something passes to it.
+// Proofs of the methods that take a closure. Such a method is only proved for the closures that
+// something passes to it, so this passes some. No host runs it. It isn't named like the other
+// proofs, since `stet prove` looks for a file called proved.stet.
 
 import ./typeahead { Dispatcher, Event, Receipt, Task }
 

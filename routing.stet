@@ -246,6 +246,25 @@ inline fn Dispatcher.accept(edit self, entry: Entry) {
   }
 }
 
+spec fn Dispatcher.can_accept(self, entry: Entry) -> Bool {
+  entry.event.number == @accepted
+    and entry.event.time <= @clock
+    and @focus() is not none
+    and @is_well_formed(entry)
+    and entry.event.is_shortcut == (entry.intent is :shortcut(_))
+    and @is_down(entry.event.control) == (entry.event.action is :release)
+    and (entry.event.action is :release or @controls_down + tap_size <= @pool.free)
+}
+
+// Only a press can be a shortcut, and its task has to have a slot.
+spec fn Dispatcher.is_well_formed(self, entry: Entry) -> Bool {
+  if entry.intent is :shortcut(task) {
+    entry.event.action is :press and task.generation > 0 and @is_in_table(task)
+  } else {
+    true
+  }
+}
+
 // Whether a new event has to wait its turn in `ahead`.
 fn Dispatcher.must_wait(self) -> Bool { @is_asking or not @pool.is_empty(@ahead) }
 
@@ -353,6 +372,15 @@ inline fn Dispatcher.route(edit self, entry: Entry) -> TaskSlot {
   (number, task, state) = (entry.event.number, @task_in(slot), @tasks[slot].state)
   @log(if state is :responsive { :routed(number, task) } else { :held(number, task) })
   slot
+}
+
+// Whether the next event to be routed belongs in this slot's mailbox.
+spec fn Dispatcher.is_receiver(self, entry: Entry, slot: TaskSlot) -> Bool {
+  not @is_asking and match entry.event.action {
+    :press => slot == @focused
+      and if entry.intent is :shortcut(task) { task.slot == slot } else { true }
+    :release => @controls[entry.event.control.index()].receiver == slot
+  }
 }
 
 // Opens a question if the event that was just routed calls for one.

@@ -10,7 +10,9 @@ must only panic explicitly
 
 part events, task_table, routing, queues, focus, boost, hanging, leaving, room
 part replay, clearing, salvage, tracing
-part history, releases, cleared
+
+// These have only proofs, and the spec functions that claims use. None of that is ever run.
+part order_proofs, release_proofs, clearing_proofs
 
 import ./copies { Copies, newer_than }
 import ./pool { Pool }

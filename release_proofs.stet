@@ -49,34 +49,6 @@ spec fn following(routed: [Receipt], number: Int, control: Control) -> Int {
   following(routed, number + 1, control)
 }
 
-// Only a press can be a shortcut, and its task has to have a slot.
-spec fn Dispatcher.is_well_formed(self, entry: Entry) -> Bool {
-  if entry.intent is :shortcut(task) {
-    entry.event.action is :press and task.generation > 0 and @is_in_table(task)
-  } else {
-    true
-  }
-}
-
-spec fn Dispatcher.can_accept(self, entry: Entry) -> Bool {
-  entry.event.number == @accepted
-    and entry.event.time <= @clock
-    and @focus() is not none
-    and @is_well_formed(entry)
-    and entry.event.is_shortcut == (entry.intent is :shortcut(_))
-    and @is_down(entry.event.control) == (entry.event.action is :release)
-    and (entry.event.action is :release or @controls_down + tap_size <= @pool.free)
-}
-
-// Whether the next event to be routed belongs in this slot's mailbox.
-spec fn Dispatcher.is_receiver(self, entry: Entry, slot: TaskSlot) -> Bool {
-  not @is_asking and match entry.event.action {
-    :press => slot == @focused
-      and if entry.intent is :shortcut(task) { task.slot == slot } else { true }
-    :release => @controls[entry.event.control.index()].receiver == slot
-  }
-}
-
 // Every release has a press before it.
 pub proof fn a_release_has_a_press(input: Dispatcher, release: Size) {
   require release < input.routed.size and input.routed[release].event.action is :release

@@ -1,4 +1,5 @@
-// The words that the claims use for what has gone in and come out. None of this is ever run.
+// Why nothing is lost, doubled or reordered, and the words that the claims use for what has gone in
+// and come out. None of this is ever run.
 
 part of typeahead
 
