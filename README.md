@@ -194,67 +194,70 @@ settings take about 700 KB, most of it for the trace.
     stet build bench/main.stet -o tmp/bench && tmp/bench
 
 ## How sure it is
+### What is proved
 NOTES.md lists the rules. Here an event is *routed* once it's settled which task gets it, and a task
 is *hung* once `tick` has marked it so. These are **proved**, for any settings and any sequence of
 calls:
-- **Nothing is lost, doubled, changed or reordered.**
-  - Each accepted event is still in the pool, or has come out once, by `read`, `salvage` or
-    `clear_held`. Replays don't count. So accepted = delivered + salvaged + waiting + held.
-  - Unless it's cleared, it comes out as it went in, at the task that it was routed to, after that
-    task's earlier events.
-  - A live task is only told that it has no input when nothing that was routed to it is left.
-- **What's cleared is handed to the host once, and never reaches a task,** even as a replay.
-  - `clear_held` succeeds just if the task is hung and its answer isn't awaited. A refused one
-    changes nothing.
-  - Of the task's unread input, it hands over each press whose release is there too, and that
-    release, in order, and counts them as salvaged. The rest stays, in order.
-  - It touches no other task's input, and no copies or replays. It gives the task no more time, and
-    never moves the focus.
-- **A restarted task gets back what it read and hadn't saved, up to its `copy_limit`.**
-  - `restart` makes the newest of those events due, as many as the limit allows. `read` then gives
-    each once, in order and marked as a replay, before anything new. No other call makes a replay
-    due, and a replay never asks for an answer or moves the focus.
-  - `save` is refused only if the task has ended. It drops just that task's copies through its
-    number, even those that are due. It leaves unread input alone, and gives the task no more time.
-  - Each of a task's copies is an event that was delivered to that task. `each_copy` shows them all.
-    For a live task, `has_gap` is true just if something unsaved is missing from them.
-  - Ending a task keeps its copies, and leaves none due. `salvage` takes just those that the host
-    keeps, in order and marked as replays, and takes them all if it succeeds.
-- **A release goes to the task that got its press,** even if that task has ended. No task reads a
-  release unless it has read that press, and a clear takes both or neither. A release is refused
-  only if its key isn't down, however full the pool is.
-- **A task can tell a shortcut's press from typing.** An event has `is_shortcut` just if it's the
-  press of a shortcut, wherever it's read, replayed, shown or handed over.
-- **A background task can't take the focus while input is pending.**
-  - Input is pending while an event is waiting, a key is down, an answer is due, input is held for
-    the focused task, or a replay is due for that task or a responsive one.
-  - `request_focus` never moves the focus then, or within the quiet time after any event. With
-    nothing pending, it's granted to any live task once the quiet time is over.
-  - `answer` is accepted only from the focused task, once it has read the event that input is
-    waiting on, and only with that event's number. A refused one changes nothing.
-  - Otherwise the focus only goes to the first task that's added, and to where a shortcut says, at
-    its place in the input. A press goes to the task that has the focus at its place.
-- **Input waits for an answer, and for nothing else.** While a task owes one, nothing is routed
-  until it answers, is restarted or ends, or the user presses a shortcut to another task.
-- **The user can leave one hung task,** unless `reserve_percent` is 0. A shortcut from it to another
-  live task is accepted, and moves the focus at once, if no other task has input waiting or held.
-  Keys may stay down, with two exceptions: the key that was pressed last is still down in another
-  task, or so many are down that their releases and the shortcut alone would reach into the reserve.
-- **A press is accepted if it leaves the pool's reserve free,** unless its key is already down,
-  there's no task yet, or it's a shortcut to a task that has ended.
-- **A task can't stall a shortcut away from it** by polling, replaying or being restarted. Once the
-  user has tried one while input waits for that task's answer, only reading new input gives the task
-  more time or ends its hang, until that wait is over. Unless `reserve_percent` is 0, that goes for
-  a shortcut that's refused for lack of room too, if the task that it leads to had room for it.
-- **If the task that the user is waiting for makes no progress, it has the boost in turns.**
-  - That's a live task with the focus, which has something to read or an answer to give, and which
-    the user hasn't tried to leave.
-  - The first `tick` that's due takes its boost away or gives it back, and the next change is due
-    `patience` later. `tick` never returns a time past that, and typing doesn't put it off.
-  - What `read`, `answer` and `restart` do to the turns is only tested. A task that's restarted
-    again and again can keep the boost for good.
-  - `boosted` never names a task that's in the background or has ended.
-- **No call of the dispatcher panics or loops for ever, and none allocates after `new`.**
+1. **Nothing is lost, doubled, changed or reordered.**
+   - Each accepted event is still in the pool, or has come out once, by `read`, `salvage` or
+     `clear_held`. Replays don't count. So accepted = delivered + salvaged + waiting + held.
+   - Unless it's cleared, it comes out as it went in, at the task that it was routed to, after that
+     task's earlier events.
+   - A live task is only told that it has no input when nothing that was routed to it is left.
+2. **What's cleared is handed to the host once, and never reaches a task,** even as a replay.
+   - `clear_held` succeeds just if the task is hung and its answer isn't awaited. A refused one
+     changes nothing.
+   - Of the task's unread input, it hands over each press whose release is there too, and that
+     release, in order, and counts them as salvaged. The rest stays, in order.
+   - It touches no other task's input, and no copies or replays. It gives the task no more time, and
+     never moves the focus.
+3. **A restarted task gets back what it read and hadn't saved, up to its `copy_limit`.**
+   - `restart` makes the newest of those events due, as many as the limit allows. `read` then gives
+     each once, in order and marked as a replay, before anything new. No other call makes a replay
+     due, and a replay never asks for an answer or moves the focus.
+   - `save` is refused only if the task has ended. It drops just that task's copies through its
+     number, even those that are due. It leaves unread input alone, and gives the task no more time.
+   - Each of a task's copies is an event that was delivered to that task. `each_copy` shows them
+     all. For a live task, `has_gap` is true just if something unsaved is missing from them.
+   - Ending a task keeps its copies, and leaves none due. `salvage` takes just those that the host
+     keeps, in order and marked as replays, and takes them all if it succeeds.
+4. **A release goes to the task that got its press,** even if that task has ended. No task reads a
+   release unless it has read that press, and a clear takes both or neither. A release is refused
+   only if its key isn't down, however full the pool is.
+5. **A task can tell a shortcut's press from typing.** An event has `is_shortcut` just if it's the
+   press of a shortcut, wherever it's read, replayed, shown or handed over.
+6. **A background task can't take the focus while input is pending.**
+   - Input is pending while an event is waiting, a key is down, an answer is due, input is held for
+     the focused task, or a replay is due for that task or a responsive one.
+   - `request_focus` never moves the focus then, or within the quiet time after any event. With
+     nothing pending, it's granted to any live task once the quiet time is over.
+   - `answer` is accepted only from the focused task, once it has read the event that input is
+     waiting on, and only with that event's number. A refused one changes nothing.
+   - Otherwise the focus only goes to the first task that's added, and to where a shortcut says, at
+     its place in the input. A press goes to the task that has the focus at its place.
+7. **Input waits for an answer, and for nothing else.** While a task owes one, nothing is routed
+   until it answers, is restarted or ends, or the user presses a shortcut to another task.
+8. **The user can leave one hung task,** unless `reserve_percent` is 0. A shortcut from it to
+   another live task is accepted, and moves the focus at once, if no other task has input waiting or
+   held. Keys may stay down, with two exceptions: the key that was pressed last is still down in
+   another task, or so many are down that their releases and the shortcut alone would reach into the
+   reserve.
+9. **A press is accepted if it leaves the pool's reserve free,** unless its key is already down,
+   there's no task yet, or it's a shortcut to a task that has ended.
+10. **A task can't stall a shortcut away from it** by polling, replaying or being restarted. Once
+    the user has tried one while input waits for that task's answer, only reading new input gives
+    the task more time or ends its hang, until that wait is over. Unless `reserve_percent` is 0,
+    that goes for a shortcut that's refused for lack of room too, if the task that it leads to had
+    room for it.
+11. **If the task that the user is waiting for makes no progress, it has the boost in turns.**
+    - That's a live task with the focus, which has something to read or an answer to give, and which
+      the user hasn't tried to leave.
+    - The first `tick` that's due takes its boost away or gives it back, and the next change is due
+      `patience` later. `tick` never returns a time past that, and typing doesn't put it off.
+    - What `read`, `answer` and `restart` do to the turns is only tested. A task that's restarted
+      again and again can keep the boost for good.
+    - `boosted` never names a task that's in the background or has ended.
+12. **No call of the dispatcher panics or loops for ever, and none allocates after `new`.**
 
 **Where the proofs stop.**
 - The counts of events are checked at run time, and would panic after 2^56 of them. So are the

@@ -60,18 +60,11 @@ pub proof fn a_release_has_a_press(input: Dispatcher, release: Size) {
 
 // The event before a release, of those for its control, is a press that went to the same task.
 pub proof fn a_release_follows_its_press(input: Dispatcher, before: Size, release: Size) {
-  require before < release < input.routed.size
-
-  spec control = input.routed[release].event.control
-
-  require input.routed[release].event.action is :release
-  require input.routed[before].event.control == control
-  require every between in before + 1..release { input.routed[between].event.control != control }
-
+  require is_keystroke(input.routed, before, release)
   claim input.routed[before].event.action is :press
   claim input.routed[before].task == input.routed[release].task
 
-  holder_is_the_latest(input.routed[..release], control, before)
+  holder_is_the_latest(input.routed[..release], input.routed[release].event.control, before)
 }
 
 // The event after a press, of those for its control, is a release.

@@ -21,8 +21,10 @@ pub data Settings {
   // How many events can be stored. A press needs two free slots, as one is kept for its release.
   pool_size: PoolSize = 4096,
 
-  // The share of the pool that presses for any one task can't fill. It leaves the user room to
-  // switch away from a hung task and work in another. Unless it's 0, it's at least two slots.
+  // The share of the pool that's kept for the user to switch away from a hung task and work in
+  // another. A press is refused if its task's unread input would reach into it. What's typed ahead
+  // may still end up there, when an answer sends it to a task that has unread input, but leaves two
+  // slots for a shortcut. Unless it's 0, the reserve is at least those two slots.
   reserve_percent: ReservePercent = 5,
   max_tasks: TaskCount = 64,
 
@@ -142,41 +144,39 @@ pub unique type Dispatcher {
   internal readonly came_out: ProofOnly<List<Receipt>> = proof_only([]),
   internal readonly cleared: ProofOnly<List<Event>> = proof_only([]),
 } where focused < tasks.size <= 1 << 16 and ahead == tasks.size
+  // Part 1: sizes. These come first, since the other claims index by them.
   claim @tasks.size == @settings.max_tasks and @pool.items.size == @tasks.size + 1
+  claim @copies.unsaved.size == @tasks.size
   claim every control in @controls {
     if control.receiver is some(slot) { slot < @tasks.size }
   }
+
+  // Part 2: promises to the user, numbered as under "What is proved" in README.md. The methods
+  // that a promise names have more claims of their own.
+  //
+  // Promise 1: nothing is lost, doubled, changed or reordered.
   // As many events have come out or are still queued as were accepted.
   claim @accepted == @delivered + @salvaged + @pool.items.sum(queue => queue.size)
-  // The pool has a free slot for each key or switch that's down.
-  claim @controls_down == @controls.count(control => control.is_down)
-    and @controls_down <= @pool.free
-  // A shortcut that's waiting still names the task in its slot.
-  claim every entry in @pool.items[@ahead] {
-    if entry.intent is :shortcut(task) {
-      entry.event.action is :press
-        and task.slot < @tasks.size
-        and task.generation > 0
-        and @tasks[task.slot].generation == task.generation
-    }
-  }
   // Events are routed in the order that they were accepted, and the rest wait in that order.
   claim @typed.size == @accepted and every number, entry in @typed { entry.event.number == number }
   claim @routed.size <= @typed.size and @pool.items[@ahead] == @typed[@routed.size..]
   claim every number, receipt in @routed { receipt.event == @typed[number].event }
-  // An event says that it's a shortcut's press just if it is one.
-  claim every entry in @typed {
-    entry.event.is_shortcut == (entry.event.action is :press and entry.intent is :shortcut(_))
-  }
   // What has come out at a task, followed by its mailbox, is exactly what was routed to it and
   // hasn't been cleared.
   claim every task: Task {
     meant_for(@routed, @cleared, task)
       == events_for(@came_out, task) + unread(@tasks, @pool.items, task)
   }
-  // Only an event that was routed is cleared, and only once.
+  // The history is never rewritten. The calls that are left out say what they add to it.
+  claim every pub method except [press, release] { @typed == old @typed }
+  claim every pub method except [read, salvage] { @came_out == old @came_out }
+  claim every pub method { (old @routed).is_prefix_of(@routed) }
+
+  // Promise 2: what's cleared is handed to the host once, and never reaches a task.
+  // Only an event that was routed is cleared, only once, and only by `clear_held`.
   claim every event in @cleared { event.number < @routed.size }
   claim are_distinct(@cleared)
+  claim every pub method except [clear_held] { @cleared == old @cleared }
   // A press and its release are both cleared, or neither is.
   claim every release in 0..@routed.size {
     every press in 0..release {
@@ -185,18 +185,20 @@ pub unique type Dispatcher {
       }
     }
   }
-  // A press isn't cleared before its release is routed.
-  claim every event in @cleared {
-    event.action is :release or event.number != @controls[event.control.index()].last_routed
-  }
-  // A task's copies are of events that it has read itself, and they know when it has ended.
-  claim @copies.unsaved.size == @tasks.size
-  claim every slot, record in @tasks { @copies.view(slot).has_ended == (record.state is :ended) }
+
+  // Promise 3: a restarted task gets back what it read and hadn't saved.
+  // A task's copies are of events that it has read itself.
   claim every slot, record in @tasks {
     every event in @copies.unsaved[slot] {
       events_for(@came_out, Task { slot: u16(slot), generation: record.generation }).has(event)
     }
   }
+  // Nothing else touches the copies or starts a replay, and those calls say what they do.
+  claim every pub method except [add_task, read, save, restart, end_task, salvage] {
+    identical(@copies, old @copies)
+  }
+
+  // Promise 4: a release goes to the task that got its press.
   // Each control's presses and releases take turns, and a release is routed where its press was.
   claim every number, entry in @typed {
     (entry.event.action is :release) == is_pressed(@typed[..number], entry.event.control)
@@ -205,7 +207,92 @@ pub unique type Dispatcher {
     receipt.event.action is :press
       or holder(@routed[..number], receipt.event.control) == receipt.task
   }
-  // The table of controls agrees with that history, and no two controls share a place in it.
+  // The pool has a free slot for each key or switch that's down.
+  claim @controls_down == @controls.count(control => control.is_down)
+    and @controls_down <= @pool.free
+
+  // Promise 5: a task can tell a shortcut's press from typing.
+  claim every entry in @typed {
+    entry.event.is_shortcut == (entry.event.action is :press and entry.intent is :shortcut(_))
+  }
+
+  // Promise 6: a background task can't take the focus while input is pending.
+  // Only the user's own focus event opens a question, and only for the task that has the focus.
+  claim if @is_asking {
+    @routed.last() is some(last)
+      and last.task == @focus()
+      and @typed[@routed.size - 1].intent is not :typing
+  }
+  // The quiet time covers every event, whatever order their times came in.
+  claim every entry in @typed { entry.event.time + @settings.quiet_time <= @quiet_at }
+  // Apart from an answer or a request, only the user's shortcuts move the focus.
+  claim every pub method except [add_task, answer, request_focus] {
+    @follows_shortcuts((old self).focus(), old @routed.size)
+  }
+  claim every pub method except [answer, request_focus] {
+    if (old self).focus() is some(before) and @focus() is some(now) and now != before {
+      any number in old @routed.size..@routed.size { @typed[number].intent == :shortcut(now) }
+    }
+  }
+
+  // Promise 7: input waits for an answer, and for nothing else.
+  // Later input waits for a task's answer, until that task is hung, restarted or has ended.
+  claim every pub method except [answer, tick, restart, end_task] {
+    if old @is_asking and old @tasks[@focused].state is :responsive {
+      @is_asking and @routed == old @routed
+    }
+  }
+  // A hang doesn't end that wait unless the user tries to leave. The calls that are left out say
+  // when they may end it.
+  claim every pub method except [press, answer, restart, end_task] {
+    if (old self).is_user_waiting() { @is_asking and @routed == old @routed }
+  }
+  // Input doesn't wait for anything else.
+  claim every pub method {
+    if (old self).is_settled() { @is_settled() }
+  }
+
+  // Promises 8 and 9: the user can leave one hung task, and a press that leaves the reserve free is
+  // accepted. `press` claims both from these.
+  claim @max_backlog == @settings.pool_size - @settings.reserve()
+  claim @pool.capacity() == @settings.pool_size
+  // Whichever task hangs, the others can give back enough of the pool for a shortcut. At most,
+  // the user has to let go of the key that they pressed last.
+  claim @settings.reserve_percent == 0 or every slot in 0..@tasks.size {
+    @room_without(slot) >= if @is_last_key_down_elsewhere(slot) { tap_size - 1 } else { tap_size }
+  }
+
+  // Promise 10: a task can't stall a shortcut away from it.
+  // Once the user has tried to leave a task, that stands until the wait for its answer is over, and
+  // only reading its input gives it more time or ends its hang.
+  claim every pub method {
+    if (old self).is_settled()
+        and (old self).has_tried_to_leave()
+        and @is_asking
+        and @routed.size == old @routed.size {
+      @has_tried_to_leave()
+        and (@pool.items[@focused].size < old @pool.items[@focused].size
+          or (@tasks[@focused].since == old @tasks[@focused].since
+            and (old @tasks[@focused].state is :responsive or @tasks[@focused].state is :hung)))
+    }
+  }
+
+  // Promise 11: if the task that the user is waiting for makes no progress, it has the boost in
+  // turns.
+  // A `tick` is never skipped while the focused task's boost is due to change.
+  claim every pub method {
+    if (old self).is_check_in_time() { @is_check_in_time() }
+  }
+  // Typing neither changes the boost of the task that the user waits for, nor puts a change off.
+  claim every pub method except [tick, read, answer, restart] {
+    if (old self).is_waiting_for_focus() and @is_waiting_for_focus() and @focused == old @focused {
+      @boosted() == (old self).boosted() and @boost_due() == (old self).boost_due()
+    }
+  }
+
+  // Part 3: bookkeeping. The prover needs these to show the promises, but no user relies on them.
+  //
+  // The table of controls agrees with the history, and no two controls share a place in it.
   claim every control: Control {
     @controls[control.index()].is_down == is_pressed(@typed, control)
   }
@@ -225,7 +312,21 @@ pub unique type Dispatcher {
       and @routed[control.last_routed].event.control == receipt.event.control
       and (@routed[control.last_routed].event.action is :press) == (control.receiver is not none)
   }
-  // A task's slot isn't reused while it's expecting something, so these counts have to be exact.
+  // A press isn't cleared before its release is routed.
+  claim every event in @cleared {
+    event.action is :release or event.number != @controls[event.control.index()].last_routed
+  }
+
+  // A shortcut that's waiting still names the task in its slot.
+  claim every entry in @pool.items[@ahead] {
+    if entry.intent is :shortcut(task) {
+      entry.event.action is :press
+        and task.slot < @tasks.size
+        and task.generation > 0
+        and @tasks[task.slot].generation == task.generation
+    }
+  }
+  // A task's slot isn't reused while events are owed to it, so these counts have to be exact.
   claim every slot, record in @tasks {
     record.releases_owed == @controls.count(control => control.receiver is some(to) and to == slot)
   }
@@ -244,84 +345,17 @@ pub unique type Dispatcher {
       control => control.receiver is some(to) and to == slot and control.events_ahead > 0
     )
   }
-  // Only the user's own focus event opens a question, and only for the task that has the focus.
-  claim if @is_asking {
-    @routed.last() is some(last)
-      and last.task == @focus()
-      and @typed[@routed.size - 1].intent is not :typing
-  }
-  // Once there's input, some task has the focus.
+
+  // A slot that has never been used counts as ended, and a task's copies know when it has ended.
   claim every record in @tasks { record.generation > 0 or record.state is :ended }
+  claim every slot, record in @tasks { @copies.view(slot).has_ended == (record.state is :ended) }
+  // Once there's input, some task has the focus.
   claim @typed.size == 0 or @focus() is not none
-  // The quiet time covers every event, whatever order their times came in.
+
+  // The quiet time ends in time, and nothing that `tick` has to do is more than `patience` away.
   claim @quiet_at <= @clock + @settings.quiet_time
-  claim every entry in @typed { entry.event.time + @settings.quiet_time <= @quiet_at }
-  // Nothing that `tick` has to do is ever more than `patience` away.
   claim @clock >= 0s and every record in @tasks { record.since <= @clock }
   claim @next_check <= @clock + @settings.patience and @turn.end <= @clock + @settings.patience
-  // Whichever task hangs, the others can give back enough of the pool for a shortcut. At most,
-  // the user has to let go of the key that they pressed last.
-  claim @max_backlog == @settings.pool_size - @settings.reserve()
-  claim @pool.capacity() == @settings.pool_size
-  claim @settings.reserve_percent == 0 or every slot in 0..@tasks.size {
-    @room_without(slot) >= if @is_last_key_down_elsewhere(slot) { tap_size - 1 } else { tap_size }
-  }
-  // Apart from an answer or a request, only the user's shortcuts move the focus.
-  claim every pub method except [add_task, answer, request_focus] {
-    @follows_shortcuts((old self).focus(), old @routed.size)
-  }
-  claim every pub method except [answer, request_focus] {
-    if (old self).focus() is some(before) and @focus() is some(now) and now != before {
-      any number in old @routed.size..@routed.size { @typed[number].intent == :shortcut(now) }
-    }
-  }
-  // Later input waits for a task's answer, until that task is hung, restarted or has ended.
-  claim every pub method except [answer, tick, restart, end_task] {
-    if old @is_asking and old @tasks[@focused].state is :responsive {
-      @is_asking and @routed == old @routed
-    }
-  }
-  // A hang doesn't end that wait unless the user tries to leave. The calls that are left out say
-  // when they may end it.
-  claim every pub method except [press, answer, restart, end_task] {
-    if (old self).is_user_waiting() { @is_asking and @routed == old @routed }
-  }
-  // Once the user has tried to leave a task, that stands until the wait for its answer is over, and
-  // only reading its input gives it more time or ends its hang.
-  claim every pub method {
-    if (old self).is_settled()
-        and (old self).has_tried_to_leave()
-        and @is_asking
-        and @routed.size == old @routed.size {
-      @has_tried_to_leave()
-        and (@pool.items[@focused].size < old @pool.items[@focused].size
-          or (@tasks[@focused].since == old @tasks[@focused].since
-            and (old @tasks[@focused].state is :responsive or @tasks[@focused].state is :hung)))
-    }
-  }
-  // A `tick` is never skipped while the focused task's boost is due to change.
-  claim every pub method {
-    if (old self).is_check_in_time() { @is_check_in_time() }
-  }
-  // Typing neither changes the boost of the task that the user waits for, nor puts a change off.
-  claim every pub method except [tick, read, answer, restart] {
-    if (old self).is_waiting_for_focus() and @is_waiting_for_focus() and @focused == old @focused {
-      @boosted() == (old self).boosted() and @boost_due() == (old self).boost_due()
-    }
-  }
-  // Input doesn't wait for anything else.
-  claim every pub method {
-    if (old self).is_settled() { @is_settled() }
-  }
-  // The history is never rewritten. The calls that are left out say what they add to it.
-  claim every pub method except [press, release] { @typed == old @typed }
-  claim every pub method except [read, salvage] { @came_out == old @came_out }
-  claim every pub method except [clear_held] { @cleared == old @cleared }
-  claim every pub method { (old @routed).is_prefix_of(@routed) }
-  // Nothing else touches the copies or starts a replay, and those calls say what they do.
-  claim every pub method except [add_task, read, save, restart, end_task, salvage] {
-    identical(@copies, old @copies)
-  }
 
 // Takes all the memory that the dispatcher will ever use.
 pub fn Dispatcher.new(settings: Settings = Settings {}) -> Dispatcher {
