@@ -1,5 +1,5 @@
 import typeahead { Counts, Dispatcher, Settings }
-import ./helpers { held_for, key, read_all, tap, type_text }
+import ./helpers { held_for, key, read_all, switch_to, tap, type_text }
 
 test "the boost lasts until the answer, and then passes to the task that reads the backlog" {
   var input = Dispatcher.new()
@@ -102,10 +102,7 @@ test "a hung task with nothing to do isn't boosted, but its turns go on" {
   var input = Dispatcher.new(Settings { pool_size: 4 })
   (editor, chat) = (input.add_task(), input.add_task())
   type_text(edit input, "a")
-  tap(edit input, 'T', :shortcut(chat))
-  expect read_all(edit input, chat) == "+T"
-  input.answer(chat, 2, chat, 0s)
-  expect read_all(edit input, chat) == "-T"
+  switch_to(edit input, chat)
   _ = input.press(:switch(1), 0s)
   _ = input.release(:switch(1), 0s, may_move_focus: true)
   expect read_all(edit input, chat) == "+1-1"

@@ -1,6 +1,7 @@
 import typeahead { Counts, Dispatcher, Settings, Task, TraceRecord }
 import ./helpers {
-  clear, copies_of, held_for, key, read_all, read_one, salvage_all, tap, type_text,
+  clear, copies_of, held_for, key, read_all, read_one, salvage_all, switch_to, take_trace, tap,
+  type_text,
 }
 
 // The editor has the focus.
@@ -11,21 +12,6 @@ fn editor_and_chat(
   var input = Dispatcher.new(settings)
   (editor, chat) = (input.add_task(copy_limit: copy_limit), input.add_task())
   (input, editor, chat)
-}
-
-// The task reads the press of a shortcut to it, keeps the focus and reads the release.
-fn switch_to(edit input: Dispatcher, task: Task, now: Duration) {
-  number = input.press(key('T'), now, :shortcut(task))
-  _ = input.release(key('T'), now)
-  expect read_all(edit input, task, now) == "+T"
-  input.answer(task, number, task, now)
-  expect read_all(edit input, task, now) == "-T"
-}
-
-fn take_trace(edit input: Dispatcher) -> List<TraceRecord> {
-  var records = List<TraceRecord>()
-  while input.next_trace() is some(record) { records.push(record) }
-  records
 }
 
 test "the Backspaces that I typed at a frozen editor never reach it" {

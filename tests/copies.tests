@@ -1,5 +1,5 @@
 import typeahead { Counts, Dispatcher, Settings }
-import ./helpers { copies_of, held_for, read_all, salvage_all, type_text }
+import ./helpers { DiskFull, copies_of, held_for, read_all, salvage_all, type_text }
 
 test "past its limit, a task's oldest copy is pushed out and leaves a gap" {
   var input = Dispatcher.new()
@@ -82,8 +82,6 @@ test "too many tasks is reported first, and a task that ends with no copies free
   input.end_task(chat, 0s)
   expect input.add_task(copy_limit: 4096) succeeds
 }
-
-data DiskFull {}
 
 test "salvage hands over the copies and then the unread input, and what fails stays" {
   var input = Dispatcher.new()

@@ -1,5 +1,5 @@
 import typeahead { Counts, Dispatcher, Settings }
-import ./helpers { held_for, key, read_all, salvage_all, tap, type_text }
+import ./helpers { DiskFull, held_for, key, read_all, salvage_all, tap, type_text }
 
 test "a sentence that's cut off by a crash can be salvaged whole" {
   var input = Dispatcher.new()
@@ -26,8 +26,6 @@ test "a hung task's input isn't salvaged, since the task may come back" {
   _ = input.tick(5s)
   expect salvage_all(edit input, editor) == ""
 }
-
-data DiskFull {}
 
 test "what couldn't be saved stays held" {
   var input = Dispatcher.new()

@@ -2,7 +2,7 @@
 
 import random
 import typeahead { Dispatcher, Intent, Settings, Task }
-import ./helpers { held_for, key, read_all, tap, type_text }
+import ./helpers { catch_up, held_for, key, read_all, run_once, switch_to, tap, type_text }
 
 // Taps a key until a press is refused, and returns what was typed.
 fn fill(edit input: Dispatcher, intent: Intent, now: Duration) -> Text {
@@ -14,15 +14,11 @@ fn fill(edit input: Dispatcher, intent: Intent, now: Duration) -> Text {
   }
 }
 
-// Leaves for a task that reads each event as it comes, and types a letter there.
-fn escape_to(edit input: Dispatcher, chat: Task, now: Duration) {
-  shortcut = input.press(key('T'), now, :shortcut(chat))
-  _ = input.release(key('T'), now)
-  expect read_all(edit input, chat, now) == "+T"
-  input.answer(chat, shortcut, chat, now)
-  expect read_all(edit input, chat, now) == "-T"
-  tap(edit input, 'x', :typing, now)
-  expect read_all(edit input, chat, now) == "+x-x"
+// Switches to a task, and checks that the user can work there.
+fn work_in(edit input: Dispatcher, task: Task, now: Duration) {
+  switch_to(edit input, task, now)
+  type_text(edit input, "x", now)
+  expect read_all(edit input, task, now) == "+x-x"
 }
 
 test "the user can leave a task that hung with all the input it could take" {
@@ -33,7 +29,7 @@ test "the user can leave a task that hung with all the input it could take" {
   _ = input.tick(5s)
   expect typed != "" and input.state(editor) == :hung
 
-  escape_to(edit input, chat, 5s)
+  work_in(edit input, chat, 5s)
   expect read_all(edit input, editor, 5s) == typed
 }
 
@@ -51,24 +47,21 @@ test "what's typed ahead can't give the reserve to a task that then hangs" {
   (editor, chat) = (input.add_task(), input.add_task())
   _ = fill(edit input, :typing, 0s)
   _ = input.tick(5s)
-  escape_to(edit input, chat, 5s)
+  work_in(edit input, chat, 5s)
 
   // The user types on, and the answer sends it all back to the editor.
   question = ask(edit input, chat, 5s)
   _ = fill(edit input, :typing, 5s)
   input.answer(chat, question, editor, 5s)
   _ = input.tick(10s)
-  escape_to(edit input, chat, 10s)
+  work_in(edit input, chat, 10s)
 }
 
 test "what's typed ahead leaves room for a shortcut while Shift stays down" {
   var input = Dispatcher.new(Settings { pool_size: 40 })
   (editor, chat) = (input.add_task(), input.add_task())
   type_text(edit input, "a")
-  tap(edit input, 'T', :shortcut(chat))
-  expect read_all(edit input, chat) == "+T"
-  input.answer(chat, 2, chat, 0s)
-  expect read_all(edit input, chat) == "-T"
+  switch_to(edit input, chat)
   _ = input.press(key('S'), 0s)
   tap(edit input, 'E', :may_move_focus)
   expect read_all(edit input, chat) == "+S+E"
@@ -100,7 +93,7 @@ test "that room is there whichever keys stay down, and whichever task has them" 
   (editor, chat) = (input.add_task(), input.add_task())
   type_text(edit input, "a".repeat(letters))
   hold_down(edit input, "123"[..down_in_editor])
-  escape_to(edit input, chat, 0s)
+  work_in(edit input, chat, 0s)
   hold_down(edit input, "456"[..down_in_chat])
   _ = read_all(edit input, chat)
   question = ask(edit input, chat, 0s)
@@ -108,7 +101,7 @@ test "that room is there whichever keys stay down, and whichever task has them" 
   _ = fill(edit input, :typing, 0s)
   input.answer(chat, question, editor, 0s)
   _ = input.tick(5s)
-  escape_to(edit input, chat, 5s)
+  work_in(edit input, chat, 5s)
 }
 
 test "if the key that moved the focus took the last room, letting go of it is the way out" {
@@ -122,7 +115,7 @@ test "if the key that moved the focus took the last room, letting go of it is th
   expect input.press(key('T'), 5s, :shortcut(chat)) fails :pool_full
   _ = input.release(:switch(0), 5s)
   expect read_all(edit input, chat, 5s) == "-0"
-  escape_to(edit input, chat, 5s)
+  work_in(edit input, chat, 5s)
 }
 
 test "shortcuts that wait can't give the reserve to a task that then hangs" {
@@ -132,7 +125,7 @@ test "shortcuts that wait can't give the reserve to a task that then hangs" {
   expect fill(edit input, :shortcut(editor), 0s) != ""
   input.answer(chat, question, chat, 0s)
   _ = input.tick(5s)
-  escape_to(edit input, chat, 5s)
+  work_in(edit input, chat, 5s)
 }
 
 test "a shortcut that finds no room frees the releases that are stuck behind a hung task" {
@@ -150,7 +143,7 @@ test "a shortcut that finds no room frees the releases that are stuck behind a h
 
   expect input.press(key('T'), 5s, :shortcut(chat)) fails :pool_full
   expect read_all(edit input, chat, 5s) == "-T"
-  escape_to(edit input, chat, 5s)
+  work_in(edit input, chat, 5s)
   expect read_all(edit input, editor, 5s) == "+a-a+E-E+b-b"
 }
 
@@ -206,18 +199,6 @@ test "nor does a host that restarts a task as soon as it's hung" {
   expect input.focus() == chat
 }
 
-// Has a task read its next event, if it has one.
-fn run_once(edit input: Dispatcher, task: Task, next: Task, now: Duration) {
-  delivery = input.read(task, now) else return
-  if delivery.must_answer { input.answer(task, delivery.event.number, next, now) }
-}
-
-fn catch_up(edit input: Dispatcher, tasks: [Task], next: Task, now: Duration) {
-  while tasks.first_where(task => input.has_input(task)) is some(task) {
-    run_once(edit input, task, next, now)
-  }
-}
-
 type SmallPool = Int where 4 <= it <= 24
 
 // Types, switches and answers at random among three tasks, of which the first never reads. It lets
@@ -234,7 +215,7 @@ fn type_at_random(edit rng: random.Rng, pool_size: SmallPool) -> (Dispatcher, [T
         now += 5s
         _ = input.tick(now)
       }
-      1..=3 => run_once(edit input, tasks[1 + rng.below(2)], task, now)
+      1..=3 => run_once(edit input, tasks[1 + rng.below(2)], now, (_, _) => task)
       _ if input.is_down(control) => _ = input.release(control, now, rng.below(4) == 0)
       else => {
         _ = input.press(control, now, intents[rng.below(3)]) catch _ { continue }
@@ -250,7 +231,7 @@ fn type_at_random(edit rng: random.Rng, pool_size: SmallPool) -> (Dispatcher, [T
 
   // The others send the focus to the frozen task whenever they can, and it hangs each time.
   for _ in 0..pool_size {
-    catch_up(edit input, tasks[1..], tasks[0], now)
+    catch_up(edit input, tasks[1..], now, (_, _) => tasks[0])
     now += 5s
     _ = input.tick(now)
   }
@@ -268,7 +249,7 @@ test "whatever was typed, the user can leave the one task that never reads" (
 
   // The first try may only free some releases.
   _ = input.press(key('T'), now, :shortcut(working[0])) catch _ {
-    catch_up(edit input, working, frozen, now)
+    catch_up(edit input, working, now, (_, _) => frozen)
     input.press(key('T'), now, :shortcut(working[0]))
   }
 
@@ -291,7 +272,7 @@ test "however often that task is restarted, the user can leave it in seconds" (
     _ = input.tick(now)
     if rng.below(4) < chance { input.restart(frozen, now) }
     tap(edit input, 'T', :shortcut(working[0]), now) catch _ {}
-    catch_up(edit input, working, working[0], now)
+    catch_up(edit input, working, now, (_, _) => working[0])
   }
 
   expect input.focus() == working[0]
@@ -309,10 +290,7 @@ test "what's typed ahead can take all but two slots of the reserve" {
   var input = Dispatcher.new(Settings { pool_size: 40, reserve_percent: 25 })
   (editor, chat) = (input.add_task(), input.add_task())
   type_text(edit input, "a".repeat(10))
-  tap(edit input, 'T', :shortcut(chat))
-  expect read_all(edit input, chat) == "+T"
-  input.answer(chat, 20, chat, 0s)
-  expect read_all(edit input, chat) == "-T"
+  switch_to(edit input, chat)
   tap(edit input, 'E', :may_move_focus)
   expect read_all(edit input, chat) == "+E"
   type_text(edit input, "a".repeat(9))

@@ -1,4 +1,4 @@
-import typeahead { Control, Dispatcher, Event, Intent, Task }
+import typeahead { Control, Dispatcher, Event, Intent, Task, TraceRecord }
 
 pub fn key(letter: u8) -> Control { :key(letter) }
 
@@ -41,6 +41,40 @@ pub fn read_all(edit input: Dispatcher, task: Task, now: Duration = 0s) -> Text 
   text
 }
 
+// Taps a shortcut to a task, which reads the press, keeps the focus and reads the release.
+pub fn switch_to(edit input: Dispatcher, task: Task, now: Duration = 0s) {
+  number = input.press(key('T'), now, :shortcut(task))
+  _ = input.release(key('T'), now)
+  expect read_all(edit input, task, now) == "+T"
+  input.answer(task, number, task, now)
+  expect read_all(edit input, task, now) == "-T"
+}
+
+// Has a task read its next event, if it has one. `handle` gets the event, and returns the task to
+// name if an answer is due.
+pub fn run_once(
+  edit input: Dispatcher,
+  task: Task,
+  now: Duration,
+  handle: fn(Task, Event) -> Task,
+) {
+  delivery = input.read(task, now) else return
+  next = handle(task, delivery.event)
+  if delivery.must_answer { input.answer(task, delivery.event.number, next, now) }
+}
+
+// Runs these tasks until none of them has input.
+pub fn catch_up(
+  edit input: Dispatcher,
+  tasks: [Task],
+  now: Duration,
+  handle: fn(Task, Event) -> Task,
+) {
+  while tasks.first_where(task => input.has_input(task)) is some(task) {
+    run_once(edit input, task, now, handle)
+  }
+}
+
 pub fn held_for(input: Dispatcher, task: Task) -> Text {
   var text = ""
   input.each_held(task, event => text.add(spell(event)))
@@ -53,6 +87,9 @@ pub fn copies_of(input: Dispatcher, task: Task) -> List<Int> {
   input.each_copy(task, event => numbers.push(event.number))
   numbers
 }
+
+// What a host's `keep` may fail with.
+pub data DiskFull {}
 
 // Salvages everything, and expects that it was all held for this task.
 pub fn salvage_all(edit input: Dispatcher, task: Task, now: Duration = 0s) -> Text {
@@ -70,4 +107,10 @@ pub fn clear(edit input: Dispatcher, task: Task, now: Duration) -> List<Int> {
   var numbers = List<Int>()
   input.clear_held(task, now, event => numbers.push(event.number))
   numbers
+}
+
+pub fn take_trace(edit input: Dispatcher) -> List<TraceRecord> {
+  var records = List<TraceRecord>()
+  while input.next_trace() is some(record) { records.push(record) }
+  records
 }

@@ -1,5 +1,5 @@
 import typeahead { Counts, Dispatcher, Intent, Settings }
-import ./helpers { held_for, key, read_all, tap, type_text }
+import ./helpers { held_for, key, read_all, switch_to, tap, type_text }
 
 test "a task hangs when its input has gone unread for too long, and gets it all back" {
   var input = Dispatcher.new()
@@ -92,10 +92,7 @@ test "an old answer isn't taken for the one that my input is waiting on" {
   tap(edit input, 'E', :may_move_focus)
   expect read_all(edit input, launcher) == "+E"
   _ = input.tick(5s)
-  tap(edit input, 'T', :shortcut(chat), 5s)
-  expect read_all(edit input, chat, 5s) == "+T"
-  input.answer(chat, 2, chat, 5s)
-  expect read_all(edit input, chat, 5s) == "-T"
+  switch_to(edit input, chat, 5s)
   tap(edit input, 'L', :shortcut(launcher), 6s)
   type_text(edit input, "h", 6s)
   expect read_all(edit input, launcher, 7s) == "-E+L"
@@ -145,10 +142,7 @@ test "held input guards the focus until the user leaves the hung task" {
   _ = input.tick(5s)
   expect input.request_focus(pop_up, 1h) fails :input_pending
 
-  tap(edit input, 'T', :shortcut(chat), 1h)
-  expect read_all(edit input, chat, 1h) == "+T"
-  input.answer(chat, 2, chat, 1h)
-  expect read_all(edit input, chat, 1h) == "-T"
+  switch_to(edit input, chat, 1h)
   input.request_focus(pop_up, 2h)
   expect held_for(input, editor) == "+a-a"
 }

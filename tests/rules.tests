@@ -2,6 +2,7 @@
 
 import typeahead { Event, Task, TaskState, TraceStep }
 import ./driver { Driver, Limit, Outcome, Step, long_run, run_with_clears, run_with_crashes }
+import ./helpers { take_trace }
 
 // Each accepted event, by its number, and the task that it came out at or was cleared from.
 data Ledger { events: List<Event> = [], receivers: List<Task?> = [], cleared: Set<Int> = Set() }
@@ -176,8 +177,7 @@ fn check_set_aside(driver: Driver, steps: [TraceStep]) {
 // The trace, by itself, says who has the focus, what state each task is in and where each event
 // went.
 fn follow_trace(edit driver: Driver, edit replay: Replay, ledger: Ledger) {
-  var steps = List<TraceStep>()
-  while driver.input.next_trace() is some(record) { steps.push(record.step) }
+  steps = take_trace(edit driver.input).map(record => record.step)
   for step in steps { replay.note(step, ledger.cleared) }
   check_set_aside(driver, steps)
   expect replay.focus == driver.input.focus()

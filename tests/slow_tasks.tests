@@ -1,7 +1,8 @@
 // What's typed ahead goes where it would have gone if the tasks had kept up.
 
-import typeahead { Dispatcher, Intent, Settings, Task }
+import typeahead { Dispatcher, Event, Intent, Settings, Task }
 import ./driver { Which, controls }
+import ./helpers { catch_up, run_once }
 
 // Each stroke presses its control, or releases it if it's down. `turns` are the tasks that get to
 // run after it, when they're slow.
@@ -33,35 +34,33 @@ fn play(strokes: [Stroke], is_slow: Bool, can_hang: Bool) -> List<List<Int>> {
     now += 3s
     if can_hang { _ = input.tick(now) }
     if is_slow {
-      for which in stroke.turns { run_once(edit input, tasks, which, edit seen[which], now) }
+      for which in stroke.turns {
+        run_once(
+          edit input,
+          tasks[which],
+          now,
+          (task, event) => handle(edit seen, tasks, task, event),
+        )
+      }
     } else {
-      catch_up(edit input, tasks, edit seen, now)
+      finish(edit input, tasks, edit seen, now)
     }
   }
 
-  catch_up(edit input, tasks, edit seen, now)
+  finish(edit input, tasks, edit seen, now)
   seen
 }
 
 // A task's answer depends only on the event, so it's the same whenever the task gets to it.
-fn run_once(
-  edit input: Dispatcher,
-  tasks: [Task],
-  which: Which,
-  edit seen: List<Int>,
-  now: Duration,
-) {
-  delivery = input.read(tasks[which], now) else return
-  seen.push(delivery.event.number)
-  if delivery.must_answer {
-    input.answer(tasks[which], delivery.event.number, tasks[delivery.event.number % 3], now)
-  }
+fn handle(edit seen: List<List<Int>>, tasks: [Task], task: Task, event: Event) -> Task {
+  seen[task.slot].push(event.number)
+  tasks[event.number % 3]
 }
 
-fn catch_up(edit input: Dispatcher, tasks: [Task], edit seen: List<List<Int>>, now: Duration) {
-  while input.counts().delivered < input.counts().accepted {
-    for which in 0..3 { run_once(edit input, tasks, which, edit seen[which], now) }
-  }
+// Has the tasks read all that has been typed so far.
+fn finish(edit input: Dispatcher, tasks: [Task], edit seen: List<List<Int>>, now: Duration) {
+  catch_up(edit input, tasks, now, (task, event) => handle(edit seen, tasks, task, event))
+  expect input.counts().delivered == input.counts().accepted
 }
 
 test "each task reads the same input, however slow the tasks are" (

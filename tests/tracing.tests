@@ -1,14 +1,10 @@
 import typeahead { Dispatcher, Settings }
-import ./helpers { key, read_all, salvage_all, tap, type_text }
+import ./helpers { key, read_all, salvage_all, take_trace, tap, type_text }
 
 // Takes the whole trace, and names the tasks A, B and so on.
 fn trace_lines(edit input: Dispatcher) -> List<Text> {
-  var lines = List<Text>()
-  while input.next_trace() is some(record) {
-    lines.push("{record.time} {record.step.describe(task => "{Char('A' + u8(task.slot))}")}")
-  }
-
-  lines
+  take_trace(edit input)
+    .map(record => "{record.time} {record.step.describe(task => "{Char('A' + u8(task.slot))}")}")
 }
 
 test "the trace follows input through a hang and a change of focus" {
