@@ -33,7 +33,7 @@ test "the shortcut that takes me to the chat isn't in my draft" {
   expect printed_by_run(edit input, chat, edit disk) == "draft: hi\n"
 }
 
-test "nor is a shortcut to the chat when I'm already there" {
+test "a shortcut to the chat isn't in my draft when I'm already there" {
   var input = Dispatcher.new(), disk = Chat {}
   chat = input.add_task(copy_limit: 100)
   type_text(edit input, "h")
@@ -89,7 +89,7 @@ test "the chat loses nothing, however much I type between restarts" (stretches: 
   expect not is_warned(copy_limit, stretches)
 }
 
-test "with too few copies, it warns me before it shows or sends anything wrong" (
+test "with too few copies, the chat warns me before it shows or sends anything wrong" (
   limit: Limit,
   stretches: List<Stretch>,
 ) {

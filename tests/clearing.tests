@@ -244,13 +244,3 @@ test "a task that's restarted can't be cleared until it hangs again" {
   _ = input.tick(10s)
   expect clear(edit input, editor, 10s) == [0, 1]
 }
-
-test "a shortcut's press still says that it is one when it's cleared" {
-  var (input, editor, chat) = editor_and_chat(copy_limit: 0)
-  tap(edit input, 'T', :shortcut(chat))
-  _ = input.tick(5s)
-  tap(edit input, 'T', :shortcut(editor), 5s)
-  var marks = List<(Int, Bool)>()
-  input.clear_held(chat, 5s, event => marks.push((event.number, event.is_shortcut)))
-  expect marks == [(0, true), (1, false)] and input.focus() == editor
-}

@@ -114,3 +114,12 @@ pub fn take_trace(edit input: Dispatcher) -> List<TraceRecord> {
   while input.next_trace() is some(record) { records.push(record) }
   records
 }
+
+// An editor that has the focus, and has read this text.
+pub fn editor_after(text: Str, copy_limit: Size = 100) -> (Dispatcher, Task) {
+  var input = Dispatcher.new()
+  editor = input.add_task(copy_limit: copy_limit)
+  type_text(edit input, text)
+  _ = read_all(edit input, editor)
+  (input, editor)
+}

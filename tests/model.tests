@@ -401,15 +401,24 @@ fn compare(limits: [Limit; 2], steps: [Step]) {
   }
 }
 
-test "it agrees with the plain version on any calls" (limits: [Limit; 2], steps: List<Step>) {
+test "the dispatcher agrees with the plain version on any calls" (
+  limits: [Limit; 2],
+  steps: List<Step>,
+) {
   compare(limits, steps)
 }
 
-test "it agrees with the plain version through long runs" (limits: [Limit; 2], seed: u64) {
+test "the dispatcher agrees with the plain version through long runs" (
+  limits: [Limit; 2],
+  seed: u64,
+) {
   compare(limits, long_run(seed, 300))
 }
 
-test "it agrees with the plain version through long hangs" (limits: [Limit; 2], seed: u64) {
+test "the dispatcher agrees with the plain version through long hangs" (
+  limits: [Limit; 2],
+  seed: u64,
+) {
   // Time passes where the focused task would have read.
   var steps = List<Step>()
   for step in long_run(seed, 200) {
@@ -419,10 +428,16 @@ test "it agrees with the plain version through long hangs" (limits: [Limit; 2], 
   compare(limits, steps)
 }
 
-test "it agrees with the plain version through many crashes" (limits: [Limit; 2], seed: u64) {
+test "the dispatcher agrees with the plain version through many crashes" (
+  limits: [Limit; 2],
+  seed: u64,
+) {
   compare(limits, run_with_crashes(seed, 300))
 }
 
-test "it agrees with the plain version through many clears" (limits: [Limit; 2], seed: u64) {
+test "the dispatcher agrees with the plain version through many clears" (
+  limits: [Limit; 2],
+  seed: u64,
+) {
   compare(limits, run_with_clears(seed, 250))
 }

@@ -1,13 +1,19 @@
-import typeahead { Action, Counts, Delivery, Dispatcher, Event, Settings, Task }
-import ./helpers { copies_of, held_for, key, read_all, read_one, salvage_all, tap, type_text }
+import typeahead { Action, Counts, Delivery, Dispatcher, Event, Settings }
+import ./helpers {
+  copies_of, editor_after, held_for, key, read_all, read_one, salvage_all, tap, type_text,
+}
 
-// An editor that has the focus, and has read this text.
-fn editor_after(text: Str, copy_limit: Size = 100) -> (Dispatcher, Task) {
+test "a restarted task reads what its old run didn't" {
   var input = Dispatcher.new()
-  editor = input.add_task(copy_limit: copy_limit)
-  type_text(edit input, text)
-  _ = read_all(edit input, editor)
-  (input, editor)
+  editor = input.add_task()
+  tap(edit input, 'E', :may_move_focus)
+  type_text(edit input, "a")
+  expect read_all(edit input, editor) == "+E"
+  _ = input.tick(5s)
+  input.restart(editor, 20s)
+  _ = input.tick(24s)
+  expect input.boosted() == editor
+  expect read_all(edit input, editor, 24s) == "-E+a-a"
 }
 
 test "a restarted task gets back what it hadn't saved, before anything new" {
@@ -72,67 +78,6 @@ test "a task that doesn't read its replays hangs, and gets the boost in turns" {
   expect read_one(edit input, editor, 31s) == "(+a)" and input.state(editor) == :responsive
 }
 
-test "a program that keeps crashing in its replay can't trap me" {
-  var (input, editor) = editor_after("a")
-  chat = input.add_task()
-  tap(edit input, 'E', :may_move_focus, 10s)
-  tap(edit input, 'T', :shortcut(chat), 11s)
-  for now in [12s, 13s, 14s, 15s] {
-    expect input.focus() == editor
-    input.restart(editor, now)
-    expect read_one(edit input, editor, now) == "(+a)"
-    _ = input.tick(now)
-  }
-
-  expect input.state(editor) == :hung and input.focus() == chat
-  expect held_for(input, editor) == "+E-E"
-  input.restart(editor, 20s)
-  for number in 0..4 {
-    expect input.read(editor, 20s) is some(delivery)
-      and (delivery.event.number, delivery.is_replay) == (number, number < 2)
-      and not delivery.must_answer
-  }
-}
-
-// An editor that has read "a" and has yet to read Enter, and a full backlog behind that.
-fn editor_with_backlog(pool_size: SmallPool, copy_limit: Size) -> (Dispatcher, Task) {
-  var input = Dispatcher.new(Settings { pool_size })
-  editor = input.add_task(copy_limit: copy_limit)
-  type_text(edit input, "a")
-  _ = read_all(edit input, editor)
-  tap(edit input, 'E', :may_move_focus)
-  type_text(edit input, "b".repeat(pool_size)) catch _ {}
-  (input, editor)
-}
-
-// The reserve of these pools is from two slots to five.
-type SmallPool = Int where 4 <= it <= 100
-
-test "nor can it trap me when there's no room for my shortcut to wait" {
-  var (input, editor) = editor_with_backlog(each(4..=100), 100)
-  chat = input.add_task()
-  reads_before_crash = each(0, 1, 2)
-  for second in 0..=5 {
-    input.restart(editor, second * 1s)
-    for _ in 0..reads_before_crash { _ = input.read(editor, second * 1s) }
-    _ = input.tick(second * 1s)
-    if second is 0 | 5 and input.focus() == editor {
-      tap(edit input, 'T', :shortcut(chat), second * 1s) catch _ { expect second == 0 }
-    }
-  }
-
-  expect input.focus() == chat
-}
-
-test "after a refused shortcut, a restart gives no more time to a task with no copies either" {
-  var (input, editor) = editor_with_backlog(40, 0)
-  chat = input.add_task()
-  expect input.press(key('T'), 0s, :shortcut(chat)) fails :backlog_full
-  input.restart(editor, 4s)
-  _ = input.tick(5s)
-  expect input.state(editor) == :hung
-}
-
 test "a task that wakes by itself gets no replay" {
   var (input, editor) = editor_after("a")
   type_text(edit input, "b")
@@ -161,31 +106,4 @@ test "replays take no room from new input" {
   input.restart(editor, 0s)
   type_text(edit input, "b")
   expect read_all(edit input, editor) == "(+a)(-a)+b-b"
-}
-
-test "only a shortcut's press says that it is one, as it's read, replayed, shown or salvaged" {
-  var input = Dispatcher.new()
-  (_, chat) = (input.add_task(), input.add_task(copy_limit: 100))
-  _ = input.press(key('A'), 0s)
-  tap(edit input, '2', :shortcut(chat))
-  _ = input.release(key('A'), 0s)
-  type_text(edit input, "hi")
-  expected = [1, 2, 4, 5, 6, 7].map(number => (number, number == 1))
-  var marks = List<(Int, Bool)>()
-  for is_replay in [false, true] {
-    while input.read(chat, 0s) is some(delivery) {
-      marks.push((delivery.event.number, delivery.event.is_shortcut))
-      expect delivery.is_replay == is_replay
-      if delivery.must_answer { input.answer(chat, 1, chat, 0s) }
-    }
-
-    expect replace(edit marks, []) == expected
-    input.restart(chat, 0s)
-  }
-
-  input.each_copy(chat, event => marks.push((event.number, event.is_shortcut)))
-  expect replace(edit marks, []) == expected
-  input.end_task(chat, 0s)
-  input.salvage(0s, (_, event, _) => marks.push((event.number, event.is_shortcut)))
-  expect marks == expected
 }

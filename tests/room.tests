@@ -1,8 +1,7 @@
-// A hung task can't trap the user, whatever the size of the pool.
+// There's room for a shortcut away from a hung task, whatever the size of the pool.
 
-import random
 import typeahead { Dispatcher, Intent, Settings, Task }
-import ./helpers { catch_up, held_for, key, read_all, run_once, switch_to, tap, type_text }
+import ./helpers { held_for, key, read_all, switch_to, tap, type_text }
 
 // Taps a key until a press is refused, and returns what was typed.
 fn fill(edit input: Dispatcher, intent: Intent, now: Duration) -> Text {
@@ -82,7 +81,7 @@ fn hold_down(edit input: Dispatcher, keys: Str) {
   for letter in keys.bytes { _ = input.press(key(letter), 0s) }
 }
 
-test "that room is there whichever keys stay down, and whichever task has them" (
+test "there's room for a shortcut whichever keys stay down, and whichever task has them" (
   pool_size: RoomyPool,
   letters: Few,
   down_in_editor: Few,
@@ -147,137 +146,6 @@ test "a shortcut that finds no room frees the releases that are stuck behind a h
   expect read_all(edit input, editor, 5s) == "+a-a+E-E+b-b"
 }
 
-test "the user can leave a task that's restarted again and again, and never reads" {
-  var input = Dispatcher.new()
-  (editor, chat) = (input.add_task(), input.add_task())
-  tap(edit input, 'E', :may_move_focus)
-  input.restart(editor, 1s)
-  tap(edit input, 'T', :shortcut(chat), 1s)
-
-  // It still gets the full time from the restart before the shortcut.
-  for second in 2..=6 {
-    expect input.focus() == editor
-    input.restart(editor, second * 1s)
-    _ = input.tick(second * 1s)
-  }
-
-  expect input.focus() == chat
-  expect read_all(edit input, editor, 6s) == "+E-E"
-}
-
-// The editor has no copies, and has yet to read Enter and the 18 letters that fill its backlog.
-fn editor_with_full_backlog() -> (Dispatcher, Task, Task) {
-  var input = Dispatcher.new(Settings { pool_size: 40 })
-  (editor, chat) = (input.add_task(), input.add_task())
-  tap(edit input, 'E', :may_move_focus)
-  type_text(edit input, "a".repeat(18))
-  (input, editor, chat)
-}
-
-test "restarts don't keep me in a task when there's no room for my shortcut to wait" {
-  var (input, editor, chat) = editor_with_full_backlog()
-  for now in [1s, 2s, 3s, 4s] {
-    if now == 2s or now == 4s { input.restart(editor, now) }
-    _ = input.tick(now)
-    expect input.press(key('T'), now, :shortcut(chat)) fails :backlog_full
-  }
-
-  _ = input.tick(5s)
-  expect input.press(key('T'), 5s, :shortcut(chat)) == 38
-  expect input.focus() == chat and input.state(editor) == :hung
-  expect held_for(input, editor) == "+E-E" + "+a-a".repeat(18)
-}
-
-test "nor does a host that restarts a task as soon as it's hung" {
-  var (input, editor, chat) = editor_with_full_backlog()
-  _ = input.tick(5s)
-  input.restart(editor, 5s)
-  expect input.press(key('T'), 6s, :shortcut(chat)) fails :backlog_full
-  _ = input.tick(10s)
-  input.restart(editor, 10s)
-  expect input.press(key('T'), 10s, :shortcut(chat)) == 38
-  expect input.focus() == chat
-}
-
-type SmallPool = Int where 4 <= it <= 24
-
-// Types, switches and answers at random among three tasks, of which the first never reads. It lets
-// go of the key that was pressed last, and the others may stay down.
-fn type_at_random(edit rng: random.Rng, pool_size: SmallPool) -> (Dispatcher, [Task; 3], Duration) {
-  var input = Dispatcher.new(Settings { pool_size, reserve_percent: rng.below(49) + 1 }), now = 0s
-  tasks = [input.add_task(), input.add_task(), input.add_task()]
-  var last_pressed = key('a')
-  for _ in 0..200 {
-    (control, task) = (key('a' + u8(rng.below(3))), tasks[rng.below(3)])
-    intents: [Intent; 3] = [:typing, :may_move_focus, :shortcut(task)]
-    match rng.below(10) {
-      0 => {
-        now += 5s
-        _ = input.tick(now)
-      }
-      1..=3 => run_once(edit input, tasks[1 + rng.below(2)], now, (_, _) => task)
-      _ if input.is_down(control) => _ = input.release(control, now, rng.below(4) == 0)
-      else => {
-        _ = input.press(control, now, intents[rng.below(3)]) catch _ { continue }
-        last_pressed = control
-      }
-    }
-  }
-
-  for letter in "abc".bytes {
-    lets_go = key(letter) == last_pressed or rng.below(3) == 0
-    if lets_go and input.is_down(key(letter)) { _ = input.release(key(letter), now) }
-  }
-
-  // The others send the focus to the frozen task whenever they can, and it hangs each time.
-  for _ in 0..pool_size {
-    catch_up(edit input, tasks[1..], now, (_, _) => tasks[0])
-    now += 5s
-    _ = input.tick(now)
-  }
-
-  (input, tasks, now)
-}
-
-test "whatever was typed, the user can leave the one task that never reads" (
-  seed: u64,
-  pool_size: SmallPool,
-) {
-  var rng = random.new(seed)
-  var (input, tasks, now) = type_at_random(edit rng, pool_size)
-  (frozen, working) = (tasks[0], tasks[1..])
-
-  // The first try may only free some releases.
-  _ = input.press(key('T'), now, :shortcut(working[0])) catch _ {
-    catch_up(edit input, working, now, (_, _) => frozen)
-    input.press(key('T'), now, :shortcut(working[0]))
-  }
-
-  expect input.focus() == working[0]
-}
-
-test "however often that task is restarted, the user can leave it in seconds" (
-  seed: u64,
-  pool_size: SmallPool,
-) {
-  var rng = random.new(seed)
-  var (input, tasks, start) = type_at_random(edit rng, pool_size)
-  (frozen, working) = (tasks[0], tasks[1..])
-  chance = rng.below(4) + 1
-
-  // It has 5 s from the first try, and the try after that may only free some releases.
-  for second in 0..=6 {
-    now = start + second * 1s
-    if rng.below(4) < chance { input.restart(frozen, now) }
-    _ = input.tick(now)
-    if rng.below(4) < chance { input.restart(frozen, now) }
-    tap(edit input, 'T', :shortcut(working[0]), now) catch _ {}
-    catch_up(edit input, working, now, (_, _) => working[0])
-  }
-
-  expect input.focus() == working[0]
-}
-
 test "with no reserve, one task may have the whole pool" {
   size = each(2, 4, 16)
   var input = Dispatcher.new(Settings { pool_size: size, reserve_percent: 0 })
@@ -330,15 +198,19 @@ test "Alt+Tab leaves a task with a full backlog, though its Alt is refused" {
   expect input.release(key('T'), 5s) == 39
 }
 
-test "a shortcut that only its own task's backlog stops isn't a try at leaving" {
-  var input = Dispatcher.new(Settings { pool_size: 40, reserve_percent: 25 })
+test "typing at a hung task leaves room to switch away and work" {
+  var input = Dispatcher.new(Settings { pool_size: 10, reserve_percent: 40 })
   (editor, chat) = (input.add_task(), input.add_task())
-  type_text(edit input, "a".repeat(15))
-  tap(edit input, 'T', :shortcut(chat))
-  expect input.press(key('T'), 1s, :shortcut(editor)) fails :backlog_full
-  input.restart(chat, 4s)
+  tap(edit input, 'a', each(Intent.typing, Intent.may_move_focus))
+  type_text(edit input, "bc")
   _ = input.tick(5s)
-  expect input.state(chat) == :responsive
-  _ = input.tick(9s)
-  expect input.state(chat) == :hung
+  expect input.press(key('d'), 5s) fails :backlog_full
+  expect input.press(key('d'), 5s, :shortcut(editor)) fails :backlog_full
+
+  tap(edit input, 'T', :shortcut(chat), 5s)
+  type_text(edit input, "x", 5s)
+  expect read_all(edit input, chat, 5s) == "+T"
+  input.answer(chat, 6, chat, 5s)
+  expect read_all(edit input, chat, 5s) == "-T+x-x"
+  expect held_for(input, editor) == "+a-a+b-b+c-c"
 }

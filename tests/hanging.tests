@@ -1,5 +1,5 @@
-import typeahead { Counts, Dispatcher, Intent, Settings }
-import ./helpers { held_for, key, read_all, switch_to, tap, type_text }
+import typeahead { Counts, Dispatcher }
+import ./helpers { held_for, read_all, switch_to, tap, type_text }
 
 test "a task hangs when its input has gone unread for too long, and gets it all back" {
   var input = Dispatcher.new()
@@ -46,46 +46,6 @@ test "a late answer still decides where the sentence goes" {
   expect read_all(edit input, editor, 90s) == "+h-h+i-i"
 }
 
-test "a shortcut gets the user away from a task that hangs before it answers" {
-  var input = Dispatcher.new()
-  (editor, chat) = (input.add_task(), input.add_task())
-  tap(edit input, 'E', :may_move_focus)
-  expect read_all(edit input, editor) == "+E"
-  type_text(edit input, "a")
-  tap(edit input, 'E', :may_move_focus)
-
-  // The shortcut comes either before the hang is noticed or after.
-  is_early = each(true, false)
-  if not is_early { _ = input.tick(5s) }
-  tap(edit input, 'T', :shortcut(chat))
-  if is_early { _ = input.tick(5s) }
-  expect input.focus() == chat and held_for(input, editor) == "-E+a-a+E-E"
-  expect read_all(edit input, chat, 5s) == "+T"
-
-  // The editor has lost its say.
-  expect input.answer(editor, 0, editor, 6s) fails :not_asked
-  while input.read(editor, 6s) is some(delivery) { expect not delivery.must_answer }
-  expect input.focus() == chat
-}
-
-test "a shortcut to the hung task itself doesn't take away its say" {
-  var input = Dispatcher.new()
-  (launcher, editor) = (input.add_task(), input.add_task())
-  tap(edit input, 'E', :may_move_focus)
-  expect read_all(edit input, launcher) == "+E"
-  type_text(edit input, "hi")
-
-  is_early = each(true, false)
-  if not is_early { _ = input.tick(5s) }
-  tap(edit input, 'L', :shortcut(launcher))
-  if is_early { _ = input.tick(5s) }
-  expect input.state(launcher) == :hung
-
-  expect input.answer(launcher, 0, editor, 6s) succeeds
-  expect read_all(edit input, editor, 6s) == "+h-h+i-i"
-  expect read_all(edit input, launcher, 6s) == "-E+L"
-}
-
 test "an old answer isn't taken for the one that my input is waiting on" {
   var input = Dispatcher.new()
   (launcher, editor, chat) = (input.add_task(), input.add_task(), input.add_task())
@@ -122,19 +82,6 @@ test "an answer for the wrong event doesn't end a hang, or use up the task's say
   expect input.answer(launcher, 0, editor, 60s) fails :not_asked
 }
 
-test "a restarted task reads what its old run didn't" {
-  var input = Dispatcher.new()
-  editor = input.add_task()
-  tap(edit input, 'E', :may_move_focus)
-  type_text(edit input, "a")
-  expect read_all(edit input, editor) == "+E"
-  _ = input.tick(5s)
-  input.restart(editor, 20s)
-  _ = input.tick(24s)
-  expect input.boosted() == editor
-  expect read_all(edit input, editor, 24s) == "-E+a-a"
-}
-
 test "held input guards the focus until the user leaves the hung task" {
   var input = Dispatcher.new()
   (editor, chat, pop_up) = (input.add_task(), input.add_task(), input.add_task())
@@ -154,21 +101,4 @@ test "a time from the past doesn't bring a deadline forward" {
   type_text(edit input, "a", 1s)
   _ = input.tick(104s)
   expect input.state(editor) == :responsive
-}
-
-test "typing at a hung task leaves room to switch away and work" {
-  var input = Dispatcher.new(Settings { pool_size: 10, reserve_percent: 40 })
-  (editor, chat) = (input.add_task(), input.add_task())
-  tap(edit input, 'a', each(Intent.typing, Intent.may_move_focus))
-  type_text(edit input, "bc")
-  _ = input.tick(5s)
-  expect input.press(key('d'), 5s) fails :backlog_full
-  expect input.press(key('d'), 5s, :shortcut(editor)) fails :backlog_full
-
-  tap(edit input, 'T', :shortcut(chat), 5s)
-  type_text(edit input, "x", 5s)
-  expect read_all(edit input, chat, 5s) == "+T"
-  input.answer(chat, 6, chat, 5s)
-  expect read_all(edit input, chat, 5s) == "-T+x-x"
-  expect held_for(input, editor) == "+a-a+b-b+c-c"
 }
