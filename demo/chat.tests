@@ -6,12 +6,21 @@ import ../tests/helpers { key, tap, type_text }
 
 const readme: [u8] = embed "../README.md"
 const source: [u8] = embed "chat.stet"
+const crash_test: [u8] = embed "../tests/saving.tests"
 
 test "README.md shows this program, and what it prints" {
   var stdout = FakeStdout.new()
   with Console = edit stdout { expect main() == 0 }
   code = source.utf8_lossy().replace("import typeahead", "import you/typeahead")
   expect readme.contains("```stet\n{code}```\n```text\n{stdout.out.utf8_lossy()}```\n")
+}
+
+test "tests/saving.tests crashes this very chat" {
+  start = source.find_bytes("data Chat") else panic("chat.stet declares Chat")
+  end = source.find_bytes("fn main") else panic("chat.stet has a main")
+  text = crash_test.utf8_lossy()
+  without_crashes = text.lines().filter(line => line.trim() != "Life.step()").join("\n")
+  expect without_crashes.contains(source[start..end].utf8_lossy())
 }
 
 // Runs the chat until it has nothing to read, and returns what it printed.

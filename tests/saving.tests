@@ -1,78 +1,115 @@
-// A task that saves as README.md shows, and that may crash between any two things that it does.
+// The chat of demo/chat.stet, with a line `Life.step()` wherever it may crash. demo/chat.tests
+// checks that the code here is the same in every other line, so change the two together.
 
+import system { FakeStdout }
 import typeahead { Dispatcher, Task }
-import ./helpers { key, tap }
+import ./helpers { tap }
+
+const enter = 28
 
 // This is less than a message takes, so the task has to save in the middle of one.
 const copy_limit = 6
 
 data Chat { draft: Text = "", messages: List<Text> = [], through: Int = -1 }
-data Crash {}
 
-// `steps_left` is how far the present run gets.
-data World { disk: Chat = Chat {}, sent: List<Text> = [], steps_left: Int = 0 }
-
-fn World.step(edit self) {
-  if @steps_left == 0 { fail Crash {} }
-  @steps_left -= 1
+// `disk` stands for the chat's file.
+fn write_and_save(edit input: Dispatcher, task: Task, chat: Chat, edit disk: Chat, now: Duration) {
+  disk = copy chat
+  Life.step()
+  input.save(task, chat.through, now)
+  Life.step()
 }
 
-fn World.write_and_save(edit self, edit input: Dispatcher, task: Task, chat: Chat) {
-  @disk = chat
-  @step()
-  input.save(task, chat.through, 0s)
-  @step()
-}
+// One run of a chat program.
+fn run(edit input: Dispatcher, task: Task, edit disk: Chat, now: Duration) {
+  var chat = copy disk
+  Life.step()
 
-fn World.run(edit self, edit input: Dispatcher, task: Task) -> Chat {
-  var chat = copy @disk
-  @step()
-  input.save(task, chat.through, 0s)
-  expect not input.has_gap(task)
-  while input.read(task, 0s) is some(delivery) {
+  // The last run may have crashed after it wrote and before it said so. This skips what's on disk.
+  input.save(task, chat.through, now)
+
+  // Look before reading, since a later save would close the gap.
+  if input.has_gap(task) {
+    Console.print("warning: some of what you typed was lost in a crash")
+  }
+
+  while input.read(task, now) is some(delivery) {
     event = delivery.event
     chat.through = event.number
-    @step()
+    Life.step()
     is_typed = event.action is :press and not event.is_shortcut
-    if is_typed and event.control == key('E') {
+    if is_typed and event.control == :key(enter) {
       message = replace(edit chat.draft, "")
       chat.messages.push(message)
-      @write_and_save(edit input, task, chat)
-      @sent.push(message)
-      @step()
-    } else if is_typed and event.control is :key(code) {
+
+      // Write, save and only then send, or a replay of Enter could send it again.
+      write_and_save(edit input, task, chat, edit disk, now)
+      Console.print("sent: {message}")
+      Life.step()
+    } else if is_typed and event.control is :key(code) and code < 128 {
       chat.draft.push_char(Char(u8(code)))
     }
 
-    if chat.through - @disk.through >= copy_limit / 2 { @write_and_save(edit input, task, chat) }
-    if delivery.must_answer { input.answer(task, event.number, task, 0s) }
+    // Save well before a copy is pushed out. Each event that's unsaved adds at least 1 to this.
+    if chat.through - disk.through >= copy_limit / 2 {
+      write_and_save(edit input, task, chat, edit disk, now)
+    }
+
+    if delivery.must_answer { input.answer(task, event.number, task, now) }
   }
 
-  chat
+  Console.print("draft: {chat.draft}")
+}
+
+data Crash {}
+
+port Life {
+  step() fails Crash
+}
+
+// How far one run gets.
+type Lifespan { steps_left: Int }
+
+Lifespan is Life {
+  fn step(edit self) fails Crash {
+    if @steps_left == 0 { fail Crash {} }
+    @steps_left -= 1
+  }
 }
 
 type Steps = Int where 0 <= it <= 20
 
-test "however it crashes, my text isn't lost or doubled, and nothing is sent twice" (
+test "however the chat crashes, my text isn't lost or doubled, and nothing is sent twice" (
   runs: List<Steps>,
 ) {
-  var input = Dispatcher.new(), world = World {}
+  var input = Dispatcher.new(), disk = Chat {}, stdout = FakeStdout.new()
   task = input.add_task(copy_limit: copy_limit)
   for letter in "hiEgoodbyeEok".bytes {
-    tap(edit input, letter, if letter == 'E' { :may_move_focus } else { :typing })
+    if letter == 'E' {
+      tap(edit input, enter, :may_move_focus)
+    } else {
+      tap(edit input, letter, :typing)
+    }
   }
 
-  for steps in runs {
-    world.steps_left = steps
-    _ = world.run(edit input, task) catch Crash(_) {}
-    input.restart(task, 0s)
+  with Console = edit stdout {
+    for steps_left in runs {
+      with Life = Lifespan { steps_left } {
+        run(edit input, task, edit disk, 0s) catch Crash(_) {}
+      }
+
+      input.restart(task, 0s)
+    }
+
+    with Life = Lifespan { steps_left: 100 } { run(edit input, task, edit disk, 0s) }
   }
 
-  world.steps_left = 100
-  chat = world.run(edit input, task)
-  expect chat.messages == ["hi", "goodbye"] and chat.draft == "ok"
+  printed = stdout.out.utf8_lossy()
+  expect disk.messages == ["hi", "goodbye"] and printed.ends_with("draft: ok\n")
+  expect not printed.contains("warning")
 
   // A crash just before a message is sent leaves it on disk, unsent.
-  expect world.sent == chat.messages.filter(message => world.sent.has(message))
-  if runs.is_empty() { expect world.sent == chat.messages }
+  sent = printed.lines().filter_map(line => line.strip_prefix("sent: ").map(text => "{text}"))
+  expect sent == disk.messages.filter(message => sent.has(message))
+  if runs.is_empty() { expect sent == disk.messages }
 }
