@@ -6,6 +6,12 @@ import ./driver {
   Driver, Limit, Outcome, Step, controls, long_run, run_with_clears, run_with_crashes, small,
 }
 
+// The most slots that one task's input may take.
+const all_but_the_reserve = small.pool_size - small.pool_size * small.reserve_percent / 100
+
+// The most that may be taken if a shortcut's press and release are still to fit.
+const all_but_a_shortcut = small.pool_size - 2
+
 // An event has no owner until it's routed.
 data Item {
   event: Event,
@@ -32,7 +38,7 @@ data Model {
   tasks: Map<Task, Process>,
   focus: Task,
   question: Int? = none,          // The number of the focus event that later ones wait for.
-  refused_exits: List<Int> = [],  // The questions at which a shortcut away found no room.
+  refused_tries: List<Int> = [],  // The questions at which a try at leaving found no room.
   clock: Duration = 0s,
   last_input: Duration? = none,
   salvaged: Int = 0,
@@ -131,7 +137,7 @@ fn Model.has_shortcut_away(self) -> Bool {
 }
 
 fn Model.is_being_left(self, task: Task) -> Bool {
-  was_refused = @question is some(number) and @refused_exits.has(number)
+  was_refused = @question is some(number) and @refused_tries.has(number)
   task == @focus and (@has_shortcut_away() or was_refused)
 }
 
@@ -171,9 +177,12 @@ fn Model.press(edit self, control: Control, intent: Intent, now: Duration) -> Ou
   target = if intent is :shortcut(task) { task } else { @focus }
   needed = @down().size + 2
   taken = @items.count(item => not item.is_out) + needed
-  if taken > 10 and target != @focus { @route(has_tried_to_leave: true) }
+  if taken > all_but_a_shortcut and target != @focus { @route(has_tried_to_leave: true) }
   @check_room(target, needed, taken) catch reason {
-    if taken > 10 and target != @focus and @question is some(number) { @refused_exits.push(number) }
+    if taken > all_but_a_shortcut and target != @focus and @question is some(number) {
+      @refused_tries.push(number)
+    }
+
     fail reason
   }
 
@@ -182,13 +191,14 @@ fn Model.press(edit self, control: Control, intent: Intent, now: Duration) -> Ou
 }
 
 fn Model.check_room(self, target: Task, needed: Int, taken: Int) {
-  if taken > 12 { fail Refusal.pool_full }
-  if @unread(target).size + needed > 9 { fail Refusal.backlog_full }
+  if taken > small.pool_size { fail Refusal.pool_full }
+  if @unread(target).size + needed > all_but_the_reserve { fail Refusal.backlog_full }
 
   // Two slots have to be left if any one task gets all that isn't sure to go to another.
   tasks = @tasks.keys()
   could_trap = tasks.any(
-    task => taken - tasks.sum(other => if other == task { 0 } else { @share(other) }) > 10
+    task => taken - tasks.sum(other => if other == task { 0 } else { @share(other) })
+      > all_but_a_shortcut
   )
   if @question is not none and could_trap { fail Refusal.backlog_full }
 }

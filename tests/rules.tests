@@ -115,7 +115,7 @@ fn wind_down(edit driver: Driver, edit ledger: Ledger) {
 }
 
 // What someone would know from the trace alone.
-data Replay {
+data TraceView {
   routes: List<Task?> = [],
   receivers: List<Task?> = [],
   states: Map<Task, TaskState> = Map(),
@@ -123,12 +123,12 @@ data Replay {
   asked: Task? = none,
 }
 
-fn Replay.change(edit self, task: Task, from: TaskState, to: TaskState) {
+fn TraceView.change(edit self, task: Task, from: TaskState, to: TaskState) {
   expect @states[task] == from
   @states[task] = to
 }
 
-fn Replay.note(edit self, step: TraceStep, cleared: Set<Int>) {
+fn TraceView.note(edit self, step: TraceStep, cleared: Set<Int>) {
   match step {
     :accepted(number) => {
       expect number == @receivers.size
@@ -176,26 +176,26 @@ fn check_set_aside(driver: Driver, steps: [TraceStep]) {
 
 // The trace, by itself, says who has the focus, what state each task is in and where each event
 // went.
-fn follow_trace(edit driver: Driver, edit replay: Replay, ledger: Ledger) {
+fn follow_trace(edit driver: Driver, edit view: TraceView, ledger: Ledger) {
   steps = take_trace(edit driver.input).map(record => record.step)
-  for step in steps { replay.note(step, ledger.cleared) }
+  for step in steps { view.note(step, ledger.cleared) }
   check_set_aside(driver, steps)
-  expect replay.focus == driver.input.focus()
-  expect driver.tasks.all(task => replay.states[task] == driver.input.state(task))
-  expect replay.receivers == ledger.receivers
+  expect view.focus == driver.input.focus()
+  expect driver.tasks.all(task => view.states[task] == driver.input.state(task))
+  expect view.receivers == ledger.receivers
 }
 
 fn check_rules(limits: [Limit; 2], steps: [Step]) {
-  var driver = Driver.new(limits), ledger = Ledger {}, replay = Replay {}
+  var driver = Driver.new(limits), ledger = Ledger {}, view = TraceView {}
   for step in steps {
     take_step(edit driver, edit ledger, step)
-    follow_trace(edit driver, edit replay, ledger)
+    follow_trace(edit driver, edit view, ledger)
   }
 
   wind_down(edit driver, edit ledger)
   expect ledger.undelivered() == 0
-  follow_trace(edit driver, edit replay, ledger)
-  expect replay.routes == replay.receivers
+  follow_trace(edit driver, edit view, ledger)
+  expect view.routes == view.receivers
 }
 
 test "the rules hold for any calls" (limits: [Limit; 2], steps: List<Step>) {
