@@ -41,6 +41,7 @@ fn main() {
 
   while input.read(editor, 4s) is some(delivery) {
     Console.print("editor: {delivery.event.action} {delivery.event.control}")
+
     // It keeps the focus.
     if delivery.must_answer { input.answer(editor, delivery.event.number, editor, 4s) }
   }

@@ -1,18 +1,17 @@
-// chat.stet is the example in README.md, which hosts will copy.
+// chat.stet is the second example in README.md, which hosts will copy.
 
 import system { FakeStdout }
 import typeahead { Settings }
 import ../tests/helpers { key, tap, type_text }
+import ./readme { is_shown }
 
-const readme: [u8] = embed "../README.md"
 const source: [u8] = embed "chat.stet"
 const crash_test: [u8] = embed "../tests/saving.tests"
 
-test "README.md shows this program, and what it prints" {
+test "README.md shows the chat, and what it prints" {
   var stdout = FakeStdout.new()
   with Console = edit stdout { expect main() == 0 }
-  code = source.utf8_lossy().replace("import typeahead", "import you/typeahead")
-  expect readme.contains("```stet\n{code}```\n```text\n{stdout.out.utf8_lossy()}```\n")
+  expect is_shown(source, stdout.out)
 }
 
 test "tests/saving.tests crashes this very chat" {
