@@ -1,22 +1,58 @@
 # typeahead
 
-A kernel input dispatcher for people whose every keystroke takes effort. It routes timed key and
-switch events among tasks, through one fixed pool.
+This package sends each keystroke to the right program, even when programs are slow, frozen or
+crashing. It's for people whose every keystroke takes effort, and who can't afford to type a
+sentence twice. It's meant to run inside a kernel, so it takes all of its memory at the start.
 
-- **Typing ahead is safe.** After an event that may move the focus, later events wait until the task
-  says where the focus went. That task is boosted, and then so is the one that has to catch up.
-- **Nothing steals the focus** while input is pending, or between one slow letter and the next.
-- **A hung task's input is held.** It gets it all back if it wakes or is restarted, and the host can
-  salvage it if the task ends. Meanwhile a shortcut takes the user elsewhere, and the user can have
-  what's held cleared.
-- **A crash doesn't lose what wasn't saved.** The dispatcher keeps copies of what a task reads until
-  it's saved, and replays them to the task's next run.
-- **A slow task still gets its input.** A hung task with the focus gets the boost in turns, so it
-  isn't starved if it's only slow, and doesn't keep the processor if it's frozen.
-- **A trace** shows where each event went.
+- You can type ahead. If you press Enter to open an editor and go on typing, your letters wait until
+  the editor is open, and then go there.
+- A pop-up can't take the keyboard from you in the middle of a sentence.
+- If a program freezes, what you type is kept for it, and you can still switch to another.
+- If a program crashes, its next run can be given what you typed since it last saved.
+- A trace shows where each keystroke went.
+
+## How it works
+The package has one main type, the `Dispatcher`. The *host* is the program that uses it, such as a
+kernel. The dispatcher never waits or reads a clock, so the host passes it the time since boot, and
+makes one call at a time.
+
+**Events and tasks.** An *event* is one press or one release of a key or a switch. A *task* is a
+program that reads events. One task has the *focus*, and new presses go to that task. Until it's
+read, an event takes one slot in the *pool*, which has a fixed size.
+
+**Answers.** The host knows the key map, so it says which presses may move the focus, as Enter may.
+A task that reads such a press has to *answer*, by naming the task that has the focus now. Later
+events wait for that answer, and are then *routed*, which settles which task gets them. A *shortcut*
+is a press, such as Alt+Tab, that names a task itself. It moves the focus there when its turn comes,
+even if earlier input is still unread, and that task then has to answer for it.
+
+**The boost.** While the focused task has input to read or an answer to give, the user is waiting
+for it. So the dispatcher raises the priority that the host should run it at, which is its *boost*.
+
+**Hanging.** If a task has input to read or an answer to give, and does neither for 5 seconds, the
+host's next call of `tick` marks it as *hung*. Its input is then *held* until it reads again, unless
+the host *clears* it, which takes the keystrokes back. A hung task with the focus has the boost in
+turns, 5 seconds off and 5 on, so it isn't starved if it's only slow, and doesn't keep the processor
+if it's frozen. If a task ends for good, the host can *salvage* the input that it left.
+
+**The reserve.** Part of the pool is kept as a *reserve*, so that the user has room for a shortcut
+away from a hung task. It's 5% of the pool, and at least two slots.
+
+**Copies.** The dispatcher can keep *copies* of the events that a task has read, until the task says
+that it has saved them. If the task crashes and is restarted, it reads them again as *replays*.
+
+The times and sizes here are defaults. You can change them in `Settings`, at the top of
+typeahead.stet.
 
 ## Using it
-Add the package with `stet add DIR you/typeahead`, where DIR is this folder.
+Make a program and add this package to it, where DIR is the path of this folder:
+
+    stet new host tool empty
+    cd host
+    stet add DIR you/typeahead
+
+Put the code below in src/main.stet, and run it with `stet run`. To try it without leaving this
+folder, run `stet run demo/launcher.stet`.
 
 ```stet
 import you/typeahead { Dispatcher }
@@ -54,27 +90,29 @@ editor: press key(35)
 editor: release key(35)
 ```
 
-The dispatcher never waits or reads a clock. Pass it the time since boot, and make one call at a
-time. A call that's refused fails with a `Refusal`. The sizes and times are in `Settings`, at the top
-of typeahead.stet. Keep track of chords in the driver, and not by `is_down`: when a hung task has all
-the input that it may, Alt is refused, but the Tab after it is still accepted as a shortcut.
+The letter was typed before the editor existed, and still reached it. Enter's release went to the
+launcher, because that's where its press had gone.
 
-| Caller | Call | What it does |
+## The calls
+The host makes every call, on behalf of its keyboard driver, a task, its scheduler or itself. A call
+that's refused fails with a `Refusal`, which says why.
+
+| For | Call | What it does |
 |-|-|-|
-| Driver | `press(control, now, intent)` | Accepts a press. Its intent is `:typing`, `:may_move_focus` or `:shortcut(task)`. If there's no room it's refused, and nothing older is dropped. |
+| Driver | `press(control, now, intent)` | Accepts a press. Its intent is `:typing`, `:may_move_focus` or `:shortcut(task)`. If there's no room it's refused, and nothing older is dropped. It's also refused if that key is already down, so auto-repeat is up to the task. |
 | | `release(control, now)` | Accepts a release. Add `may_move_focus: true` for a switch that acts when it's let go. |
 | Task | `read(task, now)` | Delivers its next event. After a restart its copies come first, marked `is_replay`. An event with `is_shortcut` is the press of a shortcut to this task, and isn't typing. |
-| | `save(task, through, now)` | Says that it has saved everything through that event number, and drops those copies. |
 | | `answer(task, number, next, now)` | Says who has the focus now. It's due after each delivery with `must_answer`, and gives that event's number. If input isn't waiting on that event, as when the task hung and the user left it, it's refused with `not_asked`, and the task should carry on. |
-| | `request_focus(task, now)` | Asks for the focus, as a pop-up does. |
-| Scheduler | `has_input(task)`, `priority(task)`, `boosted()` | Say whom to wake and whom to run. |
-| | `tick(now)` | Marks tasks as hung, and changes a hung task's turn with or without the boost. |
-| Host | `add_task(priority, copy_limit)`, `restart(task, now)`, `end_task(task, now)` | Report a task's start, restart and end. `copy_limit` is how many copies to keep for it, out of `max_copies` for all tasks. Leave it at 0 for a password prompt. |
+| | `save(task, through, now)` | Says that it has saved everything through that event number, and drops those copies. |
+| | `request_focus(task, now)` | Asks for the focus, as a pop-up does. It's refused while `is_input_pending()` is true, and during the *quiet time*, which is the 10 seconds after the latest event. |
+| Scheduler | `has_input(task)`, `priority(task)`, `boosted()` | Say which tasks to wake, and which one to run. |
+| | `tick(now)` | Marks tasks as hung, and changes a hung task's turn with or without the boost. It returns the time by which to call it again. |
+| Host | `add_task(priority, copy_limit)`, `restart(task, now)`, `end_task(task, now)` | Report a task's start, restart and end. `copy_limit` is how many copies to keep for it, out of `max_copies` for all tasks. It's 0 by default, and should stay so for a password prompt. |
 | | `each_copy(task, visit)`, `has_gap(task)` | Show a task's copies, oldest first, and say whether something unsaved was pushed out by its limit. |
 | | `each_held(task, visit)` | Shows held input, and leaves it there. |
-| | `clear_held(task, now, hand_over)` | Takes a hung task's held keystrokes, oldest event first, by `hand_over(event)`, which can't fail. They count as salvaged, and never reach a task. A press and its release are only taken together, when both are held for that task. Any other event stays held, in its place. It's refused with `cannot_clear` if the task is responsive or its answer is awaited. |
+| | `clear_held(task, now, hand_over)` | Takes a hung task's held keystrokes, oldest event first, by `hand_over(event)`, which can't fail. They count as salvaged, and never reach a task. A press and its release are only taken together, when both are held for that task. Any other event stays held, in its place. It's refused with `cannot_clear` if the task isn't hung or its answer is awaited. |
 | | `salvage(now, keep)` | Takes the copies and then the unread input of tasks that have ended, by `keep(task, event, is_replay)`. Call it regularly, since they take up room until you do. |
-| | `focus()`, `state(task)`, `counts()`, `next_trace()` | Say what's going on. |
+| | `focus()`, `state(task)`, `counts()`, `next_trace()` | Say who has the focus, whether a task is responsive, hung or ended, how many events are where, and what has happened. |
 
 ## How a task saves
 A task writes its state and the number of the last event that's in it to disk, in one atomic write,
@@ -160,24 +198,33 @@ draft: ok
   `has_gap` is true all the same, since the start of what wasn't saved is then missing.
 
 ## Limits that a host should know
-- A release can wait behind another task's hang, so a task should auto-repeat a key only while it
-  has the focus.
-- A shortcut waits its turn behind a task that's slow but not hung.
-- Two tasks that aren't reading can fill the pool, and a shortcut back to a task with a full backlog
-  is refused, until one of them reads again, is cleared, or is ended and salvaged.
+- An answer that names an ended task is refused with `no_such_task`. Input goes on waiting, so the
+  task has to answer again, and can name itself.
+- Clear a hung task before you restart it. A restart normally ends the hang, and the task then can't
+  be cleared unless it hangs again.
+- A task that wakes after a clear stays hung until it calls `read`. It may have no input left, so
+  don't wait for `has_input` before you let it make that call.
+- Keep track of chords in the driver, and not by `is_down`. When a hung task has all the input that
+  it may, Alt is refused, but the Tab after it is still accepted as a shortcut.
+- A release can wait behind another task's hang, until that task answers or the user leaves it. So a
+  task should auto-repeat a key only while it has the focus.
+- A shortcut waits its turn behind a task that owes an answer, until that task answers or is hung.
+- Two tasks that aren't reading can fill the pool, and a shortcut back to a task that has all the
+  input that it may is refused. That lasts until one of them reads again, is cleared, or is ended
+  and salvaged.
 - Typing ahead leaves room for a shortcut even if the keys that are down stay down. But a key that's
   down keeps a slot for its release, and may still leave no room, as the very key that moved the
   focus may. Letting go of it is then the way out.
 - A replay may crash the program again. The user can still leave it, but each restart gives it the
   boost if it has the focus, and holds off requests for the focus. So after a few tries, end the
   task and salvage its copies.
-- The host's time is trusted, so one time far in the future stops hang detection, and a hung task's
-  turns with it.
+- The host's time is trusted. One time far in the future stops hang detection, and a hung task's
+  turns with it, until the real time catches up.
 
 ## Simulated tasks and the demo
-`you/typeahead/simulation` has a `Machine` that runs slow, busy and frozen tasks on one simulated
-processor. The demo uses it to follow one message through a slow launch, a pop-up, a hang and a
-restart:
+The module `you/typeahead/simulation` has a `Machine` that runs slow, busy and frozen tasks on one
+simulated processor. The demo uses it to follow one message through a slow launch, a pop-up, a hang
+and a restart:
 
     stet build demo/main.stet -o tmp/demo
     tmp/demo            # Add --trace to see every event.
@@ -192,13 +239,27 @@ on one, routes all that was typed ahead up to the next focus event. `add_task`, 
 table, and so does a typed-ahead press when the pool has under four slots to spare. The default
 settings take about 700 KB, most of it for the trace.
 
+To measure it on your machine, run:
+
     stet build bench/main.stet -o tmp/bench && tmp/bench
 
 ## How sure it is
+It's proved, for any settings and any sequence of calls, that no accepted event is lost, doubled or
+reordered, that a release goes to the task that got its press, and that a background task can't take
+the focus while input is pending. It's also proved that a restarted task gets back what it hadn't
+saved, up to its limit, and that the user can leave one hung task, on the conditions in promise 8
+below.
+
+It's only tested that what's typed ahead goes to the same task however slow the tasks are, that a
+task is marked as hung at the right time, and that the boost gets a slow task's text through. The
+trace and the simulation are only tested too.
+
+The rest of this section gives the details, and NOTES.md lists the rules.
+
 ### What is proved
-NOTES.md lists the rules. Here an event is *routed* once it's settled which task gets it, and a task
-is *hung* once `tick` has marked it so. These are **proved**, for any settings and any sequence of
-calls:
+Here a task is *live* if it hasn't ended, and *responsive* if it isn't hung either. An unread event
+is *waiting* if it isn't held. `patience` is the setting for the 5 seconds that a task has.
+
 1. **Nothing is lost, doubled, changed or reordered.**
    - Each accepted event is still in the pool, or has come out once, by `read`, `salvage` or
      `clear_held`. Replays don't count. So accepted = delivered + salvaged + waiting + held.
@@ -260,7 +321,7 @@ calls:
     - `boosted` never names a task that's in the background or has ended.
 12. **No call of the dispatcher panics or loops for ever, and none allocates after `new`.**
 
-**Where the proofs stop.**
+### Where the proofs stop
 - The counts of events are checked at run time, and would panic after 2^56 of them. So are the
   limits on `Settings` and on a key's code, where you make those values. `new` can run out of
   memory.
@@ -271,7 +332,7 @@ calls:
   add` counts its guards and panics, and the counters above. It also lists five loops: the
   simulation's, and four that the claims prove to end.
 
-These are **only tested**:
+### What is only tested
 - **Typing ahead:** that it goes to the same task however slow the tasks are, and so that later
   input waits after each press that may move the focus.
 - **Hanging:** when a task is marked as hung. That decides which input counts as held, when it can
@@ -286,12 +347,17 @@ These are **only tested**:
 - **Recovery:** that salvage gives a task's copies before its unread input, an ended task's gap,
   which reason a refused clear gives, and that the chat above loses and doubles nothing, or
   warns if it's given too few copies.
-- How long the quiet time lasts at most, the trace, and the simulation.
+- **The rest:** how long the quiet time lasts at most, the trace, and the simulation.
 
 The tests check the rules from outside on generated calls, and compare the dispatcher with a plain
-version (tests/model.tests).
+version, which is in tests/model.tests.
 
-The claims are below `Dispatcher` in typeahead.stet, below `Pool` and `Copies`, and at the top of
-each method. order_proofs.stet, release_proofs.stet and clearing_proofs.stet draw the rules on
-order, on releases and on clearing from them. After changing a claim, run slow/importer.sh, which
-takes a few minutes: it proves the package as an importer's `stet add` does.
+### Where to find the proofs
+The claims about the whole dispatcher are below `Dispatcher` in typeahead.stet, under the numbers of
+the promises above. Others are at the top of each method, and below `Pool` and `Copies`. The files
+order_proofs.stet, release_proofs.stet and clearing_proofs.stet draw the promises on order, releases
+and clearing from those claims.
+
+To check everything, run `stet prove --thorough` and `stet test --thorough --scripts`. After
+changing a claim, also run slow/importer.sh, which takes a few minutes. It proves the package as an
+importer's `stet add` does.
