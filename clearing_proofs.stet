@@ -16,7 +16,6 @@ pub proof fn a_read_release_follows_a_read_press(input: Dispatcher, at: Size) {
   comes_out_unchanged(input, release)
   a_release_has_a_press(input, release.event.number)
   spec press = previous(input.routed, release.event.number, release.event.control)
-  prove is_keystroke(input.routed, press, release.event.number)
   a_release_follows_its_press(input, press, release.event.number)
   the_rest_are_meant(input.routed, input.cleared, release.task)
   events_keep_their_numbers(input.routed, input.cleared, release.task)

@@ -20,7 +20,7 @@ fn Dispatcher.could_trap(self) -> Bool {
   if not @must_wait() or not @is_nearly_full() { return false }
   var total = 0, largest = 0
   for slot in 0..@tasks.size {
-    invariant 0 <= largest <= total <= slot * (1 << 34)
+    invariant 0 <= largest <= total <= slot * (1 << 34)  // So the sum never overflows.
     invariant total
       == @pool.items[..slot].sum(items => items.size)
         + @tasks[..slot].sum(task => task.events_ahead())
